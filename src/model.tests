@@ -1,0 +1,74 @@
+// A slow and obvious version of the spec, on plain text, and the small worlds that tests try it in.
+// It shares no code with the program.
+
+// 8 looks like both 3 and B, which don't look like each other, and K looks like nothing else.
+pub table Character | text: Str {
+  three             | "3"
+  eight             | "8"
+  b                 | "B"
+  k                 | "K"
+}
+
+pub type SmallTag = List<Character> where 1 <= it.size <= 5
+
+pub fn tag_text(tag: [Character]) -> Text { tag.map(character => character.text).join("") }
+
+pub type Token = seen(Character) | blank | gap
+pub type SmallReading = List<Token> where 1 <= it.size <= 6
+
+pub fn reading_text(reading: [Token]) -> Text {
+  reading
+    .map(token => match token {
+      :seen(character) => character.text
+      :blank => "?"
+      :gap => "*"
+    })
+    .join("")
+}
+
+// Every text of 1 to `longest` of these characters.
+pub fn all_texts(characters: Str, longest: Int) -> List<Text> {
+  var texts: List<Text> = [""], next = 0
+  while texts[next].size < longest {
+    for character in characters.chars { texts.push("{texts[next]}{character}") }
+    next += 1
+  }
+
+  texts.split_off(1)
+}
+
+const confused_pairs = "0D 0O 0Q DO DQ OQ 17 1I 2Z 38 5S 6G 8B CG EF PR UV"
+
+pub fn are_confused(a: u8, b: u8) -> Bool {
+  confused_pairs.words()
+    .any(pair => (pair[0] == a and pair[1] == b) or (pair[0] == b and pair[1] == a))
+}
+
+// One way to lay a reading over a tag. `positions` has the place in the tag where each of the
+// reading's characters begins.
+pub data Overlay { positions: List<Int>, confusions: Int }
+
+pub fn overlays(reading: [u8], tag: [u8], at: Int = 0) -> List<Overlay> {
+  first = reading.first() else {
+    return if at == tag.size { [Overlay { positions: [], confusions: 0 }] } else { [] }
+  }
+
+  var found = List<Overlay>()
+  for next in at..=tag.size {
+    if first != '*' and next != at + 1 { continue }
+    is_exact = first == '*' or first == '?' or first == tag[at]
+    if not is_exact and not are_confused(first, tag[at]) { continue }
+    for rest in overlays(reading[1..], tag, next) {
+      found.push(Overlay {
+        positions: [at] + rest.positions,
+        confusions: rest.confusions + Int(not is_exact),
+      })
+    }
+  }
+
+  found
+}
+
+pub fn confusions(reading: Str, tag: Str) -> Int? {
+  overlays(reading, tag).map(overlay => overlay.confusions).min()
+}

@@ -1,0 +1,58 @@
+import ./model
+
+fn fit(reading: Str, tag: Str) -> Int? {
+  parse(reading).confusions(tag.bytes.filter_map(byte => alphabet.symbol_of(byte)))
+}
+
+test "either end or the middle may be missing" {
+  for reading in [
+    "KA2418", "ka2418", "KA*", "*418", "KA*18", "*24*", "K*4*8", "K??41?", "*", "K**8",
+  ] {
+    expect fit(reading, "KA2418") == 0
+  }
+}
+
+test "a blank is exactly one character, and a gap may be none" {
+  expect fit("KA?18", "KA2418") is none
+  expect fit("KA2418?", "KA2418") is none
+  expect fit("KA24*18", "KA2418") == 0
+}
+
+test "the start and the end can't share a character" {
+  expect fit("KA24*418", "KA2418") is none
+  expect fit("K*K", "K") is none
+}
+
+test "confusions are counted where they're fewest" {
+  expect fit("KAZ4IB", "KA2418") == 3
+  expect fit("*88*", "B8K88K") == 0
+}
+
+test "only the listed pairs are confused, in both directions" {
+  for seen in model.all_texts("0123456789ABCDEFGHIJKLMNOPQRSTUVWXYZ", 1) {
+    for real in model.all_texts("0123456789ABCDEFGHIJKLMNOPQRSTUVWXYZ", 1) {
+      expect fit(seen, real) == model.confusions(seen, real)
+    }
+  }
+}
+
+test "a space or a dash is refused, since it may be meant as a blank" {
+  expect parse(each("KA 18", "KA-18", "KA$", "KÄ")) fails :bad_character
+  expect parse("") fails :empty
+}
+
+test "every short reading fits every short tag as the model says" {
+  tags = model.all_texts("38B", 4)
+  for reading in model.all_texts("38?*", 4) {
+    for tag in tags { expect fit(reading, tag) == model.confusions(reading, tag) }
+  }
+}
+
+test "longer readings fit as the model says" (
+  tokens: model.SmallReading,
+  characters: model.SmallTag,
+) {
+  reading = model.reading_text(tokens)
+  tag = model.tag_text(characters)
+  expect fit(reading, tag) == model.confusions(reading, tag)
+}
