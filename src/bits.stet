@@ -1,0 +1,67 @@
+// A string of bits that counts the ones before any position in constant time.
+//
+// The bits stay in the bytes of the index file, lowest first. The counts aren't saved: working them
+// out takes one quick pass, and then they can't disagree with the bits.
+
+// A count within a block fits in a u16.
+const words_per_block = 1024
+
+// Leaves room for a word after the last bit, so that a count up to the very end needs no special
+// case.
+pub fn bytes_for(bit_count: Int) -> Int { (bit_count / 64 + 1) * 8 }
+
+pub fn set(edit bytes: [u8], position: Int) { bytes[position >> 3] |= u8(1) << (position & 7) }
+
+pub type RankedBits {
+  bytes: [u8],
+  ones_before_block: List<Size>,
+  ones_before_word: List<u16>,  // This counts from the start of the word's block.
+}
+
+pub fn RankedBits.new(bytes: [u8]) -> RankedBits {
+  require bytes.size % 8 == 0
+
+  var ones_before_block = List<Size>(), ones_before_word = List.filled(bytes.size / 8, u16(0))
+  var ones = 0, ones_in_block = 0
+  for word in 0..ones_before_word.size {
+    if word % words_per_block == 0 {
+      ones += ones_in_block
+      ones_in_block = 0
+      ones_before_block.push(ones)
+    }
+
+    ones_before_word[word] = u16(ones_in_block)
+    ones_in_block += bytes.load_le64(word * 8).count_ones()
+  }
+
+  RankedBits { bytes, ones_before_block, ones_before_word }
+}
+
+// Returns the bit at this position, as 0 or 1, and how many ones come before it.
+pub inline fn RankedBits.bit_and_rank(self, position: Size) -> (Int, Int) {
+  word = position / 64
+  bits = @bytes.load_le64(word * 8)
+  before = @ones_before_block[word / words_per_block] + @ones_before_word[word]
+  below = bits & ((u64(1) << (position % 64)) - 1)
+  (Int((bits >> (position % 64)) & 1), before + below.count_ones())
+}
+
+pub fn RankedBits.rank(self, position: Size) -> Int { @bit_and_rank(position).1 }
+
+// All ones is the hardest case for the u16 counts.
+test "counts match a running total, across words and blocks" {
+  size = each(0, 63, 64, 65, 140_000)
+  step = each(1, 3, 1000)
+  var bytes = List.filled(bytes_for(size), u8(0))
+  for position in 0..size by step { set(edit bytes, position) }
+
+  ranked = RankedBits(bytes)
+  var ones = 0
+  for position in 0..size {
+    bit = Int(position % step == 0)
+    expect ranked.bit_and_rank(position) == (bit, ones)
+    ones += bit
+  }
+
+  expect ranked.rank(size) == ones
+}

@@ -1,0 +1,53 @@
+fn saved(symbols: [Symbol]) -> List<u8> {
+  var out = List<u8>()
+  write(symbols, edit out)
+  out
+}
+
+fn plain_rank(symbols: [Symbol], symbol: Symbol, position: Int) -> Int {
+  symbols[..position].count(other => other == symbol)
+}
+
+test "each symbol reads back, with its rank" (symbols: List<Symbol>) {
+  bytes = saved(symbols)
+  var input = cursor.new(bytes)
+  sequence = read(edit input)
+  expect input.is_at_end() and sequence.size() == symbols.size
+  for position, symbol in symbols {
+    expect sequence.symbol_and_rank(position) == (symbol, plain_rank(symbols, symbol, position))
+  }
+}
+
+test "a range gives just the wanted symbols in it" (
+  before: List<Symbol>,
+  inside: List<Symbol>,
+  after: List<Symbol>,
+  unwanted: u64,
+) {
+  symbols = before + inside + after
+  (start, end) = (before.size, before.size + inside.size)
+  var expected = List<(Symbol, Int, Int)>()
+  for symbol in Set.of(inside) {
+    if alphabet.has(unwanted, symbol) { continue }
+    expected.push((symbol, plain_rank(symbols, symbol, start), plain_rank(symbols, symbol, end)))
+  }
+
+  bytes = saved(symbols)
+  var input = cursor.new(bytes), found = List<(Symbol, Int, Int)>()
+  read(edit input)
+    .each_symbol_in(start, end, ~unwanted, (symbol, low, high) => found.push((symbol, low, high)))
+  expect found.sorted() == expected.sorted()
+}
+
+test "a common symbol takes fewer bits than a rare one" {
+  // Seven symbols in eight take one bit, and the others at most six.
+  symbols = List<Symbol>.filled_by(8000, i => if i % 8 == 0 { u8(1 + i / 8 % 16) } else { 0 })
+  expect saved(symbols).size < (7000 + 6000) / 8 + 64
+}
+
+test "bits that disagree with the counts are refused" {
+  var bytes = saved([1, 2, 3, 1, 2, 1])
+  bytes[symbol_count] ^= u8(1) << each(0..8)
+  var input = cursor.new(bytes)
+  expect read(edit input) fails Damaged {}
+}
