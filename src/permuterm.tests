@@ -1,0 +1,74 @@
+import ./model
+
+fn symbols(text: Str) -> Tag {
+  text.bytes.map(byte => alphabet.symbol_of(byte) else separator)
+}
+
+fn saved(texts: [Text]) -> List<u8> {
+  tags = texts.map(text => symbols(text))
+  var out = List<u8>()
+  write(tags.map(tag => tag[..]), edit out)
+  out
+}
+
+// The whole table, written out: each rotation, going round several times, with its tag's number.
+fn plain_table(tags: [Text]) -> List<(Text, Int)> {
+  var rows = List<(Text, Int)>()
+  for number, tag in tags {
+    for cut in 0..=tag.size { rows.push(("{tag[cut..]}${tag[..cut]}".repeat(6), number)) }
+  }
+
+  rows.sorted()
+}
+
+test "the last column, worked by hand" {
+  // $AB, $BA, A$B, AB$, B$A, BA$
+  expect alphabet.spell(last_column([symbols("AB")[..], symbols("BA")[..]])) == "BAB$A$"
+}
+
+test "every row leads to its tag, and every tag is spelled" (drawn: List<model.SmallTag>) {
+  tags = drawn.map(tag => model.tag_text(tag)).sorted()
+  bytes = saved(tags)
+  var input = cursor.new(bytes)
+  index = read(edit input)
+  expect index.tag_count() == tags.size
+  for number, tag in tags { expect alphabet.spell(index.tag(number)) == tag }
+  for row, (_, number) in plain_table(tags) { expect index.tag_number(row) == number }
+}
+
+test "a search finds just the rows that begin with the prefix" {
+  tags = (model.all_texts("38B", 3) + ["8", "38", "8888"]).sorted()
+  rows = plain_table(tags)
+  bytes = saved(tags)
+  var input = cursor.new(bytes)
+  index = read(edit input)
+  for prefix in model.all_texts("38K$?", 4) {
+    var expected = List<Int>(), found = List<Int>()
+    for row, (rotation, _) in rows {
+      if every i in 0..prefix.size {
+        prefix[i] == rotation[i] or (prefix[i] == '?' and rotation[i] != '$')
+      } {
+        expected.push(row)
+      }
+    }
+
+    sets = prefix.bytes.map(byte => if byte == '?' {
+      alphabet.any_character
+    } else {
+      alphabet.only(alphabet.symbol_of(byte) else separator)
+    })
+
+    for range in index.search(sets) {
+      for row in range.start..range.end { found.push(row) }
+    }
+
+    expect found.sorted() == expected
+  }
+}
+
+test "a row that belongs to no tag is reported, and doesn't hang" {
+  var bytes = List<u8>()
+  wavelet.write(symbols("$A"), edit bytes)
+  var input = cursor.new(bytes)
+  expect read(edit input).tag_number(1) fails Damaged {}
+}
