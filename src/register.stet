@@ -1,0 +1,81 @@
+// Reads the register of known turtles, which is a CSV file with a row for each tag or sighting.
+import csv
+import time
+import ./alphabet { Tag }
+
+// `last_nested` is none if she has never been seen to nest.
+pub data Turtle { name: Text, last_nested: time.Date? = none, tags: List<Tag> = [] }
+
+pub table Problem | message: Str {
+  missing_column  | "the first row has to name the columns turtle, tag and last_nested"
+  no_name         | "the turtle has no name"
+  bad_name        | "the turtle's name has a control character"
+  bad_tag         | "a tag may have only letters, digits, spaces and dashes"
+  bad_date        | "last_nested has to be a date such as 2026-07-14, or empty"
+}
+
+pub data BadRow { line: Int, problem: Problem }
+
+// Returns the turtles in order of name, each with her different tags in order and her latest date.
+pub fn parse(text: Str) -> List<Turtle> {
+  var rows = csv.named_reader(text, ',')
+  rows.rename_columns(name => name.trim().lower_ascii())
+  [name_column, tag_column, date_column] = ["turtle", "tag", "last_nested"].filter_map(
+    name => rows.names.find(name)
+  ) else fail BadRow { line: 1, problem: :missing_column }
+
+  var turtles = List<Turtle>(), positions = Map<Text, Size>()
+  while rows.next() {
+    if rows.row.all(cell => cell.is_blank()) { continue }  // Spreadsheets leave such rows.
+    sighting = parse_row(
+      rows.row[name_column],
+      rows.row[tag_column],
+      rows.row[date_column],
+    ) catch problem {
+      fail BadRow { line: rows.line, problem }
+    }
+
+    position = positions.get_or_insert(sighting.name, turtles.size)
+    if position == turtles.size { turtles.push(Turtle { name: sighting.name }) }
+    edit turtle = turtles[position]
+    turtle.last_nested = later(turtle.last_nested, sighting.nested)
+    if not sighting.tag.is_empty() { turtle.tags.push(sighting.tag) }
+  }
+
+  for edit turtle in turtles {
+    turtle.tags.sort()
+    turtle.tags.dedup()
+  }
+
+  turtles.sort_by(turtle => turtle.name[..])
+  turtles
+}
+
+// The tag is empty if the row only records a nest.
+data Sighting { name: Str, tag: Tag, nested: time.Date? }
+
+fn parse_row(name: Str, tag: Str, date: Str) -> Sighting {
+  if name.is_blank() { fail Problem.no_name }
+  if name.trim().chars.any(char => char.is_unsafe_to_print()) { fail Problem.bad_name }
+  Sighting { name: name.trim(), tag: parse_tag(tag.trim()), nested: parse_date(date.trim()) }
+}
+
+// Registers differ in how they space a number, so KA-18 and KA 18 are both KA18.
+fn parse_tag(text: Str) -> Tag {
+  var tag = Tag()
+  for byte in text.bytes {
+    if byte is ' ' | '-' { continue }
+    tag.push(alphabet.symbol_of(byte) else fail Problem.bad_tag)
+  }
+
+  tag
+}
+
+fn parse_date(text: Str) -> time.Date? {
+  if text.is_empty() { return none }
+  time.Date.parse(text) else fail Problem.bad_date
+}
+
+fn later(a: time.Date?, b: time.Date?) -> time.Date? {
+  if a is some(x) and b is some(y) and x < y { b } else { a else b }
+}

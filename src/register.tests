@@ -1,0 +1,37 @@
+fn describe(text: Str) -> List<Text> {
+  parse(text).map(turtle => {
+    date = turtle.last_nested.map(day => "{day}") else "never"
+    "{turtle.name} {date} {turtle.tags.map(tag => alphabet.spell(tag)).join("+")}"
+  })
+}
+
+const header = "turtle,tag,last_nested\n"
+
+test "a turtle's rows are merged, wherever they are" {
+  rows =
+    "Luna,KA18,2025-07-01\nCoral,B7,\nLuna,ka-19,2026-06-30\nLuna,KA 18,2024-08-15\nLuna,KA19,\n"
+  expect describe(header + rows) == ["Coral never B7", "Luna 2026-06-30 KA18+KA19"]
+}
+
+test "a row with no tag still gives its date" {
+  expect describe(header + "Luna,KA18,2025-07-01\nLuna,,2026-01-02") == ["Luna 2026-01-02 KA18"]
+}
+
+test "two turtles may have the same number" {
+  expect describe(header + "A,K1,\nB,K1,") == ["A never K1", "B never K1"]
+}
+
+test "a spreadsheet's export is read" {
+  text = "\u{feff}Last_Nested,Species, Tag ,Turtle\r\n2026-07-14,green, KA18 ,\"Zoë, the elder\"\r\n,,,\r\n"
+  expect describe(text) == ["Zoë, the elder 2026-07-14 KA18"]
+}
+
+test "a bad row is refused, with its line" {
+  expect parse("turtle,tag\nLuna,KA18") fails BadRow { line: 1, problem: :missing_column }
+  expect parse("") fails BadRow { line: 1, problem: :missing_column }
+  expect parse(header + "A,K1,\n ,K2,") fails BadRow { line: 3, problem: :no_name }
+  expect parse(header + "\"A\nB\",K1,") fails BadRow { line: 2, problem: :bad_name }
+  expect parse(header + "A,K?1,") fails BadRow { line: 2, problem: :bad_tag }
+  expect parse(header + "A,K1,2026-02-30") fails BadRow { line: 2, problem: :bad_date }
+  expect parse(header + "A,K1") fails csv.ParseError { line: 2, kind: :wrong_cell_count }
+}
