@@ -1,0 +1,48 @@
+const sample =
+  "turtle,tag,last_nested\nLuna,KA18,2026-07-14\nLuna,KA19,\nCoral,KA18,\nAda,B7,1969-12-31"
+
+fn sample_file() -> List<u8> { build(register.parse(sample)) }
+
+test "names and dates read back, from the first possible day to the last" {
+  turtles = register.parse("{sample}\nEarly,E1,0000-01-01\nLate,L1,9999-12-31")
+  file = build(turtles)
+  index = open(file)
+  for number, turtle in turtles {
+    expect index.name(number) == turtle.name and index.last_nested(number) == turtle.last_nested
+  }
+}
+
+test "each tag keeps its owner" {
+  file = sample_file()
+  index = open(file)
+  owned = List.filled_by(
+    index.owners.size,
+    n => "{alphabet.spell(index.tags.tag(n))} {index.name(index.owners.at(n))}",
+  )
+  expect owned == ["B7 Ada", "KA18 Coral", "KA18 Luna", "KA19 Luna"]
+}
+
+test "a register with no turtles has an index" {
+  file = build([])
+  expect open(file).tags.tag_count() == 0
+}
+
+test "any flipped bit or lost ending is refused" {
+  file = sample_file()
+  for position in signature.size..file.size {
+    expect open(file[..position]) fails Damaged {}
+    for bit in 0..8 {
+      var flipped = copy file
+      flipped[position] ^= u8(1) << bit
+      expect open(flipped) fails Damaged {}
+    }
+  }
+}
+
+test "other files are told apart from damaged ones" {
+  expect open(each("", "FLIP", sample)) fails Foreign.not_an_index
+
+  var newer = concat([signature, [version + 1]])
+  newer.put_le32(crc.crc32(0, newer))
+  expect open(newer) fails Foreign.other_version
+}
