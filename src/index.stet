@@ -7,15 +7,16 @@
 //   zigzag varint   the earliest nesting date, in days since 1970
 //   packed numbers  for each turtle, 0 if she hasn't nested, or else 1 + the days since that date
 //   4 bytes         the CRC-32 of all the above, lowest byte first
+import bitset { BitSet }
 import crc
 import cursor
 import leb128
 import time
-import ./alphabet { Symbol }
+import ./alphabet { Symbol, SymbolSet, Tag }
 import ./damage { Damaged }
 import ./names
 import ./packed
-import ./permuterm
+import ./permuterm { Rows }
 import ./register { Turtle }
 
 pub const signature = "FLIPPER"
@@ -87,4 +88,37 @@ pub fn Index.last_nested(self, turtle: Size) -> time.Date? {
   code = @date_codes.at(turtle)
   if code == 0 { return none }
   time.Date.from_day_number(time.DayNumber.of(@first_day + code - 1) else fail Damaged {})
+}
+
+pub fn Index.search(self, prefix: [SymbolSet]) -> List<Rows> { @tags.search(prefix) }
+
+// Visits each turtle that has a tag among these rows, just once and in order of number, with all of
+// her tags.
+pub fn Index.each_owner<E>(self, found: [Rows], visit: fn(Size, [Tag]) fails E) {
+  var turtles = BitSet.new()
+  for rows in found {
+    for row in rows.start..rows.end {
+      turtle = @owners.at(@tags.tag_number(row))
+      if turtle >= @names.size { fail Damaged {} }
+      turtles.add(turtle)
+    }
+  }
+
+  // One pass over the owners costs about as much as the checksum did, and saves storing a second
+  // table from turtles to tags.
+  var owned = List<(Size, Size)>()
+  for number in 0..@owners.size {
+    turtle = @owners.at(number)
+    if turtles.has(turtle) { owned.push((turtle, number)) }
+  }
+
+  owned.sort_by_int(((turtle, _)) => turtle)
+  var tags = List<Tag>()
+  for i, (turtle, number) in owned {
+    tags.push(@tags.tag(number))
+    if i + 1 == owned.size or owned[i + 1].0 != turtle {
+      visit(turtle, tags)
+      tags.clear()
+    }
+  }
 }

@@ -46,3 +46,22 @@ test "other files are told apart from damaged ones" {
   newer.put_le32(crc.crc32(0, newer))
   expect open(newer) fails Foreign.other_version
 }
+
+fn owners_of(text: Str) -> List<Text> {
+  file = sample_file()
+  index = open(file)
+  prefix = text.bytes.map(byte => alphabet.only(alphabet.symbol_of(byte) else alphabet.separator))
+  var owners = List<Text>()
+  index.each_owner(index.search(prefix), (turtle, tags) => {
+    owners.push("{index.name(turtle)} {tags.map(tag => alphabet.spell(tag)).join("+")}")
+  })
+
+  owners
+}
+
+test "a search leads to each owner once, with all of her tags" {
+  expect owners_of("9$K") == ["Luna KA18+KA19"]
+  expect owners_of("A1") == ["Coral KA18", "Luna KA18+KA19"]
+  expect owners_of("") == ["Ada B7", "Coral KA18", "Luna KA18+KA19"]
+  expect owners_of("7$K") == []
+}
