@@ -90,6 +90,9 @@ pub fn Index.last_nested(self, turtle: Size) -> time.Date? {
   time.Date.from_day_number(time.DayNumber.of(@first_day + code - 1) else fail Damaged {})
 }
 
+// Higher for a turtle that nested later, and 0 for one that never has.
+pub fn Index.recency(self, turtle: Size) -> packed.Number { @date_codes.at(turtle) }
+
 pub fn Index.search(self, prefix: [SymbolSet]) -> List<Rows> { @tags.search(prefix) }
 
 // Visits each turtle that has a tag among these rows, just once and in order of number, with all of

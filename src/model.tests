@@ -72,3 +72,69 @@ pub fn overlays(reading: [u8], tag: [u8], at: Int = 0) -> List<Overlay> {
 pub fn confusions(reading: Str, tag: Str) -> Int? {
   overlays(reading, tag).map(overlay => overlay.confusions).min()
 }
+
+pub table Name | text: Str {
+  ada          | "Ada"
+  bea          | "Bea"
+  cai          | "Cai"
+  dot          | "Dot"
+  eve          | "Eve"
+}
+
+pub table Date | text: Str {
+  never_nested | ""
+  earlier      | "2019-12-31"
+  later        | "2026-01-01"
+}
+
+pub data SmallRow { name: Name, tag: SmallTag, date: Date }
+
+// A row of the register.
+pub data Row { name: Text, tag: Text, date: Text }
+
+pub fn rows_of(drawn: [SmallRow]) -> List<Row> {
+  drawn.map(row => Row { name: row.name.text, tag: tag_text(row.tag), date: row.date.text })
+}
+
+pub fn register_text(rows: [Row]) -> Text {
+  "turtle,tag,last_nested\n" + rows.map(row => "{row.name},{row.tag},{row.date}\n").join("")
+}
+
+// A way to give each reading a tag of its own.
+pub data Assignment { tags: List<Text>, confusions: Int }
+
+pub fn assignments(readings: [Text], tags: [Text]) -> List<Assignment> {
+  reading = readings.first() else return [Assignment { tags: [], confusions: 0 }]
+  var found = List<Assignment>()
+  for tag in tags {
+    here = confusions(reading, tag) else continue
+    for rest in assignments(readings[1..], tags.filter(other => other != tag)) {
+      found.push(Assignment { tags: [tag] + rest.tags, confusions: here + rest.confusions })
+    }
+  }
+
+  found
+}
+
+pub data Listed { name: Text, confusions: Int, date: Text, tags: Text }
+
+pub fn list(rows: [Row], readings: [Text]) -> List<Listed> {
+  var listed = List<Listed>()
+  for name in Set.of(rows.map(row => row.name)) {
+    hers = rows.filter(row => row.name == name)
+    tags = Set.of(hers.map(row => row.tag)).keys().sorted()
+    ways = assignments(readings, tags)
+    fewest = ways.map(way => way.confusions).min() else continue
+    used = tags.filter(tag => ways.any(way => way.tags.has(tag)))
+    others = tags.filter(tag => not used.has(tag))
+    listed.push(Listed {
+      name,
+      confusions: fewest,
+      date: hers.map(row => row.date).max() else "",
+      tags: used.join(" ") + if others.is_empty() { "" } else { " (also {others.join(" ")})" },
+    })
+  }
+
+  listed.sort_with((a, b) => (a.confusions, b.date, a.name) < (b.confusions, a.date, b.name))
+  listed
+}

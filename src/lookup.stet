@@ -1,0 +1,95 @@
+// Finds the turtles that fit the readings, and puts them in order.
+//
+// The index only proposes turtles. Whether each one fits is decided from her tags, spelled out.
+import ./alphabet { Tag }
+import ./index { Index }
+import ./pairing { Fit }
+import ./permuterm { Rows }
+import ./prefixes
+import ./reading { Reading }
+
+pub type Readings = List<Reading> where 1 <= it.size <= 2
+
+// `fits` has, for each reading, the tags that it could have been taken from.
+data Match { confusions: Int, fits: List<List<Fit>> }
+
+fn match_turtle(readings: Readings, tags: [Tag]) -> Match? {
+  first = fits_of(readings[0], tags)
+  best = try first.min_by(fit => fit.confusions)
+  if readings.size == 1 { return Match { confusions: best.confusions, fits: [first] } }
+
+  second = fits_of(readings[1], tags)
+  Match {
+    confusions: try pairing.fewest_confusions(first, second),
+    fits: [pairing.with_partner(first, second), pairing.with_partner(second, first)],
+  }
+}
+
+fn fits_of(reading: Reading, tags: [Tag]) -> List<Fit> {
+  var fits = List<Fit>()
+  for position, tag in tags {
+    if reading.confusions(tag) is some(confusions) { fits.push(Fit { tag: position, confusions }) }
+  }
+
+  fits
+}
+
+// Every turtle that fits is found by each prefix of each reading, so only the one with the fewest
+// rows has to be followed. Counting rows is far cheaper than following them.
+fn narrowest_search(known: Index, readings: Readings) -> List<Rows> {
+  searches = readings.flat_map(reading => prefixes.of(reading)).map(prefix => known.search(prefix))
+  searches.min_by(found => found.sum(rows => rows.end - rows.start))
+    else panic("every reading has a prefix")
+}
+
+pub data Candidate {
+  turtle: Size,
+  confusions: Int,
+  recency: Size,  // Higher for a later nesting.
+  tags: Text,
+}
+
+// Lists the tags that may have been read, and then her others, as in "KA18 (also WB07)".
+fn describe_tags(tags: [Tag], found: Match) -> Text {
+  var was_read = List.filled(tags.size, false)
+  for fits in found.fits {
+    for fit in fits { was_read[fit.tag] = true }
+  }
+
+  var text = "", others = ""
+  for position, tag in tags {
+    edit list = if was_read[position] { text } else { others }
+    if not list.is_empty() { list.push(' ') }
+    list.add(alphabet.spell(tag))
+  }
+
+  if not others.is_empty() { text.add(" (also {others})") }
+  text
+}
+
+// The sort is stable, so turtles that tie stay in order of name.
+fn rank(edit candidates: List<Candidate>) {
+  claim is_permutation(candidates, old candidates)
+  claim every i in 0..candidates.size {
+    every j in i..candidates.size { candidates[i].confusions <= candidates[j].confusions }
+  }
+
+  candidates.sort_by_int(candidate => -candidate.recency)
+  candidates.sort_by_int(candidate => candidate.confusions)
+}
+
+pub fn find(known: Index, readings: Readings) -> List<Candidate> {
+  var candidates = List<Candidate>()
+  known.each_owner(narrowest_search(known, readings), (turtle, tags) => {
+    found = match_turtle(readings, tags) else return
+    candidates.push(Candidate {
+      turtle,
+      confusions: found.confusions,
+      recency: known.recency(turtle),
+      tags: describe_tags(tags, found),
+    })
+  })
+
+  rank(edit candidates)
+  candidates
+}
