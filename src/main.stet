@@ -3,12 +3,18 @@ import cli
 import csv
 import io
 import system
+import ./damage { Damaged }
 import ./index
+import ./lookup
+import ./reading { Reading }
 import ./register
+import ./report
 
-// Identifies a turtle from a partly readable flipper tag.
+// Identifies a turtle from a partly readable flipper tag. In a reading, write ? for one unreadable
+// character and * for a gap of any length, and put it in quotes: 'KA?4*8'.
 type Command =
   | index(register: cli.File, index: cli.File)  // index a CSV file of turtle,tag,last_nested
+  | find(index: cli.File, reading: Text, other_flipper: Text?)  // list the turtles that fit
 
 Command is cli.Cli
 
@@ -50,9 +56,41 @@ fn make_index(register_file: cli.File, index_file: cli.File) {
   Console.print("Indexed {tags} of {owners} in {file.size.with_commas()} bytes.")
 }
 
+fn parse_reading(text: Str) -> Reading {
+  reading.parse(text) catch problem {
+    fail Refusal { message: "can't use the reading '{text}': {problem.message}" }
+  }
+}
+
+// Returns whether any turtle fits.
+fn print_lookup(file: [u8], readings: lookup.Readings) -> Bool {
+  known = index.open(file)
+  candidates = lookup.find(known, readings)
+  io.with_stdout(add => report.write_candidates(known, candidates, add))
+  not candidates.is_empty()
+}
+
+fn find(index_file: cli.File, first: Str, second: Str?) -> Bool {
+  var readings: List<Reading> = [parse_reading(first)]
+  if second is some(text) { readings.push(parse_reading(text)) }
+
+  print_lookup(io.read(index_file.path()), readings) catch e {
+    problem = match e {
+      index.Foreign(:not_an_index) => "isn't a tag index"
+      index.Foreign(:other_version) =>
+        "is from another version of flipper, so index the register again"
+      Damaged(_) => "is damaged, so copy it or index the register again"
+      io.Error(failure) => fail failure
+    }
+
+    fail Refusal { message: "{index_file.text()} {problem}" }
+  }
+}
+
 fn run(command: Command) -> u8 {
   match command {
     :index(register_file, index_file) => make_index(register_file, index_file)
+    :find(index_file, first, second) => if not find(index_file, first, second) { return 1 }
   }
 
   0

@@ -1,5 +1,8 @@
 // These tests run the real main on a simulated machine.
-import server/scenarios { CommandResult, check_all_or_nothing, read_file, run_command, write_file }
+import server/scenarios {
+  CommandResult, check_all_or_nothing, check_concurrent, read_file, read_file_bytes, run_command,
+  write_file,
+}
 
 const beach = """
   turtle,tag,last_nested
@@ -53,6 +56,65 @@ test "a register is never overwritten" with scenarios {
 test "whatever fails in a rebuild, the index is the old one or the new one" with scenarios {
   on_the_beach(() => {
     write_file("more.csv", "{beach}\nAda,KA0018,2026-09-01")
-    check_all_or_nothing("index more.csv beach.idx")
+    check_all_or_nothing("index more.csv beach.idx", reads: ["find beach.idx *"])
+  })
+}
+
+test "a rebuild beside a lookup or another rebuild acts as if one ran first" with scenarios {
+  on_the_beach(() => {
+    write_file("more.csv", "{beach}\nAda,KA0018,2026-09-01")
+    check_concurrent(
+      "index more.csv beach.idx",
+      each("find beach.idx *", "index beach.csv beach.idx"),
+    )
+  })
+}
+
+fn printed(lines: Str) -> CommandResult { CommandResult { stdout: "{lines}\n" } }
+
+test "a gap in the middle lists exact fits first, each with her date" with scenarios {
+  on_the_beach(() => {
+    expect run_command("find beach.idx KA*18") == printed("""
+      Exact:
+        Luna, last nested 2026-07-14: KA2418 (also KA2419)
+        Coral, last nested 2025-08-02: KA3718 (also WB0551)
+        Drift, no nesting on record: KA5018
+      With 1 confused character:
+        Pebble, last nested 2026-08-20: KA241B
+      4 turtles fit.
+      """)
+  })
+}
+
+test "the other flipper narrows the list" with scenarios {
+  on_the_beach(() => {
+    expect run_command("find beach.idx KA*18 *o55?") == printed("""
+      With 1 confused character:
+        Coral, last nested 2025-08-02: KA3718 WB0551
+      1 turtle fits.
+      """)
+  })
+}
+
+test "two readings can't fit one tag, or two animals" with scenarios {
+  on_the_beach(() => {
+    expect run_command("find beach.idx {each("KA50* *5018", "KA5018 WB0551")}")
+      == CommandResult { exit_code: 1, stdout: "No known turtle fits.\n" }
+  })
+}
+
+test "a bad reading or index is an error, and not an unknown turtle" with scenarios {
+  on_the_beach(() => {
+    expect run_command("find beach.idx KA* KA-18") == refused(
+      "can't use the reading 'KA-18': use only letters, digits, ? for one unreadable character and * for a gap"
+    )
+    expect run_command("find beach.idx A B C").exit_code == 2
+    expect run_command("find beach.csv KA*") == refused("beach.csv isn't a tag index")
+    expect run_command("find gone.idx KA*") == refused("gone.idx: no such file or folder")
+
+    whole = read_file_bytes("beach.idx") else panic("it was just made")
+    write_file("half.idx", whole[..70])
+    expect run_command("find half.idx KA*")
+      == refused("half.idx is damaged, so copy it or index the register again")
   })
 }

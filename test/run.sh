@@ -22,6 +22,12 @@ printf 'turtle,tag,last_nested\nLuna,KA2418,2026-07-14\nCoral,KA3718,\n' > turtl
 expect_exit 0 "$PROGRAM" index turtles.csv turtles.idx
 expect_text out 'Indexed 2 tags of 2 turtles'
 
+expect_exit 0 "$PROGRAM" find turtles.idx 'K*4?B'
+expect_text out 'Luna, last nested 2026-07-14: KA2418'
+
+expect_exit 1 "$PROGRAM" find turtles.idx 'W*'
+expect_text out 'No known turtle fits.'
+
 expect_exit 2 "$PROGRAM" index missing.csv turtles.idx
 expect_text err 'no such file or folder'
 
