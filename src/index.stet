@@ -31,6 +31,8 @@ pub fn build(turtles: [Turtle]) -> List<u8> {
   tags.sort_by(((tag, _)) => tag)
 
   var out = concat([signature, [version]])
+
+  // allow(slow-guard): one pass over the tags is nothing beside sorting their rotations.
   permuterm.write(tags.map(((tag, _)) => tag), edit out)
   packed.write(tags.map(((_, owner)) => owner), edit out)
   names.write(turtles.map(turtle => turtle.name[..]), edit out)
