@@ -48,7 +48,7 @@ pub fn are_confused(a: u8, b: u8) -> Bool {
 // reading's characters begins.
 pub data Overlay { positions: List<Int>, confusions: Int }
 
-pub fn overlays(reading: [u8], tag: [u8], at: Int = 0) -> List<Overlay> {
+fn overlays(reading: [u8], tag: [u8], at: Int = 0) -> List<Overlay> {
   first = reading.first() else {
     return if at == tag.size { [Overlay { positions: [], confusions: 0 }] } else { [] }
   }
@@ -69,9 +69,50 @@ pub fn overlays(reading: [u8], tag: [u8], at: Int = 0) -> List<Overlay> {
   found
 }
 
-pub fn confusions(reading: Str, tag: Str) -> Int? {
-  overlays(reading, tag).map(overlay => overlay.confusions).min()
+// What's at a place such as 4, -2 or 1:3, when the pattern lies over the tag in this way.
+fn look(pattern: Str, overlay: Overlay, tag: Str, place: Str) -> Text {
+  (part, rest) = place.cut(':')
+  count = (rest else part).to_int() else panic("tests write valid places")
+  var origin = if count > 0 { 0 } else { tag.size }
+  if rest is not none {
+    origin = overlay.positions[middle_starts(pattern)[(part.to_int() else 0) - 1]]
+  }
+
+  position = origin + if count > 0 { count - 1 } else { count }
+  if 0 <= position < tag.size { tag[position..position + 1] } else { "none" }
 }
+
+// Where each part of the pattern that has a gap on both sides begins.
+pub fn middle_starts(pattern: Str) -> List<Int> {
+  List
+    .filled_by(pattern.size, i => i)
+    .filter(i => i > 0 and pattern[i - 1] == '*' and pattern[i] != '*' and pattern[i..].has('*'))
+}
+
+pub fn confusions(reading: Str, tag: Str) -> Int? {
+  parts = reading.split(',').list()
+  agreeing = overlays(parts[0], tag).filter(overlay => parts[1..].all(answer => {
+    (place, outcome) = answer.cut('=')
+    outcome == look(parts[0], overlay, tag, place)
+  }))
+
+  agreeing.map(overlay => overlay.confusions).min()
+}
+
+// Every place that a character could be in a tag of this size, and one more each way.
+pub fn places(pattern: Str, longest_tag: Int) -> List<Text> {
+  var all = List<Text>()
+  for count in 1..=longest_tag + 1 {
+    all.extend(["{count}", "{-count}"])
+    for part in 1..=middle_starts(pattern).size {
+      all.extend(["{part}:{count}", "{part}:{-count}"])
+    }
+  }
+
+  all
+}
+
+pub const outcomes: List<Text> = ["3", "8", "B", "K", "none"]
 
 pub table Name | text: Str {
   ada          | "Ada"

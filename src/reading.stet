@@ -3,6 +3,10 @@
 // A reading such as KA?1*88 is a series of pieces with gaps between them. The first piece is at the
 // start of the tag and the last is at its end, so *88 begins with an empty piece, and a reading
 // with no gap is one piece that covers the whole tag.
+//
+// What a close look showed follows after commas, as in KA*88,3=7,-3=B. Such an answer is kept with
+// the piece that it's counted from. It can't be written among the marks, because the 4th character
+// of a short tag may be one of its last two.
 import ./alphabet { Symbol, SymbolSet }
 
 // One position in a piece: a character that couldn't be made out, or what it looked like.
@@ -16,12 +20,20 @@ pub fn Mark.allowed(self) -> SymbolSet {
   }
 }
 
-pub data Piece { marks: List<Mark> = [] }
+// What a close look at one character shows, which is none if the tag doesn't reach that far.
+pub type Outcome = Symbol?
+
+// The offset counts from the piece's first mark, and may lie outside the piece on either side.
+pub data Answer { offset: Int, outcome: Outcome }
+
+pub data Piece { marks: List<Mark>, answers: List<Answer> = [] }
 
 // Returns how many characters must have been confused for the piece to begin at `start` in the tag,
 // or none if it can't begin there.
 fn Piece.confusions_at(self, tag: [Symbol], start: Int) -> Size? {
   require 0 <= start <= tag.size - @marks.size
+
+  if @answers.any(answer => tag.get(start + answer.offset) != answer.outcome) { return none }
 
   var confusions: Size = 0
   for i, mark in @marks {
@@ -38,9 +50,20 @@ pub data Reading { pieces: List<Piece> } where pieces.size > 0
 pub table Problem | message: Str {
   empty           | "it's empty"
   bad_character   | "use only letters, digits, ? for one unreadable character and * for a gap"
+  bad_answer      | "after a comma, write a place and what's there, such as 4=B, -2=7 or 8=none"
 }
 
 pub fn parse(text: Str) -> Reading {
+  (pattern, answers) = text.cut(',')
+  var reading = parse_pattern(pattern)
+  if answers is some(list) {
+    for answer in list.split(',') { reading.add_answer(answer) }
+  }
+
+  reading
+}
+
+fn parse_pattern(text: Str) -> Reading {
   if text.is_empty() { fail Problem.empty }
 
   var pieces = List<Piece>(), marks = List<Mark>()
@@ -55,6 +78,39 @@ pub fn parse(text: Str) -> Reading {
 
   pieces.push(Piece { marks })
   Reading { pieces }
+}
+
+// A character of the tag, found by its offset from the first mark of a piece.
+pub data Place { piece: Size, offset: Int }
+
+fn Reading.add_answer(edit self, text: Str) {
+  (code, some(shown)) = text.cut('=') else fail Problem.bad_answer
+  place = @parse_place(code) else fail Problem.bad_answer
+  @pieces[place.piece].answers.push(Answer { offset: place.offset, outcome: parse_outcome(shown) })
+}
+
+fn parse_outcome(text: Str) -> Outcome {
+  if text.equals_no_case_ascii("none") { return none }
+  [byte] = text.bytes else fail Problem.bad_answer
+  alphabet.symbol_of(byte) else fail Problem.bad_answer
+}
+
+// 4 is the 4th character from the start of the tag, and -2 is the 2nd from its end. 1:4 is the 4th
+// from where the first piece between two gaps begins, and 1:-2 is the 2nd before it.
+fn Reading.parse_place(self, code: Str) -> Place? {
+  (before_colon, after_colon) = code.cut(':')
+  count = try (after_colon else before_colon).to_int()
+  if count == 0 or not -Size.largest() <= count <= Size.largest() { return none }
+
+  last = @pieces.size - 1
+  if after_colon is not none {
+    piece = try before_colon.to_int()
+    if not 0 < piece < last { return none }
+    return Place { piece, offset: if count > 0 { count - 1 } else { count } }
+  }
+
+  if count > 0 { return Place { piece: 0, offset: count - 1 } }
+  Place { piece: last, offset: @pieces[last].marks.size + count }
 }
 
 // Returns the first and last positions at which a piece could begin, going by sizes alone. If there

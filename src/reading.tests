@@ -56,3 +56,40 @@ test "longer readings fit as the model says" (
   tag = model.tag_text(characters)
   expect fit(reading, tag) == model.confusions(reading, tag)
 }
+
+test "a checked character is certain, and may overlap what was read" {
+  expect fit("KA*18,-1=8", "KA2418") == 0 and fit("KA*18,-1=8", "KA241B") is none
+  expect fit("KA*18,-1=b", "KA241B") == 1
+  expect fit("KA*18,3=1,5=none", "KA18") == 0 and fit("KA*18,5=NONE", "KA2418") is none
+  expect fit("*2?1*,1:2=4,1:-1=A,1:5=none", "KA2418") == 0
+}
+
+test "a malformed answer is refused" {
+  answer = each(
+    "",
+    "4",
+    "4=",
+    "=A",
+    "0=A",
+    "4=AB",
+    "4=?",
+    "0:1=A",
+    "2:1=A",
+    "1:0=A",
+    "1:1:1=A",
+    "-9223372036854775808=A",
+  )
+  expect parse("K*A*8,{answer}") fails :bad_answer
+}
+
+test "every answer narrows a short reading as the model says" {
+  tags = model.all_texts("38", 3) + ["B8K3"]
+  for pattern in model.all_texts("8?*", 4) + ["*8*3*"] {
+    for place in model.places(pattern, 3) {
+      for outcome in model.outcomes {
+        reading = "{pattern},{place}={outcome}"
+        for tag in tags { expect fit(reading, tag) == model.confusions(reading, tag) }
+      }
+    }
+  }
+}
