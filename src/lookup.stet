@@ -1,4 +1,4 @@
-// Finds the turtles that fit the readings, and puts them in order.
+// Finds the turtles that fit the readings, puts them in order, and picks a character to check.
 //
 // The index only proposes turtles. Whether each one fits is decided from her tags, spelled out.
 import ./alphabet { Tag }
@@ -7,6 +7,7 @@ import ./pairing { Fit }
 import ./permuterm { Rows }
 import ./prefixes
 import ./reading { Reading }
+import ./suggestion { Check, Tally }
 
 pub type Readings = List<Reading> where 1 <= it.size <= 2
 
@@ -78,10 +79,21 @@ fn rank(edit candidates: List<Candidate>) {
   candidates.sort_by_int(candidate => candidate.confusions)
 }
 
-pub fn find(known: Index, readings: Readings) -> List<Candidate> {
-  var candidates = List<Candidate>()
+pub data Findings { candidates: List<Candidate>, check: Check? }
+
+pub fn find(known: Index, readings: Readings) -> Findings {
+  claim if succeeds {
+    every i in 0..result.candidates.size {
+      every j in i..result.candidates.size {
+        result.candidates[i].confusions <= result.candidates[j].confusions
+      }
+    }
+  }
+
+  var candidates = List<Candidate>(), tally = Tally(readings)
   known.each_owner(narrowest_search(known, readings), (turtle, tags) => {
     found = match_turtle(readings, tags) else return
+    tally.add_turtle(tags, found.fits)
     candidates.push(Candidate {
       turtle,
       confusions: found.confusions,
@@ -91,5 +103,5 @@ pub fn find(known: Index, readings: Readings) -> List<Candidate> {
   })
 
   rank(edit candidates)
-  candidates
+  Findings { candidates, check: tally.best_check() }
 }

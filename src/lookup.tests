@@ -2,7 +2,7 @@ import ./model
 import ./register
 
 fn listed(known: Index, texts: [Text]) -> List<model.Listed> {
-  find(known, texts.map(text => reading.parse(text))).map(candidate => model.Listed {
+  find(known, texts.map(text => reading.parse(text))).candidates.map(candidate => model.Listed {
     name: known.name(candidate.turtle),
     confusions: candidate.confusions,
     date: known.last_nested(candidate.turtle).map(date => "{date}") else "",
@@ -55,4 +55,86 @@ test "any register lists the turtles that the model does" (
   if second is some(tokens) { texts.push(model.reading_text(tokens)) }
   file = index_file(rows)
   expect listed(index.open(file), texts) == model.list(rows, texts)
+}
+
+// Holds the suggestion against the model, by trying every answer at every place of every reading.
+fn expect_best_check(known: Index, rows: [model.Row], texts: [Text]) {
+  readings = texts.map(text => reading.parse(text))
+  findings = find(known, readings)
+  listed_now = findings.candidates.size
+  var fewest_at_worst = listed_now, can_learn = false
+  for which, text in texts {
+    for place in model.places(text.cut(',').0, rows.map(row => row.tag.size).max() else 0) {
+      left = model.left_after(rows, texts, which, place)
+      fewest_at_worst = min(fewest_at_worst, left.map(((_, count)) => count).max() else 0)
+      can_learn = can_learn or left.size > 1
+    }
+  }
+
+  expect (findings.check is not none) == (listed_now > 1 and can_learn)
+  check = findings.check else return
+  expect check.worst_case() == fewest_at_worst
+  expect check.outcomes.map(
+    each_one => (reading.outcome_code(each_one.outcome), Int(each_one.turtles))
+  ) == model.left_after(rows, texts, check.reading, readings[check.reading].place_code(check.place))
+}
+
+test "no character beats the suggestion for a short reading" {
+  rows = crowded_beach()
+  file = index_file(rows)
+  known = index.open(file)
+  for text in model.all_texts("8?*", 3) + ["*3?*", "*?3*", "*3*B*", "8*,2=3", "*8*,1:2=none"] {
+    expect_best_check(known, rows, [text])
+  }
+}
+
+test "no character beats the suggestion for two readings" {
+  rows = crowded_beach()
+  file = index_file(rows)
+  expect_best_check(index.open(file), rows, [
+    each("*", "3*", "B*3", "*B*", "?3"),
+    each("*", "3*", "*3?*", "??B"),
+  ])
+}
+
+test "no character beats the suggestion in any register" (
+  drawn: List<model.SmallRow>,
+  first: model.SmallReading,
+  second: model.SmallReading?,
+) {
+  rows = model.rows_of(drawn)
+  var texts: List<Text> = [model.reading_text(first)]
+  if second is some(tokens) { texts.push(model.reading_text(tokens)) }
+  file = index_file(rows)
+  expect_best_check(index.open(file), rows, texts)
+}
+
+// A patrol holds a turtle, reads nothing at first, and truthfully answers each suggestion.
+test "following the suggestions never loses the turtle, and ends with her tags alone" {
+  rows = crowded_beach()
+  file = index_file(rows)
+  known = index.open(file)
+  reads_both = each(true, false)
+  for row in rows {
+    var tags: List<Text> = [row.tag]
+    if reads_both
+        and rows.first_where(other => other.name == row.name and other.tag != row.tag)
+          is some(other) {
+      tags.push(other.tag)
+    }
+
+    var texts = List<Text>.filled(tags.size, "*")
+    loop {
+      readings = texts.map(text => reading.parse(text))
+      check = find(known, readings).check else break
+      place = readings[check.reading].place_code(check.place)
+      texts[check.reading] += ",{place}={model.look_from_an_end(tags[check.reading], place)}"
+      left = listed(known, texts)
+      expect left.size <= check.worst_case() and left.any(turtle => turtle.name == row.name)
+    }
+
+    for turtle in listed(known, texts) {
+      expect tags.all(tag => rows.any(other => other.name == turtle.name and other.tag == tag))
+    }
+  }
 }

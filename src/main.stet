@@ -65,7 +65,7 @@ fn parse_reading(text: Str) -> Reading {
 // Returns whether any turtle fits.
 fn print_lookup(file: [u8], readings: lookup.Readings) -> Bool {
   known = index.open(file)
-  candidates = lookup.find(known, readings)
+  candidates = lookup.find(known, readings).candidates
   io.with_stdout(add => report.write_candidates(known, candidates, add))
   not candidates.is_empty()
 }

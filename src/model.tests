@@ -82,6 +82,10 @@ fn look(pattern: Str, overlay: Overlay, tag: Str, place: Str) -> Text {
   if 0 <= position < tag.size { tag[position..position + 1] } else { "none" }
 }
 
+pub fn look_from_an_end(tag: Str, place: Str) -> Text {
+  look("*", Overlay { positions: [0], confusions: 0 }, tag, place)
+}
+
 // Where each part of the pattern that has a gap on both sides begins.
 pub fn middle_starts(pattern: Str) -> List<Int> {
   List
@@ -178,4 +182,17 @@ pub fn list(rows: [Row], readings: [Text]) -> List<Listed> {
 
   listed.sort_with((a, b) => (a.confusions, b.date, a.name) < (b.confusions, a.date, b.name))
   listed
+}
+
+// How many turtles are listed after each answer at this place, where any are.
+pub fn left_after(rows: [Row], readings: [Text], which: Int, place: Str) -> List<(Text, Int)> {
+  var left = List<(Text, Int)>()
+  for outcome in outcomes {
+    var answered = copy readings
+    answered[which] += ",{place}={outcome}"
+    count = list(rows, answered).size
+    if count > 0 { left.push((outcome, count)) }
+  }
+
+  left
 }

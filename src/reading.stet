@@ -83,6 +83,17 @@ fn parse_pattern(text: Str) -> Reading {
 // A character of the tag, found by its offset from the first mark of a piece.
 pub data Place { piece: Size, offset: Int }
 
+// Writes a place as `parse_place` reads it.
+pub fn Reading.place_code(self, place: Place) -> Text {
+  if place.piece == 0 { return "{place.offset + 1}" }
+  if place.piece == @pieces.size - 1 { return "{place.offset - @pieces[place.piece].marks.size}" }
+  "{place.piece}:{if place.offset >= 0 { place.offset + 1 } else { place.offset }}"
+}
+
+pub fn outcome_code(outcome: Outcome) -> Text {
+  if outcome is some(symbol) { alphabet.spell([symbol]) } else { "none" }
+}
+
 fn Reading.add_answer(edit self, text: Str) {
   (code, some(shown)) = text.cut('=') else fail Problem.bad_answer
   place = @parse_place(code) else fail Problem.bad_answer
@@ -144,4 +155,30 @@ pub fn Reading.confusions(self, tag: [Symbol]) -> Size? {
 
 fn lesser(a: Size?, b: Size?) -> Size? {
   if a is some(x) and b is some(y) { min(x, y) } else { a else b }
+}
+
+// Visits each piece's number with every position at which it begins in some fit of the whole
+// reading, from the last piece to the first.
+pub fn Reading.each_placement(self, tag: [Symbol], visit: fn(Int, Int)) {
+  // A piece can be wherever it fits between the earliest end of the pieces before it and the latest
+  // start of those after it.
+  var earliest = List<Int>(), free_from = 0
+  for index, piece in @pieces {
+    (first, last) = @starts(index, tag.size)
+    var start = max(first, free_from)
+    while start <= last and piece.confusions_at(tag, start) is none { start += 1 }
+    if start > last { return }
+    earliest.push(start)
+    free_from = start + piece.marks.size
+  }
+
+  var free_to = tag.size
+  for index, piece in reverse @pieces {
+    last = min(@starts(index, tag.size).1, free_to - piece.marks.size)
+    for start in earliest[index]..=last {
+      if piece.confusions_at(tag, start) is none { continue }
+      visit(index, start)
+      free_to = start
+    }
+  }
 }
