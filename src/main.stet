@@ -63,18 +63,25 @@ fn parse_reading(text: Str) -> Reading {
 }
 
 // Returns whether any turtle fits.
-fn print_lookup(file: [u8], readings: lookup.Readings) -> Bool {
+fn print_lookup(file: [u8], readings: lookup.Readings, typed: [Text]) -> Bool {
   known = index.open(file)
-  candidates = lookup.find(known, readings).candidates
-  io.with_stdout(add => report.write_candidates(known, candidates, add))
-  not candidates.is_empty()
+  findings = lookup.find(known, readings)
+
+  // The advice comes last, so that a long list doesn't push it off a small screen.
+  io.with_stdout(add => {
+    report.write_candidates(known, findings.candidates, add)
+    add(report.advice(findings, readings, typed))
+  })
+
+  not findings.candidates.is_empty()
 }
 
 fn find(index_file: cli.File, first: Str, second: Str?) -> Bool {
-  var readings: List<Reading> = [parse_reading(first)]
-  if second is some(text) { readings.push(parse_reading(text)) }
+  var typed: List<Text> = [first]
+  if second is some(text) { typed.push(text) }
+  readings = typed.map(text => parse_reading(text))
 
-  print_lookup(io.read(index_file.path()), readings) catch e {
+  print_lookup(io.read(index_file.path()), readings, typed) catch e {
     problem = match e {
       index.Foreign(:not_an_index) => "isn't a tag index"
       index.Foreign(:other_version) =>

@@ -82,6 +82,10 @@ test "a gap in the middle lists exact fits first, each with her date" with scena
       With 1 confused character:
         Pebble, last nested 2026-08-20: KA241B
       4 turtles fit.
+
+      Check the 3rd character from the start of the tag.
+      It should be 2, 3 or 5, and leaves at most 2 turtles.
+      If it's 2, look up 'KA*18,3=2'
       """)
   })
 }
@@ -116,5 +120,55 @@ test "a bad reading or index is an error, and not an unknown turtle" with scenar
     write_file("half.idx", whole[..70])
     expect run_command("find half.idx KA*")
       == refused("half.idx is damaged, so copy it or index the register again")
+  })
+}
+
+test "an answer leads to the next check, which may be a confused character" with scenarios {
+  on_the_beach(() => {
+    expect run_command("find beach.idx KA*18,3=2").stdout.ends_with("""
+      2 turtles fit.
+
+      Check the 1st character from the end of the tag.
+      It should be 8 or B, and leaves at most 1 turtle.
+      If it's 8, look up 'KA*18,3=2,-1=8'
+
+      """)
+    expect run_command("find beach.idx KA*18,3=2,-1=8") == printed("""
+      Exact:
+        Luna, last nested 2026-07-14: KA2418 (also KA2419)
+      1 turtle fits.
+      """)
+  })
+}
+
+// The lines after the list, for a register with these rows.
+fn advice_for(rows: Str, readings: Str) -> List<Text> {
+  write_file("other.csv", "turtle,tag,last_nested\n{rows.replace(" ", ",\n")},")
+  expect run_command("index other.csv other.idx").exit_code == 0
+  advice = run_command("find other.idx {readings}").stdout.cut_text("\n\n").1 else ""
+  advice.lines().map(line => "{line}")
+}
+
+test "the advice names the tag, and says when it can't promise much" with scenarios {
+  on_the_beach(() => {
+    expect advice_for("A,K1 A,W4 B,K1 B,W49", "K1 W*") == [
+      "Check the 3rd character from the start of the second tag.",
+      "It should be 9 or none, and leaves at most 1 turtle.",
+      "If it's 9, look up 'K1' 'W*,3=9'",
+    ]
+    expect advice_for("A,K4 A,K9 B,K4", "K?")[1]
+      == "It should be 4 or 9, and may leave them all, as may any other character."
+    expect advice_for("A,K4 B,K4", "K?") == ["They have the same tag, so try the other flipper."]
+    expect advice_for("A,K4 A,W4 B,K4 B,W4", "K? W?") == ["They have the same tags."]
+  })
+}
+
+test "with both ends worn, the advice counts from what was read" with scenarios {
+  on_the_beach(() => {
+    expect advice_for("A,K4A9 B,4N9KK C,KK4W9K", "*4?9*") == [
+      "Check the 2nd character of 4?9 on the tag.",
+      "It should be A, N or W, and leaves at most 1 turtle.",
+      "If it's A, look up '*4?9*,1:2=A'",
+    ]
   })
 }

@@ -1,6 +1,8 @@
 // Words the result of a lookup.
+import ./alphabet
 import ./index { Index }
-import ./lookup { Candidate }
+import ./lookup { Candidate, Findings }
+import ./reading { Mark, Place, Reading }
 
 // Passes the list to `add` a line at a time, since it may be long.
 pub fn write_candidates<E>(known: Index, candidates: [Candidate], add: fn([u8]) fails E) {
@@ -27,4 +29,69 @@ fn heading(confusions: Int) -> Text {
 fn nesting(known: Index, candidate: Candidate) -> Text {
   date = known.last_nested(candidate.turtle) else return "no nesting on record"
   "last nested {date}"
+}
+
+// Says what to check next, and how to give the answer. `typed` has the readings as they were typed.
+pub fn advice(findings: Findings, readings: [Reading], typed: [Text]) -> Text {
+  if findings.candidates.size < 2 { return "" }
+  check = findings.check else {
+    return "\nThey have the same {if readings.size == 1 { "tag, so try the other flipper" } else { "tags" }}.\n"
+  }
+
+  target = readings[check.reading]
+  tag = if readings.size == 1 {
+    "the tag"
+  } else if check.reading == 0 {
+    "the first tag"
+  } else {
+    "the second tag"
+  }
+
+  codes = check.outcomes.map(remainder => reading.outcome_code(remainder.outcome))
+  choices = "{codes[..codes.size - 1].join(", ")} or {codes[codes.size - 1]}"
+  promise = if check.worst_case() < findings.candidates.size {
+    "leaves at most {check.worst_case().with_noun("turtle", "turtles")}"
+  } else {
+    "may leave them all, as may any other character"
+  }
+
+  var answered = copy typed
+  answered[check.reading] += ",{target.place_code(check.place)}={codes[0]}"
+  """
+
+    Check {describe_place(target, check.place, tag)}.
+    It should be {choices}, and {promise}.
+    If it's {codes[0]}, look up {answered.map(text => "'{text}'").join(" ")}
+
+    """
+}
+
+fn describe_place(target: Reading, place: Place, tag: Str) -> Text {
+  marks = target.pieces[place.piece].marks
+  offset = place.offset
+  if place.piece == 0 { return "{nth(offset + 1)} from the start of {tag}" }
+  if place.piece == target.pieces.size - 1 {
+    return "{nth(marks.size - offset)} from the end of {tag}"
+  }
+
+  // The same piece may have been read twice.
+  is_repeated = target.pieces.count(piece => piece.marks == marks) > 1
+  piece = spell_marks(marks) + if is_repeated { " (after gap {place.piece})" } else { "" }
+  if offset < 0 { return "{nth(-offset)} before {piece} on {tag}" }
+  if offset < marks.size { return "{nth(offset + 1)} of {piece} on {tag}" }
+  "{nth(offset + 1 - marks.size)} after {piece} on {tag}"
+}
+
+fn spell_marks(marks: [Mark]) -> Text {
+  marks.map(mark => if mark is :seen(symbol) { alphabet.spell([symbol]) } else { "?" }).join("")
+}
+
+fn nth(n: Int) -> Text { "the {n}{ordinal_ending(n % 100, n % 10)} character" }
+
+table ordinal_ending(last_two_digits: Int, last_digit: Int) -> Str {
+  11..=13 | _ => "th"
+  _       | 1 => "st"
+  _       | 2 => "nd"
+  _       | 3 => "rd"
+  _       | _ => "th"
 }

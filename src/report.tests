@@ -1,0 +1,21 @@
+// Words the place that an answer with this code is about.
+fn worded(pattern: Str, code: Str) -> Text {
+  target = reading.parse("{pattern},{code}=A")
+  piece = target.pieces.find_where(each_piece => not each_piece.answers.is_empty())
+    else panic("it has one")
+  place = Place { piece, offset: target.pieces[piece].answers[0].offset }
+  expect target.place_code(place) == code
+  describe_place(target, place, "it")
+}
+
+test "a place's words and its code mean the same character" {
+  expect worded("KA*4?9*18", "1") == "the 1st character from the start of it"
+  expect worded("KA?", "3") == "the 3rd character from the start of it"
+  expect worded("KA*4?9*18", "-1") == "the 1st character from the end of it"
+  expect worded("KA*4?9*18", "-12") == "the 12th character from the end of it"
+  expect worded("KA*4?9*18", "1:-1") == "the 1st character before 4?9 on it"
+  expect worded("KA*4?9*18", "1:1") == "the 1st character of 4?9 on it"
+  expect worded("KA*4?9*18", "1:3") == "the 3rd character of 4?9 on it"
+  expect worded("KA*4?9*18", "1:4") == "the 1st character after 4?9 on it"
+  expect worded("*4*4*", "2:23") == "the 22nd character after 4 (after gap 2) on it"
+}
