@@ -46,6 +46,11 @@ pub inline fn RankedBits.bit_and_rank(self, position: Size) -> (Int, Int) {
   (Int((bits >> (position % 64)) & 1), before + below.count_ones())
 }
 
+pub inline fn RankedBits.prefetch(self, position: Size) {
+  @bytes.prefetch(position / 8)
+  @ones_before_word.prefetch(position / 64)
+}
+
 pub fn RankedBits.rank(self, position: Size) -> Int { @bit_and_rank(position).1 }
 
 // All ones is the hardest case for the u16 counts.

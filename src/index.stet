@@ -16,7 +16,7 @@ import ./alphabet { Symbol, SymbolSet, Tag }
 import ./damage { Damaged }
 import ./names
 import ./packed
-import ./permuterm { Rows }
+import ./permuterm { Rows, batch_size }
 import ./register { Turtle }
 
 pub const signature = "FLIPPER"
@@ -97,33 +97,56 @@ pub fn Index.recency(self, turtle: Size) -> packed.Number { @date_codes.at(turtl
 
 pub fn Index.search(self, prefix: [SymbolSet]) -> List<Rows> { @tags.search(prefix) }
 
-// Visits each turtle that has a tag among these rows, just once and in order of number, with all of
-// her tags.
-pub fn Index.each_owner<E>(self, found: [Rows], visit: fn(Size, [Tag]) fails E) {
-  var turtles = BitSet.new()
+fn Index.owners_of(self, found: [Rows]) -> BitSet {
+  var turtles = BitSet.new(), batch = List<Size>()
   for rows in found {
     for row in rows.start..rows.end {
-      turtle = @owners.at(@tags.tag_number(row))
-      if turtle >= @names.size { fail Damaged {} }
-      turtles.add(turtle)
+      batch.push(row)
+      if batch.size == batch_size { @add_owners(replace(edit batch, []), edit turtles) }
     }
   }
 
-  // One pass over the owners costs about as much as the checksum did, and saves storing a second
-  // table from turtles to tags.
-  var owned = List<(Size, Size)>()
-  for number in 0..@owners.size {
+  @add_owners(batch, edit turtles)
+  turtles
+}
+
+fn Index.add_owners(self, rows: [Size], edit turtles: BitSet) {
+  for number in @tags.tag_numbers(rows) {
     turtle = @owners.at(number)
-    if turtles.has(turtle) { owned.push((turtle, number)) }
+    if turtle >= @names.size { fail Damaged {} }
+    turtles.add(turtle)
+  }
+}
+
+data Ownership { turtle: Size, tag_number: Size }
+
+// One pass over the owners costs about as much as the checksum did, and saves storing a second
+// table from turtles to tags.
+fn Index.tags_owned_by(self, turtles: BitSet) -> List<Ownership> {
+  var owned = List<Ownership>()
+  for tag_number in 0..@owners.size {
+    turtle = @owners.at(tag_number)
+    if turtles.has(turtle) { owned.push(Ownership { turtle, tag_number }) }
   }
 
-  owned.sort_by_int(((turtle, _)) => turtle)
-  var tags = List<Tag>()
-  for i, (turtle, number) in owned {
-    tags.push(@tags.tag(number))
-    if i + 1 == owned.size or owned[i + 1].0 != turtle {
-      visit(turtle, tags)
-      tags.clear()
+  owned.sort_by_int(ownership => ownership.turtle)
+  owned
+}
+
+// Visits each turtle that has a tag among these rows, just once and in order of number, with all of
+// her tags.
+pub fn Index.each_owner<E>(self, found: [Rows], visit: fn(Size, [Tag]) fails E) {
+  owned = @tags_owned_by(@owners_of(found))
+  var hers = List<Tag>(), done = 0
+  for batch in owned.chunks(batch_size) {
+    for tag in take @tags.tags(batch.map(ownership => ownership.tag_number)) {
+      turtle = owned[done].turtle
+      hers.push(tag)
+      done += 1
+      if done == owned.size or owned[done].turtle != turtle {
+        visit(turtle, hers)
+        hers.clear()
+      }
     }
   }
 }

@@ -17,7 +17,7 @@ test "each tag keeps its owner" {
   index = open(file)
   owned = List.filled_by(
     index.owners.size,
-    n => "{alphabet.spell(index.tags.tag(n))} {index.name(index.owners.at(n))}",
+    n => "{alphabet.spell(index.tags.tags([n])[0])} {index.name(index.owners.at(n))}",
   )
   expect owned == ["B7 Ada", "KA18 Coral", "KA18 Luna", "KA19 Luna"]
 }
@@ -64,4 +64,14 @@ test "a search leads to each owner once, with all of her tags" {
   expect owners_of("A1") == ["Coral KA18", "Luna KA18+KA19"]
   expect owners_of("") == ["Ada B7", "Coral KA18", "Luna KA18+KA19"]
   expect owners_of("7$K") == []
+}
+
+test "a turtle's tags stay together across batches" {
+  rows = List.filled_by(3 * batch_size, i => "T{i % 100},K{i},\n").join("")
+  turtles = register.parse("turtle,tag,last_nested\n{rows}")
+  file = build(turtles)
+  index = open(file)
+  var found = List<List<Tag>>()
+  index.each_owner(index.search([]), (_, tags) => found.push(copy tags))
+  expect found == turtles.map(turtle => turtle.tags)
 }

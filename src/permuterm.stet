@@ -79,36 +79,56 @@ pub fn Permuterm.search(self, prefix: [SymbolSet]) -> List<Rows> {
   found
 }
 
-// Returns the row's last symbol, and the row that results from moving it to the front.
-fn Permuterm.rotate(self, row: Size) -> (Symbol, Size) {
-  (symbol, rank) = @last_column.symbol_and_rank(row)
-  (symbol, @first_row[symbol] + rank)
+// The next two functions take many rows at once, which is several times faster than one by one
+// (see `Sequence.each_symbol_at`). This many keep the memory busy, and still fit in the cache.
+pub const batch_size = 256
+
+// Rotates each row right, again and again, for as long as `go_on` returns true. That's given the
+// row's index in `rows`, the symbol that has just moved to the front, and the row that results.
+inline fn Permuterm.rotate_while(self, rows: [Size], go_on: fn(Size, Symbol, Size) -> Bool) {
+  var lanes = List<Size>.filled_by(rows.size, lane => lane), current = copy rows
+  var next_lanes = List<Size>(), next_rows = List<Size>()
+  while not current.is_empty() {
+    @last_column.each_symbol_at(current, (i, symbol, rank) => {
+      row = @first_row[symbol] + rank
+      if go_on(lanes[i], symbol, row) {
+        next_lanes.push(lanes[i])
+        next_rows.push(row)
+      }
+    })
+
+    swap(edit lanes, edit next_lanes)
+    swap(edit current, edit next_rows)
+    next_lanes.clear()
+    next_rows.clear()
+  }
 }
 
-// Returns the number of the tag that this row is a rotation of.
-pub fn Permuterm.tag_number(self, row: Size) -> Size {
-  var current = row
-  while current >= @tag_count() {
-    current = @rotate(current).1
+// Returns, for each row, the number of the tag that it's a rotation of.
+pub fn Permuterm.tag_numbers(self, rows: [Size]) -> List<Size> {
+  // A search for the start of a tag finds rows that begin with $, which are their own numbers.
+  var numbers = copy rows
+  if rows.all(row => row < @tag_count()) { return numbers }
 
-    // Rotating permutes the rows, so even in a forged index the walk comes back round.
-    if current == row { fail Damaged {} }
-  }
+  // Rotating permutes the rows, so even in a forged index each walk comes back round.
+  @rotate_while(rows, (lane, symbol, row) => {
+    numbers[lane] = row
+    symbol != separator and row != rows[lane]
+  })
 
-  current
+  if numbers.any(number => number >= @tag_count()) { fail Damaged {} }
+  numbers
 }
 
-pub fn Permuterm.tag(self, number: Size) -> Tag {
-  require number < @tag_count()
+pub fn Permuterm.tags(self, numbers: [Size]) -> List<Tag> {
+  require numbers.all(number => number < @tag_count())
 
-  var tag = Tag(), row = number
-  loop {
-    (symbol, next) = @rotate(row)
-    if symbol == separator { break }
-    tag.push(symbol)
-    row = next
-  }
+  var tags = List.filled(numbers.size, Tag())
+  @rotate_while(numbers, (lane, symbol, _) => {
+    if symbol != separator { tags[lane].push(symbol) }
+    symbol != separator
+  })
 
-  tag.reverse()
-  tag
+  for edit tag in tags { tag.reverse() }
+  tags
 }

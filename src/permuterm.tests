@@ -32,8 +32,10 @@ test "every row leads to its tag, and every tag is spelled" (drawn: List<model.S
   var input = cursor.new(bytes)
   index = read(edit input)
   expect index.tag_count() == tags.size
-  for number, tag in tags { expect alphabet.spell(index.tag(number)) == tag }
-  for row, (_, number) in plain_table(tags) { expect index.tag_number(row) == number }
+  expect index.tags(List.filled_by(tags.size, n => n)).map(tag => alphabet.spell(tag)) == tags
+  numbers = plain_table(tags).map(((_, number)) => number)
+  expect index.tag_numbers(List.filled_by(numbers.size, row => row)).map(n => Int(n)) == numbers
+  for row, number in numbers { expect index.tag_numbers([row])[0] == number }
 }
 
 test "a search finds just the rows that begin with the prefix" {
@@ -70,5 +72,5 @@ test "a row that belongs to no tag is reported, and doesn't hang" {
   var bytes = List<u8>()
   wavelet.write(symbols("$A"), edit bytes)
   var input = cursor.new(bytes)
-  expect read(edit input).tag_number(1) fails Damaged {}
+  expect read(edit input).tag_numbers([1]) fails Damaged {}
 }

@@ -101,18 +101,42 @@ pub fn Sequence.size(self) -> Size { @nodes[root].size }
 
 pub fn Sequence.count(self, symbol: Symbol) -> Size { @nodes[symbol].size }
 
-// Returns the symbol at this position, and how many times it occurs before there.
-pub fn Sequence.symbol_and_rank(self, position: Size) -> (Symbol, Size) {
-  var id: NodeId = root, at = position
-  while id >= symbol_count {
-    branch = @nodes[id]
-    (bit, rank) = @ranked.bit_and_rank(branch.first_bit + at)
-    ones = rank - branch.ones_before
-    at = if bit == 1 { ones } else { at - ones }
-    id = branch.children[bit]
+// A position's way down the tree. `lane` says which of the caller's positions it is.
+data Descent { lane: Size, node: NodeId, at: Size }
+
+// For each position, in no fixed order, visits its index in `positions`, the symbol there, and how
+// many times that symbol occurs before it.
+//
+// Each step down is a cache miss that the next step depends on. So all the positions go down
+// together, a level at a time, and their misses overlap.
+pub inline fn Sequence.each_symbol_at(self, positions: [Size], visit: fn(Size, Symbol, Size)) {
+  var descents =
+    List.filled_by(positions.size, lane => Descent { lane, node: root, at: positions[lane] })
+  for position in positions { @ranked.prefetch(@nodes[root].first_bit + position) }
+
+  var unfinished = descents.size
+  while unfinished > 0 {
+    // Those that reach a leaf are swapped to the back, without a branch that would be mispredicted.
+    var kept = 0
+    for i in 0..unfinished {
+      next = @step_down(descents[i])
+      @ranked.prefetch(@nodes[next.node].first_bit + next.at)
+      descents[i] = descents[kept]
+      descents[kept] = next
+      kept += Int(next.node >= symbol_count)
+    }
+
+    unfinished = kept
   }
 
-  (u8(id), at)
+  for done in descents { visit(done.lane, u8(done.node), done.at) }
+}
+
+inline fn Sequence.step_down(self, descent: Descent) -> Descent {
+  branch = @nodes[descent.node]
+  (bit, rank) = @ranked.bit_and_rank(branch.first_bit + descent.at)
+  ones = rank - branch.ones_before
+  Descent { lane: descent.lane, node: branch.children[bit], at: [descent.at - ones, ones][bit] }
 }
 
 // Visits each wanted symbol that occurs in start..end, with how many times it occurs before `start`

@@ -13,9 +13,13 @@ test "each symbol reads back, with its rank" (symbols: List<Symbol>) {
   var input = cursor.new(bytes)
   sequence = read(edit input)
   expect input.is_at_end() and sequence.size() == symbols.size
-  for position, symbol in symbols {
-    expect sequence.symbol_and_rank(position) == (symbol, plain_rank(symbols, symbol, position))
-  }
+  var found = List<(Int, Symbol, Int)>()
+  sequence.each_symbol_at(
+    List.filled_by(symbols.size, i => i),
+    (lane, symbol, rank) => found.push((lane, symbol, rank)),
+  )
+  expect found.sorted()
+    == List.filled_by(symbols.size, i => (i, symbols[i], plain_rank(symbols, symbols[i], i)))
 }
 
 test "a range gives just the wanted symbols in it" (
