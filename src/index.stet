@@ -1,6 +1,6 @@
 // The index file, which holds all that a lookup needs and is searched without being unpacked.
 //
-//   8 bytes         "FLIPPER" and the format's version
+//   8 bytes         the signature and the format's version
 //   permuterm       the tags, which are numbered in sorted order
 //   packed numbers  for each tag, the number of its turtle
 //   names           the turtles, which are numbered in order of name
@@ -19,7 +19,8 @@ import ./packed
 import ./permuterm { Rows, batch_size }
 import ./register { Turtle }
 
-pub const signature = "FLIPPER"
+// No text begins with 0x89, so a register is never taken for an index, whatever its first column.
+pub const signature: List<u8> = concat([[0x89], "TAGIDX"])
 const version: u8 = 1
 
 pub fn build(turtles: [Turtle]) -> List<u8> {

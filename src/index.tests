@@ -40,7 +40,7 @@ test "any flipped bit or lost ending is refused" {
 }
 
 test "other files are told apart from damaged ones" {
-  expect open(each("", "FLIP", sample)) fails Foreign.not_an_index
+  expect open(each("", "TAGIDX", sample)) fails Foreign.not_an_index
 
   var newer = concat([signature, [version + 1]])
   newer.put_le32(crc.crc32(0, newer))

@@ -37,7 +37,7 @@ fn read_register(file: cli.File) -> List<register.Turtle> {
 fn may_replace(file: cli.File) -> Bool {
   existing = io.open(file.path()) catch io.Error { reason: :missing, .. } { return true }
   start = existing.read_exact(0, index.signature.size) else return existing.size() == 0
-  start == index.signature.bytes
+  start == index.signature
 }
 
 fn make_index(register_file: cli.File, index_file: cli.File) {

@@ -50,6 +50,10 @@ test "a register is never overwritten" with scenarios {
     expect run_command("index {each("beach.csv", "beach.idx")} beach.csv")
       == refused("beach.csv isn't a tag index, so it won't be replaced")
     expect read_file("beach.csv") == beach
+
+    write_file("sides.csv", "FLIPPER,TURTLE,TAG,LAST_NESTED\nleft,Luna,KA2418,")
+    expect run_command("index sides.csv sides.csv")
+      == refused("sides.csv isn't a tag index, so it won't be replaced")
   })
 }
 
