@@ -1,3 +1,5 @@
+import codec
+
 const sample =
   "turtle,tag,last_nested\nLuna,KA18,2026-07-14\nLuna,KA19,\nCoral,KA18,\nAda,B7,1969-12-31"
 
@@ -20,6 +22,16 @@ test "each tag keeps its owner" {
     n => "{alphabet.spell(index.tags.tags([n])[0])} {index.name(index.owners.at(n))}",
   )
   expect owned == ["B7 Ada", "KA18 Coral", "KA18 Luna", "KA19 Luna"]
+}
+
+// Handhelds keep their indexes. If this has to change, so does `version`.
+test "the format is as it was" {
+  expect codec.hex(sample_file())
+    == """
+      8954414749445801040003000000000001020103010000000000000000030000000000000000000000000000
+      0035c7f10ec7ff01000402a4000000000000000003010100000000000000001200034164610005436f72616c
+      00044c756e6101030f010000802a1400000000000000f527cc6f
+      """.replace("\n", "")
 }
 
 test "a register with no turtles has an index" {

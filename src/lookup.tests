@@ -1,3 +1,5 @@
+import crc
+import ./damage { Damaged }
 import ./model
 import ./register
 
@@ -137,4 +139,27 @@ test "following the suggestions never loses the turtle, and ends with her tags a
       expect tags.all(tag => rows.any(other => other.name == turtle.name and other.tag == tag))
     }
   }
+}
+
+test "a forged index with a good checksum is refused or searched, with no panic or hang" {
+  file = index_file(crowded_beach()[..12])
+  var searched = 0, refusals = 0
+  for position in index.signature.size + 1..file.size - 4 {
+    // The last two swap neighboring bits, which leaves the wavelet tree's counts right.
+    for flips in [u8(0x01), 0x10, 0x80, 0xff, 0x03, 0x0c] {
+      var forged = copy file[..file.size - 4]
+      forged[position] ^= flips
+      forged.put_le32(crc.crc32(0, forged))
+      for text in ["*", "*8*", "3?"] {
+        _ = listed(index.open(forged), [text]) catch Damaged(_) {
+          refusals += 1
+          continue
+        }
+
+        searched += 1
+      }
+    }
+  }
+
+  expect searched > 0 and refusals > 0
 }

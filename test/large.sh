@@ -1,0 +1,47 @@
+#!/bin/sh
+# Indexes 250,000 turtles with two tags each, or $TURTLES of them, and compares lookups with awk's.
+set -eu
+export LC_ALL=C
+
+awk -v turtles="${TURTLES:-250000}" 'BEGIN {
+  srand(1)
+  series_count = split("K KA KB QQA WB WE R T8 PPS X", series)
+  print "turtle,tag,last_nested"
+  for (i = 0; i < 2 * turtles; i++)
+    printf "CM-%07d,%s%05d,%d-07-%02d\n", i / 2, series[1 + int(rand() * series_count)],
+      rand() * 100000, 1990 + rand() * 36, 1 + rand() * 31
+}' > turtles.csv
+"$PROGRAM" index turtles.csv turtles.idx
+
+if [ $((3 * $(wc -c < turtles.idx))) -gt "$(wc -c < turtles.csv)" ]; then
+  echo "the index is more than a third of the register's size"
+  exit 1
+fi
+
+# Takes a regular expression for each reading, or else "" for the second, and then the readings.
+compare() {
+  awk -F, -v first="^$1\$" -v second="^$2\$" 'NR > 1 {
+    if ($2 ~ first && second == "^$") print $1
+    if ($1 == name && $2 != tag && (($2 ~ first && tag ~ second) || (tag ~ first && $2 ~ second)))
+      print $1
+    name = $1
+    tag = $2
+  }' turtles.csv | uniq > expected
+  shift 2
+
+  "$PROGRAM" find turtles.idx "$@" > out
+  sed -n 's/^  \([^,]*\),.*/\1/p' out | sort | cmp - expected
+  echo "$*: $(wc -l < expected) turtles"
+}
+
+compare 'KA.*[17I][38B]' '' 'KA*18'
+compare '.*4[2Z]9.*' '' '*429*'
+compare 'W..4.9.' '' 'W??4?9?'
+compare 'K.*4' '.*[5S]9' 'K*4' '*S9'
+compare '.*' '' '*'
+
+# The suggested answer leaves no more turtles than was promised.
+"$PROGRAM" find turtles.idx 'K*49' > out
+promised=$(sed -n 's/.*leaves at most \(.*\) turtles\./\1/p' out | tr -d ,)
+"$PROGRAM" find turtles.idx "$(sed -n "s/.*look up '\(.*\)'/\1/p" out)" > out
+[ "$(grep -c '^  ' out)" -le "$promised" ]
