@@ -33,16 +33,33 @@ pub data Piece { marks: List<Mark>, answers: List<Answer> = [] }
 fn Piece.confusions_at(self, tag: [Symbol], start: Int) -> Size? {
   require 0 <= start <= tag.size - @marks.size
 
-  if @answers.any(answer => tag.get(start + answer.offset) != answer.outcome) { return none }
+  // A piece that was read correctly is an exact fit, unless an answer rules it out, and no other
+  // is.
+  claim (result == 0) == (@is_read_correctly(tag, start) and not @contradicts_an_answer(tag, start))
+
+  if @contradicts_an_answer(tag, start) { return none }
 
   var confusions: Size = 0
   for i, mark in @marks {
-    :seen(symbol) = mark else continue
+    invariant (confusions == 0)
+      == every j in 0..i { @marks[j] == :blank or @marks[j] == :seen(tag[start + j]) }
+
+    if mark == :blank or mark == :seen(tag[start + i]) { continue }
     if not alphabet.has(mark.allowed(), tag[start + i]) { return none }
-    if symbol != tag[start + i] { confusions += 1 }
+    confusions += 1
   }
 
   confusions
+}
+
+fn Piece.contradicts_an_answer(self, tag: [Symbol], start: Int) -> Bool {
+  @answers.any(answer => tag.get(start + answer.offset) != answer.outcome)
+}
+
+spec fn Piece.is_read_correctly(self, tag: [Symbol], start: Int) -> Bool {
+  every i in 0..@marks.size {
+    @marks[i] is :blank or (@marks[i] is :seen(symbol) and tag.get(start + i) == symbol)
+  }
 }
 
 pub data Reading { pieces: List<Piece> } where pieces.size > 0
