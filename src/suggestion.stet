@@ -64,7 +64,7 @@ fn Column.outcomes(self, turtles: Size) -> List<Remainder> {
 // on that any tag has reached.
 data Ruler {
   first_offset: Int = 0,
-  columns: List<Column> = [],
+  columns: Deque<Column> = Deque(),
 
   // The offsets that are on the tag in every way that the current turtle fits, once she has one.
   common: (Int, Int)? = none,
@@ -73,12 +73,12 @@ data Ruler {
 // Counts a tag in which the piece begins at `start`.
 fn Ruler.add_placement(edit self, turtle: Size, tag: [Symbol], start: Int) {
   (low, high) = (-start, tag.size - start)
-  if low < @first_offset {
-    @columns = List.filled(@first_offset - low, Column {}) + @columns
-    @first_offset = low
+  while low < @first_offset {
+    @columns.push_front(Column {})
+    @first_offset -= 1
   }
 
-  @columns.grow_to(high - @first_offset, Column {})
+  while @first_offset + @columns.size < high { @columns.push_back(Column {}) }
   for position, symbol in tag {
     @columns[low + position - @first_offset].count(turtle, symbol)
   }
