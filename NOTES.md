@@ -9,6 +9,8 @@
   fit any of a turtle's tags.
 - **Can one number be on two tags?** On two turtles, yes, and both are listed. On one turtle it
   counts as one tag, since a register repeats a tag at each sighting.
+- **What if the other flipper's tag isn't in the register?** Then two readings don't list her, as the
+  spec says. If two readings find nothing, a patrol has to try each alone.
 
 ## Rules that must always hold
 1. No turtle whose tags fit my readings is left out, and none that doesn't fit is listed.
@@ -18,3 +20,18 @@
 5. No other character would leave me fewer turtles, at worst, than the one that I'm told to check.
 6. The date beside a turtle is the latest on which she's known to have nested.
 7. A damaged index is refused, and a failed rebuild leaves me the old one.
+
+## Other rules
+- Among turtles with equally many confusions, the latest to nest comes first, those with no date
+  come last, and ties are in order of name.
+- A turtle's confusions are the fewest of any way that she fits, added over both readings. An answer
+  rules turtles out, but doesn't turn a confused character into an exact one.
+- Among characters that are equally good at worst, the suggestion is the one that splits the turtles
+  most evenly, and then the one nearest to something that was read.
+- A character that's already certain is never suggested. One that may rule nobody out is suggested
+  only if all are like that, and the advice says so.
+- A space or a dash in a reading is refused, since it might have been meant as a blank.
+- Names are trimmed, and then compared exactly, so Luna and luna are two turtles.
+- A register's row with no tag only gives a date, and one with nothing in it is skipped. Any bad row
+  stops the indexing, and its line is reported. A date in the future is accepted.
+- `index` replaces only an index or an empty file.

@@ -11,7 +11,8 @@ import ./register
 import ./report
 
 // Identifies a turtle from a partly readable flipper tag. In a reading, write ? for one unreadable
-// character and * for a gap of any length, and put it in quotes: 'KA?4*8'.
+// character and * for a gap of any length, and put it in quotes: 'KA?4*8'. After a close
+// look at a character, add its place and what it is: 'KA?4*8,3=2'.
 type Command =
   | index(register: cli.File, index: cli.File)  // index a CSV file of turtle,tag,last_nested
   | find(index: cli.File, reading: Text, other_flipper: Text?)  // list the turtles that fit
