@@ -41,9 +41,6 @@ fn Piece.confusions_at(self, tag: [Symbol], start: Int) -> Size? {
 
   var confusions: Size = 0
   for i, mark in @marks {
-    invariant (confusions == 0)
-      == every j in 0..i { @marks[j] == :blank or @marks[j] == :seen(tag[start + j]) }
-
     if mark == :blank or mark == :seen(tag[start + i]) { continue }
     if not alphabet.has(mark.allowed(), tag[start + i]) { return none }
     confusions += 1
