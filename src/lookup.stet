@@ -1,6 +1,8 @@
 // Finds the turtles that fit the readings, puts them in order, and picks a character to check.
 //
 // The index only proposes turtles. Whether each one fits is decided from her tags, spelled out.
+part proofs/lookup
+
 import ./alphabet { Tag }
 import ./index { Index }
 import ./pairing { Fit }
@@ -11,10 +13,46 @@ import ./suggestion { Check, Tally }
 
 pub type Readings = List<Reading> where 1 <= it.size <= 2
 
+// A turtle with these tags fits the readings. Two readings have to fit two different tags.
+pub spec fn turtle_fits(readings: [Reading], tags: [Tag]) -> Bool {
+  match readings {
+    [only] => any tag in tags { only.fits(tag) }
+    [first, second] => any a in tags {
+      any b in tags { a != b and first.fits(a) and second.fits(b) }
+    }
+    else => false
+  }
+}
+
+// She fits with this many confused characters in all, and with no fewer.
+pub spec fn turtle_needs(readings: [Reading], tags: [Tag], total: Int) -> Bool {
+  fits_with(readings, tags, total)
+    and every fewer in 0..total { not fits_with(readings, tags, fewer) }
+}
+
+spec fn fits_with(readings: [Reading], tags: [Tag], total: Int) -> Bool {
+  match readings {
+    [only] => any tag in tags { only.needs(tag, total) }
+    [first, second] => any a in tags {
+      any b in tags {
+        a != b
+          and any share in 0..=total { first.needs(a, share) and second.needs(b, total - share) }
+      }
+    }
+    else => false
+  }
+}
+
 // `fits` has, for each reading, the tags that it could have been taken from.
 data Match { confusions: Int, fits: List<List<Fit>> }
 
 fn match_turtle(readings: Readings, tags: [Tag]) -> Match? {
+  spec are_different = alphabet.all_differ(tags)
+  claim if are_different { (result is not none) == turtle_fits(readings, tags) }
+  claim if are_different and result is some(found) {
+    turtle_needs(readings, tags, found.confusions)
+  }
+
   first = fits_of(readings[0], tags)
   best = try first.min_by(fit => fit.confusions)
   if readings.size == 1 { return Match { confusions: best.confusions, fits: [first] } }
@@ -27,8 +65,12 @@ fn match_turtle(readings: Readings, tags: [Tag]) -> Match? {
 }
 
 fn fits_of(reading: Reading, tags: [Tag]) -> List<Fit> {
+  claim lists_fits(result, reading, tags, tags.size)
+
   var fits = List<Fit>()
   for position, tag in tags {
+    invariant lists_fits(fits, reading, tags, position)
+
     if reading.confusions(tag) is some(confusions) { fits.push(Fit { tag: position, confusions }) }
   }
 

@@ -39,6 +39,10 @@ fn with_best_of(fits: [Fit], others: [Fit]) -> Int? {
 
 // Keeps the fits that leave some tag for the other reading.
 pub fn with_partner(fits: [Fit], others: [Fit]) -> List<Fit> {
+  claim every fit: Fit {
+    result.has(fit) == (fits.has(fit) and any other in others { other.tag != fit.tag })
+  }
+
   fits.filter(fit => others.any(other => other.tag != fit.tag))
 }
 

@@ -100,6 +100,7 @@ pub spec fn Reading.fits(self, tag: [Symbol]) -> Bool {
 
 // The tag fits with this many confused characters, and with no fewer.
 pub spec fn Reading.needs(self, tag: [Symbol], confusions: Int) -> Bool {
+  opaque
   (any layout: Layout {
     @fits_as(tag, layout) and @misread_count(tag, layout) == confusions
   })
@@ -109,6 +110,7 @@ pub spec fn Reading.needs(self, tag: [Symbol], confusions: Int) -> Bool {
 }
 
 pub spec fn Reading.fits_as(self, tag: [Symbol], layout: Layout) -> Bool {
+  opaque
   layout.starts.size == @pieces.size and @begins_as(tag, layout.starts)
 }
 

@@ -115,3 +115,8 @@ proof fn fewest_is_right(reading: Reading, tag: [Symbol]) {
     prove reading.fits_as(tag, best) and fewest == reading.misread_count(tag, best)
   }
 }
+
+pub proof fn needs_one_count(reading: Reading, tag: [Symbol], a: Int, b: Int) {
+  about reading.needs(tag, a), reading.needs(tag, b)
+  claim if reading.needs(tag, a) and reading.needs(tag, b) { a == b and reading.fits(tag) }
+}
