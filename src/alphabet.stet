@@ -15,6 +15,12 @@ pub spec fn all_differ(tags: [Tag]) -> Bool {
   }
 }
 
+pub spec fn in_order(tags: [Tag]) -> Bool {
+  every j in 0..tags.size {
+    every i in 0..=j { tags[i] <= tags[j] }
+  }
+}
+
 // Bit n is set if the symbol n is in the set.
 pub type SymbolSet = u64
 

@@ -6,6 +6,11 @@ import ./alphabet { Tag }
 // `last_nested` is none if she has never been seen to nest.
 pub data Turtle { name: Text, last_nested: time.Date? = none, tags: List<Tag> = [] }
 
+// No tag is there twice, and each has only letters and digits.
+pub spec fn Turtle.has_proper_tags(self) -> Bool {
+  alphabet.all_differ(@tags) and every tag in @tags { not tag.has(alphabet.separator) }
+}
+
 pub table Problem | message: Str {
   missing_column  | "the first row has to name the columns turtle, tag and last_nested"
   no_name         | "the turtle has no name"
@@ -18,6 +23,60 @@ pub data BadRow { line: Int, problem: Problem }
 
 // Returns the turtles in order of name, each with her different tags in order and her latest date.
 pub fn parse(text: Str) -> List<Turtle> {
+  claim if succeeds { result.all_distinct(turtle => turtle.name) }
+  claim if succeeds {
+    every turtle in result { turtle.has_proper_tags() }
+  }
+
+  claim if succeeds { has_every_row(result) }
+  claim if succeeds {
+    every turtle in result { is_from_her_rows(turtle) }
+  }
+
+  var turtles = merge_rows(text)
+  spec merged = turtles
+  for at, edit turtle in turtles {
+    invariant turtles.size == merged.size
+    invariant every i in 0..at { is_tidied(turtles[i], merged[i]) }
+    invariant every i in at..turtles.size { turtles[i] == merged[i] }
+
+    drop_repeats(edit turtle.tags)
+  }
+
+  turtles.sort_by(turtle => turtle.name[..])
+  turtles
+}
+
+// For each row that was read, the turtle of that name has its tag, and its date or a later one.
+spec fn has_every_row(turtles: [Turtle]) -> Bool {
+  every parse_row returned row {
+    any turtle in turtles { turtle.covers(row) }
+  }
+}
+
+spec fn Turtle.covers(self, row: Sighting) -> Bool {
+  @name == row.name
+    and (row.tag.is_empty() or @tags.has(row.tag))
+    and if row.nested is some(date) { @last_nested is some(latest) and date <= latest }
+}
+
+// Her date, and each of her tags, is from a row that has her name.
+spec fn is_from_her_rows(turtle: Turtle) -> Bool {
+  (any parse_row returned row { row.name == turtle.name and row.nested == turtle.last_nested })
+    and every tag in turtle.tags {
+      any parse_row returned row { row.name == turtle.name and row.tag == tag }
+    }
+}
+
+fn merge_rows(text: Str) -> List<Turtle> {
+  claim if succeeds { result.all_distinct(turtle => turtle.name) }
+  claim if succeeds { has_every_row(result) }
+  claim if succeeds {
+    every turtle in result { is_from_her_rows(turtle) }
+  }
+
+  claim every parse_row returned row { not row.tag.has(alphabet.separator) }
+
   var rows = csv.named_reader(text, ',')
   rows.rename_columns(name => name.trim().lower_ascii())
   [name_column, tag_column, date_column] = ["turtle", "tag", "last_nested"].filter_map(
@@ -26,6 +85,12 @@ pub fn parse(text: Str) -> List<Turtle> {
 
   var turtles = List<Turtle>(), positions = Map<Text, Size>()
   while rows.next() {
+    invariant every i, turtle in turtles { positions.get(turtle.name) == i }
+    invariant every name, i in positions { i < turtles.size and turtles[i].name == name }
+    invariant has_every_row(turtles)
+    invariant every turtle in turtles { is_from_her_rows(turtle) }
+    invariant every parse_row returned row { not row.tag.has(alphabet.separator) }
+
     if rows.row.all(cell => cell.is_blank()) { continue }  // Spreadsheets leave such rows.
     sighting = parse_row(
       rows.row[name_column],
@@ -42,13 +107,31 @@ pub fn parse(text: Str) -> List<Turtle> {
     if not sighting.tag.is_empty() { turtle.tags.push(sighting.tag) }
   }
 
-  for edit turtle in turtles {
-    turtle.tags.sort()
-    turtle.tags.dedup()
-  }
-
-  turtles.sort_by(turtle => turtle.name[..])
   turtles
+}
+
+fn drop_repeats(edit tags: List<Tag>) {
+  claim alphabet.all_differ(tags)
+  claim every tag in tags { (old tags).has(tag) }
+  claim every tag in old tags { tags.has(tag) }
+
+  tags.sort()
+  prove alphabet.in_order(tags)
+  tags.dedup()
+  prove alphabet.in_order(tags)
+  prove every j in 1..tags.size {
+    every i in 0..j { tags[i] != tags[j] }
+  } by {
+    prove tags[i] <= tags[j - 1] and tags[j - 1] <= tags[j] and tags[j - 1] != tags[j]
+  }
+}
+
+spec fn is_tidied(turtle: Turtle, was: Turtle) -> Bool {
+  turtle.name == was.name
+    and turtle.last_nested == was.last_nested
+    and alphabet.all_differ(turtle.tags)
+    and (every tag in turtle.tags { was.tags.has(tag) })
+    and every tag in was.tags { turtle.tags.has(tag) }
 }
 
 // The tag is empty if the row only records a nest.
@@ -62,6 +145,8 @@ fn parse_row(name: Str, tag: Str, date: Str) -> Sighting {
 
 // Registers differ in how they space a number, so KA-18 and KA 18 are both KA18.
 fn parse_tag(text: Str) -> Tag {
+  claim if succeeds { not result.has(alphabet.separator) }
+
   var tag = Tag()
   for byte in text.bytes {
     if byte is ' ' | '-' { continue }
