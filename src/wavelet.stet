@@ -6,6 +6,8 @@
 //
 //   37 varints  how often each symbol occurs, from which the tree's shape follows
 //   the rest    the bits of each branch in turn, padded as `bits.bytes_for` says
+part proofs/wavelet
+
 import cursor { Cursor }
 import leb128
 import ./alphabet { Symbol, SymbolSet, symbol_count }
@@ -30,15 +32,31 @@ type Tree = [Node; node_count]
 
 // Builds the Huffman tree. Changing how ties are broken would change the file format.
 fn shape(counts: [Size]) -> Tree {
+  proved require counts.size == symbol_count
+  claim is_tree(result)
+  claim every symbol, count in counts { result[symbol].size == count }
+
   var nodes = [Node {}; node_count], loose = List<NodeId>()
   for symbol, count in counts {
+    invariant loose.size == symbol and every i in 0..symbol { loose[i] == i }
+    invariant every i in 0..symbol { is_leaf(nodes, i) and nodes[i].size == counts[i] }
+
     nodes[symbol] = Node { symbols: alphabet.only(u8(symbol)), size: count }
     loose.push(symbol)
+    proof only_has_one(u8(symbol))
   }
 
+  proof leaves_are_a_forest(nodes, loose)
   var first_bit = 0, ones_before = 0
   for id in symbol_count..node_count {
+    invariant is_forest(nodes, id, loose)
+    invariant (first_bit, ones_before) == bits_before(nodes, id)
+    invariant every symbol, count in counts { nodes[symbol].size == count }
+
+    spec unsorted = loose
     loose.sort_by(node => (nodes[node].size, node))
+    proof order_is_ignored(nodes, id, unsorted, loose)
+    spec (nodes_before, loose_before) = (nodes, loose)
     left = loose.remove(0)
     right = loose.remove(0)
     size = nodes[left].size + nodes[right].size
@@ -47,6 +65,7 @@ fn shape(counts: [Size]) -> Tree {
     loose.push(id)
     first_bit += size
     ones_before += nodes[right].size
+    proof joining_keeps_a_forest(nodes_before, nodes, id, loose_before, loose)
   }
 
   nodes
