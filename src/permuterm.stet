@@ -66,21 +66,23 @@ pub data Rows { start: Size, end: Size }
 pub fn Permuterm.search(self, prefix: [SymbolSet]) -> List<Rows> {
   var found: List<Rows> = [Rows { start: 0, end: @last_column.size() }]
   for wanted in reverse prefix {
-    var extended = List<Rows>()
+    var ranks = List<wavelet.Ranks>()
     for rows in found {
-      @last_column.each_symbol_in(rows.start, rows.end, wanted, (symbol, low, high) => {
-        extended.push(Rows { start: @first_row[symbol] + low, end: @first_row[symbol] + high })
-      })
+      @last_column.add_symbols_in(rows.start, rows.end, wanted, edit ranks)
     }
 
-    found = extended
+    found = ranks.map(each_one => @rows_with(each_one))
   }
 
   found
 }
 
+fn Permuterm.rows_with(self, ranks: wavelet.Ranks) -> Rows {
+  Rows { start: @first_row[ranks.symbol] + ranks.low, end: @first_row[ranks.symbol] + ranks.high }
+}
+
 // The next two functions take many rows at once, which is several times faster than one by one
-// (see `Sequence.each_symbol_at`). This many keep the memory busy, and still fit in the cache.
+// (see `Sequence.symbols_at`). This many keep the memory busy, and still fit in the cache.
 pub const batch_size = 256
 
 // Rotates each row right, again and again, for as long as `go_on` returns true. That's given the
@@ -89,13 +91,13 @@ inline fn Permuterm.rotate_while(self, rows: [Size], go_on: fn(Size, Symbol, Siz
   var lanes = List<Size>.filled_by(rows.size, lane => lane), current = copy rows
   var next_lanes = List<Size>(), next_rows = List<Size>()
   while not current.is_empty() {
-    @last_column.each_symbol_at(current, (i, symbol, rank) => {
+    for i, (symbol, rank) in @last_column.symbols_at(current) {
       row = @first_row[symbol] + rank
       if go_on(lanes[i], symbol, row) {
         next_lanes.push(lanes[i])
         next_rows.push(row)
       }
-    })
+    }
 
     swap(edit lanes, edit next_lanes)
     swap(edit current, edit next_rows)

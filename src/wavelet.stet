@@ -6,10 +6,11 @@
 //
 //   37 varints  how often each symbol occurs, from which the tree's shape follows
 //   the rest    the bits of each branch in turn, padded as `bits.bytes_for` says
-part proofs/wavelet
+part proofs/wavelet, proofs/wavelet_search
 
 import cursor { Cursor }
 import leb128
+import cursor/low_bits { bit_at }
 import ./alphabet { Symbol, SymbolSet, symbol_count }
 import ./bits { RankedBits }
 import ./damage { Damaged }
@@ -95,6 +96,24 @@ pub fn write(sequence: [Symbol], edit out: List<u8>) {
 }
 
 pub type Sequence { nodes: Tree, ranked: RankedBits }
+  claim is_tree(@nodes)
+
+// The symbol at this position, and how many times it occurs before there.
+pub spec fn Sequence.at(self, position: Int) -> (Symbol, Int) { @leaf_below(root, position) }
+
+spec fn Sequence.leaf_below(self, id: NodeId, at: Int) -> (Symbol, Int) {
+  decreases id
+
+  if id < symbol_count { return (u8(id), at) }
+  prove is_branch(@nodes, id)
+  branch = @nodes[id]
+  ones = bits.ones_before(@ranked.bytes, branch.first_bit + at) - branch.ones_before
+  if bit_at(@ranked.bytes, branch.first_bit + at) == 1 {
+    @leaf_below(branch.children[1], ones)
+  } else {
+    @leaf_below(branch.children[0], at - ones)
+  }
+}
 
 // A sequence that this accepts has just the symbols that its counts say, whatever the bytes were.
 pub fn read(edit input: Cursor) -> Sequence {
@@ -123,51 +142,87 @@ pub fn Sequence.count(self, symbol: Symbol) -> Size { @nodes[symbol].size }
 // A position's way down the tree. `lane` says which of the caller's positions it is.
 data Descent { lane: Size, node: NodeId, at: Size }
 
-// For each position, in no fixed order, visits its index in `positions`, the symbol there, and how
-// many times that symbol occurs before it.
+// Returns the symbol at each position, and how many times it occurs before there.
 //
 // Each step down is a cache miss that the next step depends on. So all the positions go down
 // together, a level at a time, and their misses overlap.
-pub inline fn Sequence.each_symbol_at(self, positions: [Size], visit: fn(Size, Symbol, Size)) {
+pub fn Sequence.symbols_at(self, positions: [Size]) -> List<(Symbol, Size)> {
+  claim result.size == positions.size
+  claim every lane, position in positions { result[lane] == @at(position) }
+
   var descents =
     List.filled_by(positions.size, lane => Descent { lane, node: root, at: positions[lane] })
   for position in positions { @ranked.prefetch(@nodes[root].first_bit + position) }
 
+  prove every lane in 0..positions.size { descents[lane].lane == lane }
   var unfinished = descents.size
   while unfinished > 0 {
+    invariant are_on_their_way(self, positions, descents)
+    invariant unfinished <= descents.size
+      and every i in 0..unfinished { descents[i].node >= symbol_count }
+
     // Those that reach a leaf are swapped to the back, without a branch that would be mispredicted.
     var kept = 0
     for i in 0..unfinished {
+      invariant are_on_their_way(self, positions, descents) and 0 <= kept <= i
+      invariant every j in 0..unfinished { kept <= j < i or descents[j].node >= symbol_count }
+
+      spec before = descents
       next = @step_down(descents[i])
       @ranked.prefetch(@nodes[next.node].first_bit + next.at)
       descents[i] = descents[kept]
       descents[kept] = next
+      proof step_keeps_the_way(self, positions, before, descents, i, kept)
       kept += Int(next.node >= symbol_count)
     }
 
     unfinished = kept
   }
 
-  for done in descents { visit(done.lane, u8(done.node), done.at) }
+  var found = List<(Symbol, Size)>.filled(positions.size, (0, 0))
+  for i, done in descents {
+    invariant found.size == positions.size
+    invariant every j in 0..i { found[descents[j].lane] == @at(positions[descents[j].lane]) }
+
+    found[done.lane] = (u8(done.node), done.at)
+  }
+
+  found
 }
 
 inline fn Sequence.step_down(self, descent: Descent) -> Descent {
+  proved require descent.node >= symbol_count
+  claim @leaf_below(result.node, result.at) == @leaf_below(descent.node, descent.at)
+
   branch = @nodes[descent.node]
   (bit, rank) = @ranked.bit_and_rank(branch.first_bit + descent.at)
   ones = rank - branch.ones_before
   Descent { lane: descent.lane, node: branch.children[bit], at: [descent.at - ones, ones][bit] }
 }
 
-// Visits each wanted symbol that occurs in start..end, with how many times it occurs before `start`
-// and before `end`. A subtree with no such symbol costs nothing.
-pub fn Sequence.each_symbol_in(
+// A symbol, with how many times it occurs before the start of a range and before its end.
+pub data Ranks { symbol: Symbol, low: Size, high: Size }
+
+pub spec fn has_rank(found: [Ranks], entry: (Symbol, Int)) -> Bool {
+  any ranks in found {
+    ranks.symbol == entry.0 and ranks.low <= entry.1 < ranks.high
+  }
+}
+
+// Adds each wanted symbol that occurs in start..end. A subtree with no such symbol costs nothing.
+pub fn Sequence.add_symbols_in(
   self,
   start: Size,
   end: Size,
   wanted: SymbolSet,
-  visit: fn(Symbol, Size, Size),
+  edit found: List<Ranks>,
 ) {
-  @descend(root, start, end, wanted, visit)
+  claim (old found).is_prefix_of(found)
+  claim every position in start..end {
+    if alphabet.has(wanted, @at(position).0) { has_rank(found, @at(position)) }
+  }
+
+  @descend(root, start, end, wanted, edit found)
 }
 
 fn Sequence.descend(
@@ -176,17 +231,26 @@ fn Sequence.descend(
   start: Size,
   end: Size,
   wanted: SymbolSet,
-  visit: fn(Symbol, Size, Size),
+  edit found: List<Ranks>,
 ) {
+  claim (old found).is_prefix_of(found)
+  claim has_all_below(self, id, start, end, wanted, found)
+
   node = @nodes[id]
-  if start == end or (node.symbols & wanted) == 0 { return }
+  if start == end or (node.symbols & wanted) == 0 {
+    proof nothing_is_skipped(self, id, start, end, wanted, found)
+    return
+  }
+
   if id < symbol_count {
-    visit(u8(id), start, end)
+    found.push(Ranks { symbol: u8(id), low: start, high: end })
     return
   }
 
   ones_to_start = @ranked.rank(node.first_bit + start) - node.ones_before
   ones_to_end = @ranked.rank(node.first_bit + end) - node.ones_before
-  @descend(node.children[0], start - ones_to_start, end - ones_to_end, wanted, visit)
-  @descend(node.children[1], ones_to_start, ones_to_end, wanted, visit)
+  @descend(node.children[0], start - ones_to_start, end - ones_to_end, wanted, edit found)
+  spec from_left = found
+  @descend(node.children[1], ones_to_start, ones_to_end, wanted, edit found)
+  proof children_have_all(self, id, start, end, wanted, from_left, found)
 }

@@ -13,13 +13,9 @@ test "each symbol reads back, with its rank" (symbols: List<Symbol>) {
   var input = cursor.new(bytes)
   sequence = read(edit input)
   expect input.is_at_end() and sequence.size() == symbols.size
-  var found = List<(Int, Symbol, Int)>()
-  sequence.each_symbol_at(
-    List.filled_by(symbols.size, i => i),
-    (lane, symbol, rank) => found.push((lane, symbol, rank)),
-  )
-  expect found.sorted()
-    == List.filled_by(symbols.size, i => (i, symbols[i], plain_rank(symbols, symbols[i], i)))
+  expect sequence.symbols_at(List.filled_by(symbols.size, i => i))
+      .map(((symbol, rank)) => (symbol, Int(rank)))
+    == List.filled_by(symbols.size, i => (symbols[i], plain_rank(symbols, symbols[i], i)))
 }
 
 test "a range gives just the wanted symbols in it" (
@@ -37,10 +33,10 @@ test "a range gives just the wanted symbols in it" (
   }
 
   bytes = saved(symbols)
-  var input = cursor.new(bytes), found = List<(Symbol, Int, Int)>()
-  read(edit input)
-    .each_symbol_in(start, end, ~unwanted, (symbol, low, high) => found.push((symbol, low, high)))
-  expect found.sorted() == expected.sorted()
+  var input = cursor.new(bytes), found = List<Ranks>()
+  read(edit input).add_symbols_in(start, end, ~unwanted, edit found)
+  expect found.map(ranks => (ranks.symbol, Int(ranks.low), Int(ranks.high))).sorted()
+    == expected.sorted()
 }
 
 test "a common symbol takes fewer bits than a rare one" {

@@ -47,3 +47,8 @@ proof fn counts_part_of_word(bytes: [u8], word: Int, n: Int) {
   counts_low_bits(bytes, word, n)
   mask_keeps_low_ones(bits, n, 64)
 }
+
+pub proof fn ones_between(bytes: [u8], start: Int, end: Int) {
+  require start <= end
+  claim 0 <= ones_before(bytes, end) - ones_before(bytes, start) <= end - start
+}
