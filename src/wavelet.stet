@@ -6,7 +6,7 @@
 //
 //   37 varints  how often each symbol occurs, from which the tree's shape follows
 //   the rest    the bits of each branch in turn, padded as `bits.bytes_for` says
-part proofs/wavelet, proofs/wavelet_search
+part proofs/wavelet, proofs/wavelet_saved, proofs/wavelet_search
 
 import cursor { Cursor }
 import leb128
@@ -74,29 +74,80 @@ fn shape(counts: [Size]) -> Tree {
 
 fn byte_size(nodes: Tree) -> Int { bits.bytes_for(nodes[root].first_bit + nodes[root].size) }
 
+// `part` is the saved form of this sequence.
+pub spec fn is_saved(part: [u8], sequence: [Symbol]) -> Bool {
+  opaque
+  any saved: Saved { saved.is_of(sequence) and part == saved.encoding() }
+}
+
 pub fn write(sequence: [Symbol], edit out: List<u8>) {
-  var counts = List<Size>.filled(symbol_count, 0)
-  for symbol in sequence { counts[symbol] += 1 }
-  for count in counts { leb128.put(edit out, u64(count)) }
+  claim out.starts_with(old out) and is_saved(out[old out.size..], sequence)
+
+  counts = count_symbols(sequence)
+  for i, count in counts {
+    invariant out == old out + varints(counts[..i])
+
+    leb128.put(edit out, u64(count))
+  }
 
   nodes = shape(counts)
+  proof sizes_add_up(nodes, sequence)
+  bytes = branch_bits(nodes, sequence)
+  out.extend(bytes)
+
+  spec saved = Saved { counts, nodes, bytes }
+  prove saved.is_of(sequence) and out[old out.size..] == saved.encoding()
+}
+
+fn count_symbols(sequence: [Symbol]) -> List<Size> {
+  claim are_counts(result, sequence)
+
+  var counts = List<Size>.filled(symbol_count, 0)
+  for i, symbol in sequence {
+    invariant are_counts(counts, sequence[..i])
+
+    counts[symbol] += 1
+  }
+
+  counts
+}
+
+fn branch_bits(nodes: Tree, sequence: [Symbol]) -> List<u8> {
+  proved require is_tree_for(nodes, sequence)
+  claim result.size == byte_size(nodes) and has_bits(nodes, sequence, result)
+
   var bytes = List.filled(byte_size(nodes), u8(0))
   var next_bit = nodes.map(node => node.first_bit)
-  for symbol in sequence {
+  for i, symbol in sequence {
+    invariant bytes.size == byte_size(nodes)
+    invariant is_written_to(nodes, sequence, bytes, next_bit, i, root)
+
     var id: NodeId = root
     while id >= symbol_count {
+      invariant bytes.size == byte_size(nodes) and passes(nodes[id].symbols, symbol)
+      invariant is_written_to(nodes, sequence, bytes, next_bit, i, id)
+
+      spec (bytes_before, next_before) = (bytes, next_bit)
       goes_right = alphabet.has(nodes[nodes[id].children[1]].symbols, symbol)
+      prove goes_right == passes(nodes[nodes[id].children[1]].symbols, symbol)
       if goes_right { bits.set(edit bytes, next_bit[id]) }
       next_bit[id] += 1
+      proof one_more_is_written(nodes, sequence, bytes_before, bytes, next_before, next_bit, i, id)
       id = nodes[id].children[Int(goes_right)]
     }
   }
 
-  out.extend(bytes)
+  bytes
 }
 
 pub type Sequence { nodes: Tree, ranked: RankedBits }
   claim is_tree(@nodes)
+
+pub spec fn Sequence.holds(self, symbols: [Symbol]) -> Bool {
+  @size() == symbols.size
+    and (every symbol in 0..symbol_count { @count(u8(symbol)) == symbols.count_of(u8(symbol)) })
+    and every i, symbol in symbols { @at(i) == (symbol, symbols[..i].count_of(symbol)) }
+}
 
 // The symbol at this position, and how many times it occurs before there.
 pub spec fn Sequence.at(self, position: Int) -> (Symbol, Int) { @leaf_below(root, position) }
@@ -117,22 +168,75 @@ spec fn Sequence.leaf_below(self, id: NodeId, at: Int) -> (Symbol, Int) {
 
 // A sequence that this accepts has just the symbols that its counts say, whatever the bytes were.
 pub fn read(edit input: Cursor) -> Sequence {
-  var counts = List<Size>(), total = 0
-  for _ in 0..symbol_count {
-    count = input.varint_size()
-    counts.push(count)
-    total += count
+  claim every part: List<u8> {
+    every symbols: List<Symbol> {
+      if is_saved(part, symbols) and (old input.rest).starts_with(part) {
+        succeeds and result.holds(symbols) and old input.rest == part + input.rest
+      }
+    }
   }
 
-  if total > 8 * input.remaining() { fail Damaged {} }  // Each symbol takes at least one bit.
+  counts = read_counts(edit input)
+  read_branches(counts, edit input)
+}
+
+fn read_counts(edit input: Cursor) -> List<Size> {
+  claim if succeeds { result.size == symbol_count }
+  claim every saved: List<Size> {
+    if saved.size == symbol_count and (old input.rest).starts_with(varints(saved)) {
+      succeeds and result == saved and old input.rest == varints(saved) + input.rest
+    }
+  }
+
+  var counts = List<Size>()
+  for _i in 0..symbol_count {
+    invariant every saved: List<Size> {
+      if saved.size == symbol_count and (old input.rest).starts_with(varints(saved)) {
+        counts == saved[.._i] and old input.rest == varints(saved[.._i]) + input.rest
+      }
+    }
+
+    counts.push(input.varint_size())
+  }
+
+  counts
+}
+
+fn read_branches(counts: [Size], edit input: Cursor) -> Sequence {
+  proved require counts.size == symbol_count
+  claim every saved: Saved {
+    every symbols: List<Symbol> {
+      if saved.is_of(symbols)
+          and counts == saved.counts
+          and (old input.rest).starts_with(saved.bytes) {
+        succeeds and result.holds(symbols) and old input.rest == saved.bytes + input.rest
+      }
+    }
+  }
+
+  if counts.sum() > 8 * input.remaining() { fail Damaged {} }  // Each symbol takes a bit or more.
   nodes = shape(counts)
-  ranked = RankedBits(input.bytes(byte_size(nodes)))
-  for branch in nodes[symbol_count..] {
-    expected = branch.ones_before + nodes[branch.children[1]].size
-    if ranked.rank(branch.first_bit + branch.size) != expected { fail Damaged {} }
+  sequence = Sequence { nodes, ranked: RankedBits(input.bytes(byte_size(nodes))) }
+  prove every symbols: List<Symbol> {
+    if is_tree_for(nodes, symbols) and has_bits(nodes, symbols, sequence.ranked.bytes) {
+      sequence.holds(symbols) and ones_agree(nodes, sequence.ranked.bytes)
+    }
+  } by {
+    reads_back(sequence, symbols)
   }
 
-  Sequence { nodes, ranked }
+  if not sequence.agrees_with_counts() { fail Damaged {} }
+  sequence
+}
+
+fn Sequence.agrees_with_counts(self) -> Bool {
+  claim if ones_agree(@nodes, @ranked.bytes) { result }
+
+  every id in symbol_count..node_count {
+    branch = @nodes[id]
+    @ranked.rank(branch.first_bit + branch.size)
+      == branch.ones_before + @nodes[branch.children[1]].size
+  }
 }
 
 pub fn Sequence.size(self) -> Size { @nodes[root].size }
