@@ -7,6 +7,8 @@
 // Only the table's last column is stored, which is the tags' Burrows-Wheeler transform. The nth
 // row that ends with a symbol, rotated right by one, is the nth row that begins with it, and that's
 // enough to search the table and to spell its tags. The first rows begin with $, so row n is tag n.
+part proofs/permuterm
+
 import cursor { Cursor }
 import ./alphabet { Symbol, SymbolSet, Tag, separator, symbol_count }
 import ./damage { Damaged }
@@ -45,11 +47,14 @@ pub type Permuterm {
   last_column: wavelet.Sequence,
   first_row: [Size; symbol_count],  // Where the rows that begin with each symbol start.
 }
+  claim every symbol in 1..symbol_count { @first_row[symbol] >= @last_column.count(separator) }
 
 pub fn read(edit input: Cursor) -> Permuterm {
   last_column = wavelet.read(edit input)
   var first_row: [Size; symbol_count] = [0; symbol_count]
   for symbol in 1..symbol_count {
+    invariant every done in 1..symbol { first_row[done] >= last_column.count(separator) }
+
     first_row[symbol] = first_row[symbol - 1] + last_column.count(u8(symbol - 1))
   }
 
@@ -58,65 +63,181 @@ pub fn read(edit input: Cursor) -> Permuterm {
 
 pub fn Permuterm.tag_count(self) -> Size { @last_column.count(separator) }
 
+spec fn Permuterm.last_symbol(self, row: Int) -> Symbol { @last_column.at(row).0 }
+
+// The row that this one becomes, when it's rotated right so many times.
+spec fn Permuterm.rotated(self, row: Int, times: Int) -> Int {
+  if times <= 0 { return row }
+  (symbol, rank) = @last_column.at(@rotated(row, times - 1))
+  @first_row[symbol] + max(rank, 0)
+}
+
+// The tag with this number, which is what its row ends with, back as far as a separator.
+pub spec fn Permuterm.tag(self, number: Int) -> Tag {
+  opaque
+  @spelled(number, 0, Size.largest())
+}
+
+spec fn Permuterm.spelled(self, row: Int, skipped: Int, limit: Int) -> Tag {
+  decreases limit - skipped
+
+  symbol = @last_symbol(@rotated(row, skipped))
+  if symbol == separator or skipped >= limit {
+    []
+  } else {
+    @spelled(row, skipped + 1, limit) + [symbol]
+  }
+}
+
+// Rotating the row with this number gives the tag's symbols, last first, and then a separator, and
+// leads back to that row.
+spec fn Permuterm.goes_round(self, number: Int, tag: [Symbol]) -> Bool {
+  @ends_with(number, tag.reversed())
+    and @last_symbol(@rotated(number, tag.size)) == separator
+    and @rotated(number, tag.size + 1) == number
+    and every times in 0..=tag.size { 0 <= @rotated(number, times) < @last_column.size() }
+}
+
+spec fn Permuterm.ends_with(self, row: Int, last_first: [Symbol]) -> Bool {
+  every times, symbol in last_first {
+    symbol != separator and @last_symbol(@rotated(row, times)) == symbol
+  }
+}
+
+// This is true of whatever `write` saved, though a forged index may not keep to it.
+pub spec fn Permuterm.is_whole(self) -> Bool {
+  opaque
+  every number in 0..@tag_count() { @goes_round(number, @tag(number)) }
+}
+
+pub spec fn Permuterm.is_rotation(self, row: Int, number: Int) -> Bool {
+  opaque
+  0 <= number < @tag_count()
+    and @goes_round(number, @tag(number))
+    and any times in 0..=@tag(number).size { row == @rotated(number, times) }
+}
+
+// A rotation of the tag begins with the prefix.
+pub spec fn has_prefix(tag: [Symbol], prefix: [SymbolSet]) -> Bool {
+  any from in 0..=twice_round(tag).size { matches_at(twice_round(tag), from, prefix) }
+}
+
+pub spec fn twice_round(tag: [Symbol]) -> List<Symbol> { tag + [separator] + tag + [separator] }
+
+pub spec fn matches_at(symbols: [Symbol], from: Int, prefix: [SymbolSet]) -> Bool {
+  0 <= from <= symbols.size - prefix.size
+    and every i, set in prefix { alphabet.has(set, symbols[from + i]) }
+}
+
 // The rows start..end.
 pub data Rows { start: Size, end: Size }
+
+pub spec fn has_row(found: [Rows], row: Int) -> Bool {
+  any rows in found { rows.start <= row < rows.end }
+}
+
+// One of these rows is a rotation of the tag with this number.
+pub spec fn Permuterm.leads_to(self, found: [Rows], number: Int) -> Bool {
+  any row: Size { has_row(found, row) and @is_rotation(row, number) }
+}
 
 // Returns the rows that begin with the prefix, which has a choice of symbols at each position. The
 // ranges don't overlap. A prefix that's longer than a row goes round it again.
 pub fn Permuterm.search(self, prefix: [SymbolSet]) -> List<Rows> {
-  var found: List<Rows> = [Rows { start: 0, end: @last_column.size() }]
-  for wanted in reverse prefix {
-    var ranks = List<wavelet.Ranks>()
-    for rows in found {
-      @last_column.add_symbols_in(rows.start, rows.end, wanted, edit ranks)
-    }
-
-    found = ranks.map(each_one => @rows_with(each_one))
+  claim every number in 0..@tag_count() {
+    if @is_whole() and has_prefix(@tag(number), prefix) { @leads_to(result, number) }
   }
 
+  var found: List<Rows> = [Rows { start: 0, end: @last_column.size() }]
+  for at, wanted in reverse prefix {
+    invariant has_every_match(self, prefix[at..], found)
+
+    spec before = found
+    found = @preceded_by(wanted, found)
+    proof one_more_is_matched(self, prefix[at..], before, found)
+  }
+
+  proof matches_lead_to_tags(self, prefix, found)
   found
 }
 
-fn Permuterm.rows_with(self, ranks: wavelet.Ranks) -> Rows {
-  Rows { start: @first_row[ranks.symbol] + ranks.low, end: @first_row[ranks.symbol] + ranks.high }
-}
+// Keeps the rows that end with a wanted symbol, and rotates them right.
+fn Permuterm.preceded_by(self, wanted: SymbolSet, found: [Rows]) -> List<Rows> {
+  claim has_rotated_rows(self, wanted, found, result)
 
-// The next two functions take many rows at once, which is several times faster than one by one
-// (see `Sequence.symbols_at`). This many keep the memory busy, and still fit in the cache.
-pub const batch_size = 256
-
-// Rotates each row right, again and again, for as long as `go_on` returns true. That's given the
-// row's index in `rows`, the symbol that has just moved to the front, and the row that results.
-inline fn Permuterm.rotate_while(self, rows: [Size], go_on: fn(Size, Symbol, Size) -> Bool) {
-  var lanes = List<Size>.filled_by(rows.size, lane => lane), current = copy rows
-  var next_lanes = List<Size>(), next_rows = List<Size>()
-  while not current.is_empty() {
-    for i, (symbol, rank) in @last_column.symbols_at(current) {
-      row = @first_row[symbol] + rank
-      if go_on(lanes[i], symbol, row) {
-        next_lanes.push(lanes[i])
-        next_rows.push(row)
+  var ranks = List<wavelet.Ranks>()
+  for i, rows in found {
+    invariant every done in found[..i] {
+      every row in done.start..done.end {
+        if alphabet.has(wanted, @last_symbol(row)) { wavelet.has_rank(ranks, @last_column.at(row)) }
       }
     }
 
-    swap(edit lanes, edit next_lanes)
-    swap(edit current, edit next_rows)
-    next_lanes.clear()
-    next_rows.clear()
+    @last_column.add_symbols_in(rows.start, rows.end, wanted, edit ranks)
   }
+
+  ranks.map(range => Rows {
+    start: @first_row[range.symbol] + range.low,
+    end: @first_row[range.symbol] + range.high,
+  })
+}
+
+// The functions below take many rows at once, which is several times faster than one by one (see
+// `Sequence.symbols_at`). This many keep the memory busy, and still fit in the cache.
+pub const batch_size = 256
+
+// A row that's being rotated again and again. `lane` says which of the caller's rows it began as,
+// and `symbol` is the one that has just moved to the front.
+data Walk { lane: Size, row: Size, symbol: Symbol = separator }
+
+fn walks_from(rows: [Size]) -> List<Walk> {
+  claim result.size == rows.size
+  claim every lane, row in rows { result[lane] == Walk { lane, row } }
+
+  List.filled_by(rows.size, lane => Walk { lane, row: rows[lane] })
+}
+
+fn Permuterm.rotate(self, walks: [Walk]) -> List<Walk> {
+  claim are_rotated(self, walks, result)
+
+  ends = @last_column.symbols_at(walks.map(walk => walk.row))
+  List.filled_by(walks.size, i => {
+    (symbol, rank) = ends[i]
+    Walk { lane: walks[i].lane, row: @first_row[symbol] + rank, symbol }
+  })
 }
 
 // Returns, for each row, the number of the tag that it's a rotation of.
 pub fn Permuterm.tag_numbers(self, rows: [Size]) -> List<Size> {
+  claim if succeeds {
+    result.size == rows.size and every lane, row in rows {
+      every number: Size {
+        if @is_rotation(row, number) { result[lane] == number }
+      }
+    }
+  }
+
   // A search for the start of a tag finds rows that begin with $, which are their own numbers.
   var numbers = copy rows
+  proof first_rows_are_numbers(self)
   if rows.all(row => row < @tag_count()) { return numbers }
 
-  // Rotating permutes the rows, so even in a forged index each walk comes back round.
-  @rotate_while(rows, (lane, symbol, row) => {
-    numbers[lane] = row
-    symbol != separator and row != rows[lane]
-  })
+  var walks = walks_from(rows)
+  while not walks.is_empty() {
+    invariant are_numbers_so_far(self, rows, numbers) and stay_on_their_tags(self, rows, walks)
+
+    spec before = walks
+    walks = @rotate(walks)
+    proof rotating_stays_on_a_tag(self, rows, before, walks)
+    for walk in walks {
+      invariant are_numbers_so_far(self, rows, numbers)
+
+      numbers[walk.lane] = walk.row
+    }
+
+    // Rotating permutes the rows, so even in a forged index each walk comes back round.
+    walks.retain(walk => walk.symbol != separator and walk.row != rows[walk.lane])
+  }
 
   if numbers.any(number => number >= @tag_count()) { fail Damaged {} }
   numbers
@@ -124,13 +245,42 @@ pub fn Permuterm.tag_numbers(self, rows: [Size]) -> List<Size> {
 
 pub fn Permuterm.tags(self, numbers: [Size]) -> List<Tag> {
   require numbers.all(number => number < @tag_count())
+  claim result.size == numbers.size
+    and every lane, number in numbers { result[lane] == @tag(number) }
 
-  var tags = List.filled(numbers.size, Tag())
-  @rotate_while(numbers, (lane, symbol, _) => {
-    if symbol != separator { tags[lane].push(symbol) }
-    symbol != separator
-  })
+  var tags = List.filled(numbers.size, Tag()), walks = walks_from(numbers)
+  while not walks.is_empty() {
+    invariant are_being_spelled(self, numbers, tags, walks)
 
-  for edit tag in tags { tag.reverse() }
+    spec (tags_before, walks_before) = (tags, walks)
+    walks = @rotate(walks)
+    spec rotated = walks
+    walks.retain(walk => walk.symbol != separator)
+    add_symbols(edit tags, walks)
+    proof one_more_is_spelled(self, numbers, tags_before, tags, walks_before, rotated, walks)
+  }
+
+  spec last_first = tags
+  for at, edit tag in tags {
+    invariant tags.size == numbers.size
+    invariant every lane, number in numbers {
+      tags[lane] == if lane < at { @tag(number) } else { last_first[lane] }
+    }
+
+    tag.reverse()
+    proof is_the_tag(self, numbers[at], tag)
+  }
+
   tags
+}
+
+fn add_symbols(edit tags: [Tag], walks: [Walk]) {
+  proved require walks.all_distinct(walk => walk.lane)
+  claim have_grown(old tags, tags, walks)
+
+  for i, walk in walks {
+    invariant have_grown(old tags, tags, walks[..i])
+
+    tags[walk.lane].push(walk.symbol)
+  }
 }

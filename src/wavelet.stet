@@ -150,7 +150,10 @@ pub spec fn Sequence.holds(self, symbols: [Symbol]) -> Bool {
 }
 
 // The symbol at this position, and how many times it occurs before there.
-pub spec fn Sequence.at(self, position: Int) -> (Symbol, Int) { @leaf_below(root, position) }
+pub spec fn Sequence.at(self, position: Int) -> (Symbol, Int) {
+  opaque
+  @leaf_below(root, position)
+}
 
 spec fn Sequence.leaf_below(self, id: NodeId, at: Int) -> (Symbol, Int) {
   decreases id
