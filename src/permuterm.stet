@@ -7,7 +7,7 @@
 // Only the table's last column is stored, which is the tags' Burrows-Wheeler transform. The nth
 // row that ends with a symbol, rotated right by one, is the nth row that begins with it, and that's
 // enough to search the table and to spell its tags. The first rows begin with $, so row n is tag n.
-part proofs/permuterm
+part proofs/permuterm, proofs/permuterm_table
 
 import cursor { Cursor }
 import ./alphabet { Symbol, SymbolSet, Tag, separator, symbol_count }
@@ -24,23 +24,84 @@ pub fn write(tags: [[Symbol]], edit out: List<u8>) {
 // Rows are compared as if they repeated forever, so each has its whole tag after the $. The tags
 // are already in order, so it's enough to sort, stably, by what comes before the $.
 fn last_column(tags: [[Symbol]]) -> List<Symbol> {
-  var text: List<u8> = [separator]
-  for tag in tags {
-    text.extend(tag)
-    text.push(separator)
+  claim if have_no_separator(tags) {
+    any table: Table { table.is_of(tags) and table.ends_with(tags, result) }
   }
+
+  text = joined(tags)
+  spec rotations = rotations_of(tags, tags.size)
 
   // Sorting the rotations for one first symbol at a time takes a fraction of the memory.
-  var starts = List.filled(symbol_count, List<Size>())
-  for start in 1..text.size { starts[text[start]].push(start) }
+  var groups = starts_by_symbol(text), column = List<Symbol>()
+  spec var order = List<Size>()
+  for symbol in 0..symbol_count {
+    invariant groups.size == symbol_count
+    invariant every later in symbol..symbol_count {
+      is_group(groups[later], text, later, text.size)
+    }
 
-  var column = List<Symbol>()
-  for edit group in starts {
-    group.sort_by(start => text[start..].cut(separator).0)
-    for start in group { column.push(text[start - 1]) }
+    invariant is_sorted_below(order, text, symbol) and is_column(column, text, order)
+
+    spec unsorted = groups[symbol]
+    sort_by_suffix(edit groups[symbol], text)
+    add_last_symbols(edit column, text, groups[symbol])
+    proof one_more_group(order, unsorted, groups[symbol], text, symbol)
+    spec order = order + groups[symbol]
   }
 
+  proof if have_no_separator(tags) { order_gives_the_table(tags, text, rotations, order, column) }
   column
+}
+
+// A rotation starts at each position of this but the first.
+fn joined(tags: [[Symbol]]) -> List<u8> {
+  claim starts_each(result, tags, rotations_of(tags, tags.size))
+
+  var text: List<u8> = [separator]
+  for number, tag in tags {
+    invariant starts_each(text, tags, rotations_of(tags, number))
+
+    spec before = text
+    text.extend(tag)
+    text.push(separator)
+    proof one_more_is_joined(before, text, tags, number)
+  }
+
+  text
+}
+
+fn starts_by_symbol(text: [u8]) -> List<List<Size>> {
+  claim result.size == symbol_count
+  claim every symbol, group in result { is_group(group, text, symbol, text.size) }
+  claim every start in 1..text.size { text[start] < symbol_count }
+
+  var groups = List.filled(symbol_count, List<Size>())
+  for start in 1..text.size {
+    invariant groups.size == symbol_count
+    invariant every symbol, group in groups { is_group(group, text, symbol, start) }
+    invariant every done in 1..start { text[done] < symbol_count }
+
+    groups[text[start]].push(start)
+  }
+
+  groups
+}
+
+fn sort_by_suffix(edit starts: List<Size>, text: [u8]) {
+  proved require are_rising(starts) and every start in starts { start < text.size }
+  claim is_permutation(starts, old starts) and is_by_suffix(starts, text)
+
+  starts.sort_by(start => text[start..].cut(separator).0)
+}
+
+fn add_last_symbols(edit column: List<Symbol>, text: [u8], starts: [Size]) {
+  claim (old column).is_prefix_of(column) and is_column(column[old column.size..], text, starts)
+
+  for start in starts { column.push(text[start - 1]) }
+}
+
+pub spec fn have_no_separator(tags: [[Symbol]]) -> Bool {
+  every tag in tags { not tag.has(separator) }
 }
 
 pub type Permuterm {
