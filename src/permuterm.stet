@@ -7,18 +7,31 @@
 // Only the table's last column is stored, which is the tags' Burrows-Wheeler transform. The nth
 // row that ends with a symbol, rotated right by one, is the nth row that begins with it, and that's
 // enough to search the table and to spell its tags. The first rows begin with $, so row n is tag n.
-part proofs/permuterm, proofs/permuterm_table
+part proofs/permuterm, proofs/permuterm_saved, proofs/permuterm_table
 
 import cursor { Cursor }
 import ./alphabet { Symbol, SymbolSet, Tag, separator, symbol_count }
 import ./damage { Damaged }
 import ./wavelet
 
+// `part` is the saved form of these tags.
+pub spec fn is_saved(part: [u8], tags: [[Symbol]]) -> Bool {
+  opaque
+  any column: List<Symbol> {
+    is_last_column(column, tags) and wavelet.is_saved(part, column)
+  }
+}
+
 // A tag may be repeated, and each copy then has a number and rows of its own.
 pub fn write(tags: [[Symbol]], edit out: List<u8>) {
   require tags.is_sorted()
+  claim out.starts_with(old out)
+  claim if have_no_separator(tags) { is_saved(out[old out.size..], tags) }
 
-  wavelet.write(last_column(tags), edit out)
+  column = last_column(tags)
+  prove alphabet.in_order(tags)
+  prove if have_no_separator(tags) { is_last_column(column, tags) }
+  wavelet.write(column, edit out)
 }
 
 // Rows are compared as if they repeated forever, so each has its whole tag after the $. The tags
@@ -110,16 +123,38 @@ pub type Permuterm {
 }
   claim every symbol in 1..symbol_count { @first_row[symbol] >= @last_column.count(separator) }
 
+pub spec fn Permuterm.holds(self, tags: [[Symbol]]) -> Bool {
+  @is_whole() and @tag_count() == tags.size and every number, tag in tags { @tag(number) == tag }
+}
+
 pub fn read(edit input: Cursor) -> Permuterm {
+  claim every part: List<u8> {
+    every tags: List<Tag> {
+      if is_saved(part, tags) and (old input.rest).starts_with(part) {
+        succeeds and result.holds(tags) and old input.rest == part + input.rest
+      }
+    }
+  }
+
   last_column = wavelet.read(edit input)
   var first_row: [Size; symbol_count] = [0; symbol_count]
   for symbol in 1..symbol_count {
     invariant every done in 1..symbol { first_row[done] >= last_column.count(separator) }
+    invariant are_running_totals(first_row, last_column, symbol)
 
     first_row[symbol] = first_row[symbol - 1] + last_column.count(u8(symbol - 1))
   }
 
-  Permuterm { last_column, first_row }
+  index = Permuterm { last_column, first_row }
+  prove every column: List<Symbol> {
+    every tags: List<Tag> {
+      if is_last_column(column, tags) and index.last_column.holds(column) { index.holds(tags) }
+    }
+  } by {
+    reads_back(index, column, tags)
+  }
+
+  index
 }
 
 pub fn Permuterm.tag_count(self) -> Size { @last_column.count(separator) }
