@@ -15,6 +15,16 @@ pub spec fn all_differ(tags: [Tag]) -> Bool {
   }
 }
 
+// No tag is there twice, and each has only letters and digits.
+pub spec fn are_proper(tags: [Tag]) -> Bool {
+  all_differ(tags) and every tag in tags { not tag.has(separator) }
+}
+
+// The same tags, in any order.
+pub spec fn are_same(a: [Tag], b: [Tag]) -> Bool {
+  (every tag in a { b.has(tag) }) and every tag in b { a.has(tag) }
+}
+
 pub spec fn in_order(tags: [Tag]) -> Bool {
   every j in 0..tags.size {
     every i in 0..=j { tags[i] <= tags[j] }

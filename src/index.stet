@@ -7,6 +7,8 @@
 //   zigzag varint   the earliest nesting date, in days since 1970
 //   packed numbers  for each turtle, 0 if she hasn't nested, or else 1 + the days since that date
 //   4 bytes         the CRC-32 of all the above, lowest byte first
+part proofs/index
+
 import bitset { BitSet }
 import crc
 import cursor
@@ -23,30 +25,79 @@ import ./register { Turtle }
 pub const signature: List<u8> = concat([[0x89], "TAGIDX"])
 const version: u8 = 1
 
+pub spec fn is_saved(file: [u8], turtles: [Turtle]) -> Bool {
+  opaque
+  any saved: Saved { saved.is_of(turtles) and is_sealed(file, saved.encoding()) }
+}
+
 pub fn build(turtles: [Turtle]) -> List<u8> {
-  var tags = List<([Symbol], packed.Number)>()
-  for owner, turtle in turtles {
-    for tag in turtle.tags { tags.push((tag, owner)) }
-  }
+  proved require every turtle in turtles { alphabet.are_proper(turtle.tags) }
+  claim is_saved(result, turtles)
 
-  tags.sort_by(((tag, _)) => tag)
-
+  tags = sorted_tags(turtles)
   var out = concat([signature, [version]])
+  spec header = out
 
   // allow(slow-guard): one pass over the tags is nothing beside sorting their rotations.
   permuterm.write(tags.map(((tag, _)) => tag), edit out)
+  spec with_tags = out
   packed.write(tags.map(((_, owner)) => owner), edit out)
+  spec with_owners = out
   names.write(turtles.map(turtle => turtle.name[..]), edit out)
+  spec with_names = out
 
   first_day = turtles.filter_map(turtle => turtle.last_nested?.day_number()).min() else 0
   leb128.put_zigzag(edit out, first_day)
-  packed.write(turtles.map(turtle => date_code(turtle.last_nested, first_day)), edit out)
+  spec with_first_day = out
+  date_codes = turtles.map(turtle => date_code(turtle.last_nested, first_day))
+  packed.write(date_codes, edit out)
+
+  spec saved = Saved {
+    tags: tags.map(((tag, _)) => tag),
+    owners: tags.map(((_, owner)) => owner),
+    names: turtles.map(turtle => turtle.name),
+    first_day,
+    date_codes,
+    tag_bytes: with_tags[header.size..],
+    owner_bytes: with_owners[with_tags.size..],
+    name_bytes: with_names[with_owners.size..],
+    date_bytes: out[with_first_day.size..],
+  }
+
+  prove permuterm.have_no_separator(saved.tags)
+  prove are_tags_of(turtles, saved.tags, saved.owners)
+  prove saved.is_of(turtles)
+  prove out == signature + [version] + saved.encoding()
 
   out.put_le32(crc.crc32(0, out))
+  prove is_sealed(out, saved.encoding())
   out
 }
 
+// Returns every tag with the number of its turtle.
+fn sorted_tags(turtles: [Turtle]) -> List<([Symbol], packed.Number)> {
+  proved require every turtle in turtles { alphabet.are_proper(turtle.tags) }
+  claim has_tags_before(result, turtles, turtles.size, 0)
+
+  var tags = List<([Symbol], packed.Number)>()
+  for owner, turtle in turtles {
+    invariant has_tags_before(tags, turtles, owner, 0)
+
+    for position, tag in turtle.tags {
+      invariant has_tags_before(tags, turtles, owner, position)
+
+      tags.push((tag, owner))
+    }
+  }
+
+  tags.sort_by(((tag, _)) => tag)
+  tags
+}
+
 fn date_code(date: time.Date?, first_day: time.DayNumber) -> packed.Number {
+  proved require if date is some(known) { first_day <= known.day_number() }
+  claim stands_for(result, first_day, date)
+
   if date is some(known) { 1 + known.day_number() - first_day } else { 0 }
 }
 
@@ -57,10 +108,51 @@ pub type Index {
   first_day: time.DayNumber,
   date_codes: packed.Numbers,
 }
+  claim @owners.size == @tags.tag_count()
+
+pub spec fn Index.turtle_count(self) -> Int { @names.size }
+
+pub spec fn Index.tags_of(self, turtle: Int) -> List<Tag> {
+  opaque
+  @tag_numbers_of(turtle).map(number => @tags.tag(number))
+}
+
+spec fn Index.tag_numbers_of(self, turtle: Int) -> List<Int> {
+  range_list(0, @owners.size).filter(number => @owners.number(number) == turtle)
+}
+
+// Its tags can all be found, and no turtle has one twice. Only a forged index isn't sound.
+pub spec fn Index.is_sound(self) -> Bool {
+  opaque
+  @tags.is_whole() and every turtle in 0..@turtle_count() { alphabet.are_proper(@tags_of(turtle)) }
+}
+
+// It has just these turtles' tags, names and dates.
+pub spec fn Index.holds(self, turtles: [Turtle]) -> Bool {
+  @is_sound()
+    and @turtle_count() == turtles.size
+    and @names.holds(turtles.map(turtle => turtle.name))
+    and every number, turtle in turtles {
+      alphabet.are_same(@tags_of(number), turtle.tags)
+        and stands_for(@date_codes.number(number), @first_day, turtle.last_nested)
+    }
+}
+
+spec fn stands_for(code: Int, first_day: Int, date: time.Date?) -> Bool {
+  if date is some(known) {
+    code > 0 and first_day + code - 1 == known.day_number()
+  } else {
+    code == 0
+  }
+}
 
 pub type Foreign = not_an_index | other_version
 
 pub fn open(file: [u8]) -> Index fails Foreign | Damaged {
+  claim every turtles: List<Turtle> {
+    if is_saved(file, turtles) { succeeds and result.holds(turtles) }
+  }
+
   rest = file.strip_prefix(signature) else fail Foreign.not_an_index
   if rest.size < 5 { fail Damaged {} }
   end = file.size - 4
@@ -70,11 +162,35 @@ pub fn open(file: [u8]) -> Index fails Foreign | Damaged {
 }
 
 fn read_parts(body: [u8]) -> Index {
+  claim every saved: Saved {
+    every turtles: List<Turtle> {
+      if saved.is_of(turtles) and body == saved.encoding() { succeeds and result.holds(turtles) }
+    }
+  }
+
   var input = cursor.new(body)
   tags = permuterm.read(edit input)
+  prove every saved: Saved {
+    if saved.is_in(body) { input.rest == saved.after_tags() }
+  }
+
   owners = packed.read(edit input)
+  prove every saved: Saved {
+    if saved.is_in(body) { input.rest == saved.after_owners() }
+  }
+
   turtle_names = names.read(edit input)
+  prove every saved: Saved {
+    if saved.is_in(body) { input.rest == saved.after_names() }
+  }
+
   first_day = time.DayNumber.of(input.zigzag_varint()) else fail Damaged {}
+  prove every saved: Saved {
+    if saved.is_in(body) {
+      first_day == saved.first_day and input.rest == saved.date_bytes
+    }
+  }
+
   date_codes = packed.read(edit input)
   if not input.is_at_end()
       or owners.size != tags.tag_count()
@@ -82,12 +198,33 @@ fn read_parts(body: [u8]) -> Index {
     fail Damaged {}
   }
 
-  Index { tags, owners, names: turtle_names, first_day, date_codes }
+  known = Index { tags, owners, names: turtle_names, first_day, date_codes }
+  prove every saved: Saved {
+    every turtles: List<Turtle> {
+      if saved.is_of(turtles) and known.is_read_from(saved) { known.holds(turtles) }
+    }
+  } by {
+    reads_back(known, saved, turtles)
+  }
+
+  known
 }
 
-pub fn Index.name(self, turtle: Size) -> Text { @names.at(turtle) }
+pub fn Index.name(self, turtle: Size) -> Text {
+  claim every turtles: List<Turtle> {
+    if @holds(turtles) and turtle < turtles.size { succeeds and result == turtles[turtle].name }
+  }
+
+  @names.at(turtle)
+}
 
 pub fn Index.last_nested(self, turtle: Size) -> time.Date? {
+  claim every turtles: List<Turtle> {
+    if @holds(turtles) and turtle < turtles.size {
+      succeeds and result == turtles[turtle].last_nested
+    }
+  }
+
   code = @date_codes.at(turtle)
   if code == 0 { return none }
   time.Date.from_day_number(time.DayNumber.of(@first_day + code - 1) else fail Damaged {})

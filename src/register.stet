@@ -6,11 +6,6 @@ import ./alphabet { Tag }
 // `last_nested` is none if she has never been seen to nest.
 pub data Turtle { name: Text, last_nested: time.Date? = none, tags: List<Tag> = [] }
 
-// No tag is there twice, and each has only letters and digits.
-pub spec fn Turtle.has_proper_tags(self) -> Bool {
-  alphabet.all_differ(@tags) and every tag in @tags { not tag.has(alphabet.separator) }
-}
-
 pub table Problem | message: Str {
   missing_column  | "the first row has to name the columns turtle, tag and last_nested"
   no_name         | "the turtle has no name"
@@ -25,7 +20,7 @@ pub data BadRow { line: Int, problem: Problem }
 pub fn parse(text: Str) -> List<Turtle> {
   claim if succeeds { result.all_distinct(turtle => turtle.name) }
   claim if succeeds {
-    every turtle in result { turtle.has_proper_tags() }
+    every turtle in result { alphabet.are_proper(turtle.tags) }
   }
 
   claim if succeeds { has_every_row(result) }
@@ -130,8 +125,7 @@ spec fn is_tidied(turtle: Turtle, was: Turtle) -> Bool {
   turtle.name == was.name
     and turtle.last_nested == was.last_nested
     and alphabet.all_differ(turtle.tags)
-    and (every tag in turtle.tags { was.tags.has(tag) })
-    and every tag in was.tags { turtle.tags.has(tag) }
+    and alphabet.are_same(turtle.tags, was.tags)
 }
 
 // The tag is empty if the row only records a nest.
