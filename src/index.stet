@@ -7,7 +7,7 @@
 //   zigzag varint   the earliest nesting date, in days since 1970
 //   packed numbers  for each turtle, 0 if she hasn't nested, or else 1 + the days since that date
 //   4 bytes         the CRC-32 of all the above, lowest byte first
-part proofs/index
+part proofs/index, proofs/index_owners
 
 import bitset { BitSet }
 import crc
@@ -118,6 +118,11 @@ pub spec fn Index.tags_of(self, turtle: Int) -> List<Tag> {
 }
 
 spec fn Index.tag_numbers_of(self, turtle: Int) -> List<Int> {
+  claim every number in 0..@owners.size { result.has(number) == (@owners.number(number) == turtle) }
+  claim every number in result {
+    0 <= number < @owners.size and @owners.number(number) == turtle
+  }
+
   range_list(0, @owners.size).filter(number => @owners.number(number) == turtle)
 }
 
@@ -233,12 +238,41 @@ pub fn Index.last_nested(self, turtle: Size) -> time.Date? {
 // Higher for a turtle that nested later, and 0 for one that never has.
 pub fn Index.recency(self, turtle: Size) -> packed.Number { @date_codes.at(turtle) }
 
-pub fn Index.search(self, prefix: [SymbolSet]) -> List<Rows> { @tags.search(prefix) }
+// One of these rows is a rotation of one of the turtle's tags.
+pub spec fn Index.leads_to(self, found: [Rows], turtle: Int) -> Bool {
+  opaque
+  any number in 0..@owners.size {
+    @owners.number(number) == turtle and @tags.leads_to(found, number)
+  }
+}
 
-fn Index.owners_of(self, found: [Rows]) -> BitSet {
+pub fn Index.search(self, prefix: [SymbolSet]) -> List<Rows> {
+  claim every turtle in 0..@turtle_count() {
+    every tag in @tags_of(turtle) {
+      if @is_sound() and permuterm.has_prefix(tag, prefix) { @leads_to(result, turtle) }
+    }
+  }
+
+  @tags.search(prefix)
+}
+
+fn Index.turtles_of(self, found: [Rows]) -> BitSet {
+  claim if succeeds { are_turtles(self, result) }
+  claim if succeeds {
+    every rows in found {
+      every row in rows.start..rows.end { has_owner(self, result, row) }
+    }
+  }
+
   var turtles = BitSet.new(), batch = List<Size>()
-  for rows in found {
+  for i, rows in found {
+    invariant are_turtles(self, turtles)
+    invariant every done in found[..i] { are_taken(self, turtles, batch, done.start, done.end) }
+
     for row in rows.start..rows.end {
+      invariant are_turtles(self, turtles) and are_taken(self, turtles, batch, rows.start, row)
+      invariant every done in found[..i] { are_taken(self, turtles, batch, done.start, done.end) }
+
       batch.push(row)
       if batch.size == batch_size { @add_owners(replace(edit batch, []), edit turtles) }
     }
@@ -249,7 +283,19 @@ fn Index.owners_of(self, found: [Rows]) -> BitSet {
 }
 
 fn Index.add_owners(self, rows: [Size], edit turtles: BitSet) {
-  for number in @tags.tag_numbers(rows) {
+  claim every turtle: Size {
+    if (old turtles).has(turtle) { turtles.has(turtle) }
+  }
+
+  claim if are_turtles(self, old turtles) { are_turtles(self, turtles) }
+  claim if succeeds {
+    every row in rows { has_owner(self, turtles, row) }
+  }
+
+  numbers = @tags.tag_numbers(rows)
+  for i, number in numbers {
+    invariant every done in numbers[..i] { turtles.has(@owners.number(done)) }
+
     turtle = @owners.at(number)
     if turtle >= @names.size { fail Damaged {} }
     turtles.add(turtle)
@@ -261,8 +307,12 @@ data Ownership { turtle: Size, tag_number: Size }
 // One pass over the owners costs about as much as the checksum did, and saves storing a second
 // table from turtles to tags.
 fn Index.tags_owned_by(self, turtles: BitSet) -> List<Ownership> {
+  claim are_owned_by(self, result, turtles, @owners.size) and is_by_turtle(result)
+
   var owned = List<Ownership>()
   for tag_number in 0..@owners.size {
+    invariant are_owned_by(self, owned, turtles, tag_number) and is_by_tag(owned)
+
     turtle = @owners.at(tag_number)
     if turtles.has(turtle) { owned.push(Ownership { turtle, tag_number }) }
   }
@@ -271,20 +321,71 @@ fn Index.tags_owned_by(self, turtles: BitSet) -> List<Ownership> {
   owned
 }
 
-// Visits each turtle that has a tag among these rows, just once and in order of number, with all of
-// her tags.
-pub fn Index.each_owner<E>(self, found: [Rows], visit: fn(Size, [Tag]) fails E) {
-  owned = @tags_owned_by(@owners_of(found))
-  var hers = List<Tag>(), done = 0
-  for batch in owned.chunks(batch_size) {
-    for tag in take @tags.tags(batch.map(ownership => ownership.tag_number)) {
-      turtle = owned[done].turtle
-      hers.push(tag)
-      done += 1
-      if done == owned.size or owned[done].turtle != turtle {
-        visit(turtle, hers)
-        hers.clear()
-      }
+// Gives out turtles one at a time, so that only a batch of tags is ever spelled out at once.
+pub type Owners {
+  pub readonly known: read Index,
+  owned: List<Ownership>,
+  done: Size = 0,
+  spelled: List<Tag> = [],  // The tags that come next, last first.
+}
+  claim @done <= @owned.size and has_whole_turtles(@known, @owned[@done..])
+  claim @done <= @owned.size and are_next_tags(@known, @owned[@done..], @spelled)
+
+pub spec fn Owners.will_give(self, turtle: Int) -> Bool { has_turtle(@owned[@done..], turtle) }
+
+// Returns the turtles that have a tag among these rows.
+pub fn Index.owners_of(self, found: [Rows]) -> Owners {
+  claim if succeeds { identical(result.known, self) }
+  claim if succeeds {
+    every turtle: Size {
+      (if @leads_to(found, turtle) { result.will_give(turtle) })
+        and if result.will_give(turtle) { turtle < @turtle_count() }
     }
   }
+
+  Owners { known: self, owned: @tags_owned_by(@turtles_of(found)) }
+}
+
+pub data Owner { turtle: Size, tags: List<Tag> }
+
+// Gives each turtle just once, in order of number, with all of her tags.
+pub fn Owners.next(edit self) -> Owner? {
+  claim identical(@known, old @known)
+  claim if result is some(owner) {
+    (old self).will_give(owner.turtle) and owner.tags == @known.tags_of(owner.turtle)
+  }
+
+  claim every turtle: Size {
+    (old self).will_give(turtle)
+      == (result is some(owner) and (turtle == owner.turtle or @will_give(turtle)))
+  }
+
+  claim every turtle: Size {
+    if @will_give(turtle) { result is some(owner) and owner.turtle < turtle }
+  }
+
+  rest = @owned[@done..]
+  turtle = (try rest.first()).turtle
+  count = rest.find_where(ownership => ownership.turtle != turtle) else rest.size
+  tags = @known.take_tags(rest, count, edit @spelled)
+  proof first_run_is_hers(@known, rest, count, tags)
+  @done += count
+  Owner { turtle, tags }
+}
+
+// Returns the first `count` of these tags, and spells a new batch if it has to.
+fn Index.take_tags(self, owned: [Ownership], count: Size, edit spelled: List<Tag>) -> List<Tag> {
+  proved require count <= owned.size and are_next_tags(self, owned, spelled)
+  claim result.size == count and every i, tag in result { tag == @tags.tag(owned[i].tag_number) }
+  claim are_next_tags(self, owned[count..], spelled)
+
+  if spelled.size < count {
+    batch = owned.first_items(max(count, batch_size))
+    spelled = @tags.tags(batch.map(ownership => ownership.tag_number))
+    spelled.reverse()
+  }
+
+  var tags = spelled.split_off(spelled.size - count)
+  tags.reverse()
+  tags
 }

@@ -64,9 +64,10 @@ fn owners_of(text: Str) -> List<Text> {
   index = open(file)
   prefix = text.bytes.map(byte => alphabet.only(alphabet.symbol_of(byte) else alphabet.separator))
   var owners = List<Text>()
-  index.each_owner(index.search(prefix), (turtle, tags) => {
+  var found = index.owners_of(index.search(prefix))
+  while found.next() is some(Owner { turtle, tags }) {
     owners.push("{index.name(turtle)} {tags.map(tag => alphabet.spell(tag)).join("+")}")
-  })
+  }
 
   owners
 }
@@ -79,11 +80,12 @@ test "a search leads to each owner once, with all of her tags" {
 }
 
 test "a turtle's tags stay together across batches" {
-  rows = List.filled_by(3 * batch_size, i => "T{i % 100},K{i},\n").join("")
+  turtle_count = each(100, 3, 2)  // With 3 her tags just fill a batch, and with 2 they overflow it.
+  rows = List.filled_by(3 * batch_size, i => "T{i % turtle_count},K{i},\n").join("")
   turtles = register.parse("turtle,tag,last_nested\n{rows}")
   file = build(turtles)
   index = open(file)
-  var found = List<List<Tag>>()
-  index.each_owner(index.search([]), (_, tags) => found.push(copy tags))
+  var found = List<List<Tag>>(), owners = index.owners_of(index.search([]))
+  while owners.next() is some(owner) { found.push(owner.tags) }
   expect found == turtles.map(turtle => turtle.tags)
 }

@@ -15,6 +15,7 @@ pub type Readings = List<Reading> where 1 <= it.size <= 2
 
 // A turtle with these tags fits the readings. Two readings have to fit two different tags.
 pub spec fn turtle_fits(readings: [Reading], tags: [Tag]) -> Bool {
+  opaque
   match readings {
     [only] => any tag in tags { only.fits(tag) }
     [first, second] => any a in tags {
@@ -26,6 +27,7 @@ pub spec fn turtle_fits(readings: [Reading], tags: [Tag]) -> Bool {
 
 // She fits with this many confused characters in all, and with no fewer.
 pub spec fn turtle_needs(readings: [Reading], tags: [Tag], total: Int) -> Bool {
+  opaque
   fits_with(readings, tags, total)
     and every fewer in 0..total { not fits_with(readings, tags, fewer) }
 }
@@ -80,7 +82,20 @@ fn fits_of(reading: Reading, tags: [Tag]) -> List<Fit> {
 // Every turtle that fits is found by each prefix of each reading, so only the one with the fewest
 // rows has to be followed. Counting rows is far cheaper than following them.
 fn narrowest_search(known: Index, readings: Readings) -> List<Rows> {
-  searches = readings.flat_map(reading => prefixes.of(reading)).map(prefix => known.search(prefix))
+  claim leads_to_every_fit(known, readings, result)
+
+  var searches = List<List<Rows>>()
+  for reading in readings {
+    invariant every found in searches { leads_to_every_fit(known, readings, found) }
+
+    for prefix in prefixes.of(reading) {
+      invariant every found in searches { leads_to_every_fit(known, readings, found) }
+
+      proof prefix_finds_every_fit(known, readings, reading, prefix)
+      searches.push(known.search(prefix))
+    }
+  }
+
   searches.min_by(found => found.sum(rows => rows.end - rows.start))
     else panic("every reading has a prefix")
 }
@@ -123,7 +138,29 @@ fn rank(edit candidates: List<Candidate>) {
 
 pub data Findings { candidates: List<Candidate>, check: Check? }
 
+pub spec fn lists(candidates: [Candidate], turtle: Int) -> Bool {
+  any candidate in candidates { candidate.turtle == turtle }
+}
+
 pub fn find(known: Index, readings: Readings) -> Findings {
+  // Each turtle that fits is listed once, with her fewest confusions, and no other is.
+  claim if succeeds {
+    result.candidates.all_distinct(candidate => candidate.turtle)
+  }
+
+  claim if succeeds and known.is_sound() {
+    every turtle in 0..known.turtle_count() {
+      lists(result.candidates, turtle) == turtle_fits(readings, known.tags_of(turtle))
+    }
+  }
+
+  claim if succeeds and known.is_sound() {
+    every candidate in result.candidates {
+      candidate.turtle < known.turtle_count()
+        and turtle_needs(readings, known.tags_of(candidate.turtle), candidate.confusions)
+    }
+  }
+
   claim if succeeds {
     every i in 0..result.candidates.size {
       every j in i..result.candidates.size {
@@ -133,8 +170,25 @@ pub fn find(known: Index, readings: Readings) -> Findings {
   }
 
   var candidates = List<Candidate>(), tally = Tally(readings)
-  known.each_owner(narrowest_search(known, readings), (turtle, tags) => {
-    found = match_turtle(readings, tags) else return
+  var owners = known.owners_of(narrowest_search(known, readings))
+  while owners.next() is some(index.Owner { turtle, tags }) {
+    invariant identical(owners.known, known)
+      and candidates.all_distinct(candidate => candidate.turtle)
+    invariant every candidate in candidates {
+      not owners.will_give(candidate.turtle) and is_right(candidate, known, readings)
+    }
+
+    invariant every other: Size {
+      if owners.will_give(other) { other < known.turtle_count() }
+    }
+
+    invariant every other in 0..known.turtle_count() {
+      if known.is_sound() and turtle_fits(readings, known.tags_of(other)) {
+        lists(candidates, other) or owners.will_give(other)
+      }
+    }
+
+    found = match_turtle(readings, tags) else continue
     tally.add_turtle(tags, found.fits)
     candidates.push(Candidate {
       turtle,
@@ -142,7 +196,7 @@ pub fn find(known: Index, readings: Readings) -> Findings {
       recency: known.recency(turtle),
       tags: describe_tags(tags, found),
     })
-  })
+  }
 
   rank(edit candidates)
   Findings { candidates, check: tally.best_check() }

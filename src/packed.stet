@@ -55,7 +55,10 @@ inline fn or_at(edit bytes: [u8], bit: Size, number: Number) {
 pub type Numbers { pub readonly size: Size, width: Width, bytes: [u8] }
   claim @bytes.size == @size * @width / 8 + 8
 
-pub spec fn Numbers.number(self, i: Int) -> Int { low_bits.number_at(@bytes, i * @width, @width) }
+pub spec fn Numbers.number(self, i: Int) -> Number {
+  opaque
+  low_bits.number_at(@bytes, i * @width, @width)
+}
 
 pub spec fn Numbers.holds(self, numbers: [Number]) -> Bool {
   @size == numbers.size and every i, number in numbers { @number(i) == number }

@@ -168,14 +168,21 @@ spec fn Permuterm.rotated(self, row: Int, times: Int) -> Int {
   @first_row[symbol] + max(rank, 0)
 }
 
+// No List can be longer, so this cuts no tag short.
+const longest_list = 1 << 48
+
 // The tag with this number, which is what its row ends with, back as far as a separator.
 pub spec fn Permuterm.tag(self, number: Int) -> Tag {
   opaque
-  @spelled(number, 0, Size.largest())
+
+  claim result.size <= longest_list
+
+  @spelled(number, 0, longest_list)
 }
 
 spec fn Permuterm.spelled(self, row: Int, skipped: Int, limit: Int) -> Tag {
   decreases limit - skipped
+  claim result.size <= max(limit - skipped, 0)
 
   symbol = @last_symbol(@rotated(row, skipped))
   if symbol == separator or skipped >= limit {

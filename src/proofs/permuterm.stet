@@ -200,8 +200,8 @@ proof fn spells_the_rest(index: Permuterm, row: Int, tag: [Symbol], skipped: Int
 proof fn is_the_tag(index: Permuterm, number: Int, tag: [Symbol]) {
   require index.ends_with(number, tag.reversed()),
     index.last_symbol(index.rotated(number, tag.size)) == separator
-  require tag.size <= Size.largest()
+  require tag.size <= longest_list
   claim index.tag(number) == tag
 
-  spells_the_rest(index, number, tag, 0, Size.largest())
+  spells_the_rest(index, number, tag, 0, longest_list)
 }

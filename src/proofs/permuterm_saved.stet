@@ -299,7 +299,7 @@ proof fn tag_reads_back(
 proof fn reads_back(index: Permuterm, column: [Symbol], tags: [[Symbol]]) {
   require index.has_column(column),
     is_last_column(column, tags),
-    every tag in tags { tag.size <= Size.largest() }
+    every tag in tags { tag.size <= longest_list }
   claim index.holds(tags)
 
   prove every table: Table {
