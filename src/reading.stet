@@ -7,7 +7,7 @@
 // What a close look showed follows after commas, as in KA*88,3=7,-3=B. Such an answer is kept with
 // the piece that it's counted from. It can't be written among the marks, because the 4th character
 // of a short tag may be one of its last two.
-part proofs/reading
+part proofs/reading, proofs/reading_placements
 
 import ./alphabet { Symbol, SymbolSet }
 
@@ -279,28 +279,85 @@ fn lesser(a: Size?, b: Size?) -> Size? {
   if a is some(x) and b is some(y) { min(x, y) } else { a else b }
 }
 
-// Visits each piece's number with every position at which it begins in some fit of the whole
-// reading, from the last piece to the first.
-pub fn Reading.each_placement(self, tag: [Symbol], visit: fn(Int, Int)) {
+// A piece, and a position of a tag for it to begin at.
+pub data Placement { piece: Size, start: Int }
+
+pub spec fn Reading.fits_with(self, tag: [Symbol], placement: Placement) -> Bool {
+  opaque
+  any layout: Layout {
+    @fits_as(tag, layout) and layout.starts.get(placement.piece) == placement.start
+  }
+}
+
+// Returns every position at which each piece begins in some fit of the whole reading.
+pub fn Reading.placements(self, tag: [Symbol]) -> List<Placement> {
+  claim every placement: Placement { result.has(placement) == @fits_with(tag, placement) }
+
   // A piece can be wherever it fits between the earliest end of the pieces before it and the latest
   // start of those after it.
+  earliest = @earliest_starts(tag) else return []
+  var found = List<Placement>(), free_to = tag.size
+  spec var spread = Layout { starts: earliest }
+  for index, piece in reverse @pieces {
+    invariant is_spread(self, tag, spread, earliest, index, free_to)
+    invariant every placement: Placement {
+      found.has(placement) == (placement.piece >= index and @fits_with(tag, placement))
+    }
+
+    spec limit = free_to
+    proof fits_between(self, tag, spread, earliest, index, limit)
+    last = min(@starts(index, tag.size).1, free_to - piece.marks.size)
+    for start in earliest[index]..last + 1 {
+      invariant every placement: Placement {
+        found.has(placement)
+          == (@fits_with(tag, placement)
+            and (placement.piece > index or (placement.piece == index and placement.start < start)))
+      }
+
+      invariant start == earliest[index] or is_latest_before(self, tag, index, free_to, start)
+
+      if piece.confusions_at(tag, start) is none { continue }
+      found.push(Placement { piece: index, start })
+      free_to = start
+    }
+
+    proof one_more_is_spread(self, tag, spread, earliest, index, limit, free_to, last + 1)
+    spec spread = spread.moved(index, free_to)
+  }
+
+  found
+}
+
+// Puts each piece as early as it can go, or returns none if the tag doesn't fit.
+inline fn Reading.earliest_starts(self, tag: [Symbol]) -> List<Int>? {
+  claim if result is some(starts) {
+    starts.size == @pieces.size and are_earliest(self, tag, starts)
+  } else {
+    not @fits(tag)
+  }
+
   var earliest = List<Int>(), free_from = 0
   for index, piece in @pieces {
+    invariant earliest.size == index and are_earliest(self, tag, earliest)
+    invariant free_from
+      == if index == 0 { 0 } else { earliest[index - 1] + @pieces[index - 1].marks.size }
+
     (first, last) = @starts(index, tag.size)
+    proof comes_after_the_earliest(self, tag, earliest, free_from)
     var start = max(first, free_from)
-    while start <= last and piece.confusions_at(tag, start) is none { start += 1 }
-    if start > last { return }
+    while start <= last and piece.confusions_at(tag, start) is none {
+      invariant start >= max(first, free_from)
+      invariant every layout: Layout {
+        if @fits_as(tag, layout) { start <= layout.start_of(index, tag) }
+      }
+
+      start += 1
+    }
+
+    if start > last { return none }
     earliest.push(start)
     free_from = start + piece.marks.size
   }
 
-  var free_to = tag.size
-  for index, piece in reverse @pieces {
-    last = min(@starts(index, tag.size).1, free_to - piece.marks.size)
-    for start in earliest[index]..=last {
-      if piece.confusions_at(tag, start) is none { continue }
-      visit(index, start)
-      free_to = start
-    }
-  }
+  earliest
 }

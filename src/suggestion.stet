@@ -111,7 +111,9 @@ pub fn Tally.add_turtle(edit self, tags: [Tag], fits: [List<Fit>]) {
     edit rulers = @rulers[which]
     for fit in fits[which] {
       tag = tags[fit.tag]
-      reading.each_placement(tag, (piece, start) => rulers[piece].add_placement(turtle, tag, start))
+      for placement in reading.placements(tag) {
+        rulers[placement.piece].add_placement(turtle, tag, placement.start)
+      }
     }
 
     for edit ruler in rulers { ruler.finish_turtle() }
