@@ -289,6 +289,18 @@ pub spec fn Reading.fits_with(self, tag: [Symbol], placement: Placement) -> Bool
   }
 }
 
+// In some way that the tag fits, a close look at the place would show this.
+pub spec fn Reading.can_show(self, tag: [Symbol], place: Place, outcome: Outcome) -> Bool {
+  opaque
+  any placement: Placement {
+    @fits_with(tag, placement) and placement.shows(tag, place, outcome)
+  }
+}
+
+pub spec fn Placement.shows(self, tag: [Symbol], place: Place, outcome: Outcome) -> Bool {
+  @piece == place.piece and tag.get(@start + place.offset) == outcome
+}
+
 // Returns every position at which each piece begins in some fit of the whole reading.
 pub fn Reading.placements(self, tag: [Symbol]) -> List<Placement> {
   claim every placement: Placement { result.has(placement) == @fits_with(tag, placement) }

@@ -3,9 +3,14 @@
 // A turtle stays in the list after an outcome if any way that she fits has that outcome. She may
 // fit by several tags, or with a piece in several positions, so she may count under several
 // outcomes.
+part proofs/suggestion
+
 import ./alphabet { Symbol, SymbolSet, Tag, symbol_count }
 import ./pairing { Fit }
-import ./reading { Outcome, Place, Reading }
+import ./reading { Answer, Outcome, Place, Reading }
+
+// A character of one reading's tag, and something that it could turn out to be.
+pub spec data Look { reading: Size, place: Place, outcome: Outcome }
 
 pub data Remainder { outcome: Outcome, turtles: Size }
 
@@ -40,6 +45,8 @@ data Column {
 }
 
 fn Column.count(edit self, turtle: Size, symbol: Symbol) {
+  claim if old @latest_turtle <= turtle { has_counted(old self, self, turtle, symbol) }
+
   if @latest_turtle != turtle { (@latest_turtle, @her_symbols) = (turtle, 0) }
   @with_symbol[symbol] += Int(not alphabet.has(@her_symbols, symbol))
   @her_symbols |= alphabet.only(symbol)
@@ -72,14 +79,26 @@ data Ruler {
 
 // Counts a tag in which the piece begins at `start`.
 fn Ruler.add_placement(edit self, turtle: Size, tag: [Symbol], start: Int) {
-  (low, high) = (-start, tag.size - start)
-  while low < @first_offset {
-    @columns.push_front(Column {})
-    @first_offset -= 1
+  proved require @is_at(turtle)
+  claim @follows(old self, turtle)
+  claim every answer: Answer {
+    @shows(turtle, answer)
+      == ((old self).shows(turtle, answer) or tag.get(start + answer.offset) == answer.outcome)
   }
 
-  while @first_offset + @columns.size < high { @columns.push_back(Column {}) }
+  (low, high) = (-start, tag.size - start)
+  @reach(low, high)
   for position, symbol in tag {
+    invariant @common == old @common
+    invariant every offset: Int {
+      has_counted(
+        (old self).column(offset),
+        @column(offset),
+        turtle,
+        tag[..position].get(start + offset),
+      )
+    }
+
     @columns[low + position - @first_offset].count(turtle, symbol)
   }
 
@@ -87,36 +106,146 @@ fn Ruler.add_placement(edit self, turtle: Size, tag: [Symbol], start: Int) {
   @common = (max(common_low, low), min(common_high, high))
 }
 
+// Adds empty columns until there's one for each offset in low..high.
+inline fn Ruler.reach(edit self, low: Int, high: Int) {
+  claim @common == old @common
+    and every offset: Int { @column(offset) == (old self).column(offset) }
+
+  while low < @first_offset {
+    invariant every offset: Int { @column(offset) == (old self).column(offset) }
+
+    @columns.push_front(Column {})
+    @first_offset -= 1
+  }
+
+  while @first_offset + @columns.size < high {
+    invariant every offset: Int { @column(offset) == (old self).column(offset) }
+
+    @columns.push_back(Column {})
+  }
+}
+
 fn Ruler.finish_turtle(edit self) {
+  claim has_finished(old self, self)
+
   (low, high) = @common.take() else panic("a turtle that fits has a place for every piece")
-  for offset in low..high { @columns[offset - @first_offset].always_on_tag += 1 }
+  for offset in low..high {
+    invariant @common is none and has_on_tag(old self, self, low, offset)
+
+    @columns[offset - @first_offset].always_on_tag += 1
+  }
+}
+
+// Counts a tag wherever each piece of the reading can be on it.
+inline fn add_tag(edit rulers: [Ruler], turtle: Size, reading: Reading, tag: [Symbol]) {
+  proved require every ruler in rulers { ruler.is_at(turtle) }
+  claim all_follow(rulers, old rulers, turtle)
+  claim every look: Look {
+    any_shows(rulers, turtle, look)
+      == (any_shows(old rulers, turtle, look) or reading.can_show(tag, look.place, look.outcome))
+  }
+
+  placements = reading.placements(tag)
+  for i, placement in placements {
+    invariant all_follow(rulers, old rulers, turtle)
+    invariant every look: Look {
+      any_shows(rulers, turtle, look)
+        == (any_shows(old rulers, turtle, look)
+          or any j in 0..i { placements[j].shows(tag, look.place, look.outcome) })
+    }
+
+    rulers[placement.piece].add_placement(turtle, tag, placement.start)
+  }
+}
+
+// Counts a turtle on one reading's rulers, by each tag that it could have been taken from.
+fn add_fits(edit rulers: [Ruler], turtle: Size, reading: Reading, tags: [Tag], fits: [Fit]) {
+  proved require turtle > 0 and every ruler in rulers { ruler.is_past(turtle - 1) }
+  claim rulers.size == old rulers.size and every ruler in rulers { ruler.is_past(turtle) }
+  claim every look: Look {
+    left_on(rulers, turtle, look)
+      == left_on(old rulers, turtle - 1, look) + Int(fit_can_show(reading, tags, fits, look))
+  }
+
+  for i, fit in fits {
+    invariant all_follow(rulers, old rulers, turtle)
+    invariant every look: Look {
+      any_shows(rulers, turtle, look) == fit_can_show(reading, tags, fits[..i], look)
+    }
+
+    add_tag(edit rulers, turtle, reading, tags[fit.tag])
+  }
+
+  spec unfinished = rulers
+  for at, edit ruler in rulers {
+    invariant every piece in 0..at { has_finished(unfinished[piece], rulers[piece]) }
+    invariant every piece in at..rulers.size { identical(rulers[piece], unfinished[piece]) }
+
+    ruler.finish_turtle()
+  }
+
+  proof finishing_counts_her(old rulers, unfinished, rulers, turtle)
+}
+
+pub spec fn fit_can_show(reading: Reading, tags: [Tag], fits: [Fit], look: Look) -> Bool {
+  any fit in fits {
+    tags.get(fit.tag) is some(tag) and reading.can_show(tag, look.place, look.outcome)
+  }
 }
 
 // Counts turtles as they're found, so that their tags needn't be kept.
 pub type Tally {
-  readings: [Reading],
+  pub readonly readings: [Reading],
   rulers: List<List<Ruler>>,  // One for each piece of each reading.
-  turtles: Size = 0,
+  pub readonly turtles: Size = 0,
+}
+  claim @rulers.size == @readings.size and every which, reading in @readings {
+    @rulers[which].size == reading.pieces.size
+      and every ruler in @rulers[which] { ruler.is_past(@turtles) }
+  }
+
+// How many turtles are counted as staying in the list after this look.
+pub spec fn Tally.left(self, look: Look) -> Int {
+  if @rulers.get(look.reading) is some(rulers) { left_on(rulers, @turtles, look) } else { 0 }
 }
 
 pub fn Tally.new(readings: [Reading]) -> Tally {
+  claim result.readings == readings
+    and result.turtles == 0
+    and every look: Look { result.left(look) == 0 }
+
   Tally { readings, rulers: readings.map(reading => List.filled(reading.pieces.size, Ruler {})) }
+}
+
+pub spec fn fits_can_show(readings: [Reading], tags: [Tag], fits: [List<Fit>], look: Look) -> Bool {
+  look.reading < min(readings.size, fits.size)
+    and fit_can_show(readings[look.reading], tags, fits[look.reading], look)
 }
 
 // `fits` has, for each reading, the tags that it could have been taken from.
 pub fn Tally.add_turtle(edit self, tags: [Tag], fits: [List<Fit>]) {
+  claim @readings == old @readings and @turtles == old @turtles + 1
+  claim every look: Look {
+    @left(look) == (old self).left(look) + Int(fits_can_show(@readings, tags, fits, look))
+  }
+
   @turtles += 1
-  turtle = @turtles
   for which, reading in @readings {
-    edit rulers = @rulers[which]
-    for fit in fits[which] {
-      tag = tags[fit.tag]
-      for placement in reading.placements(tag) {
-        rulers[placement.piece].add_placement(turtle, tag, placement.start)
+    invariant @rulers.size == @readings.size and which <= fits.size
+    invariant every later in which..@rulers.size { identical(@rulers[later], (old @rulers)[later]) }
+    invariant every done in 0..which {
+      @rulers[done].size == @readings[done].pieces.size
+        and every ruler in @rulers[done] { ruler.is_past(@turtles) }
+    }
+
+    invariant every look: Look {
+      if look.reading < which {
+        left_on(@rulers[look.reading], @turtles, look)
+          == (old self).left(look) + Int(fits_can_show(@readings, tags, fits, look))
       }
     }
 
-    for edit ruler in rulers { ruler.finish_turtle() }
+    add_fits(edit @rulers[which], @turtles, reading, tags, fits[which])
   }
 }
 
