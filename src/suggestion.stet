@@ -12,10 +12,20 @@ import ./reading { Answer, Outcome, Place, Reading }
 // A character of one reading's tag, and something that it could turn out to be.
 pub spec data Look { reading: Size, place: Place, outcome: Outcome }
 
+pub spec fn Look.showing(self, outcome: Outcome) -> Look { Look { ..self, outcome } }
+
+pub spec fn Look.is_on(self, readings: [Reading]) -> Bool {
+  @reading < readings.size and @place.piece < readings[@reading].pieces.size
+}
+
 pub data Remainder { outcome: Outcome, turtles: Size }
 
 // A character of one reading's tag, and how many turtles each possible outcome would leave.
 pub data Check { reading: Size, place: Place, outcomes: List<Remainder> }
+
+pub spec fn Check.showing(self, outcome: Outcome) -> Look {
+  Look { reading: @reading, place: @place, outcome }
+}
 
 pub fn Check.worst_case(self) -> Size {
   claim every remainder in @outcomes { remainder.turtles <= result }
@@ -53,8 +63,25 @@ fn Column.count(edit self, turtle: Size, symbol: Symbol) {
 }
 
 fn Column.outcomes(self, turtles: Size) -> List<Remainder> {
+  claim result.all_distinct(remainder => remainder.outcome)
+  claim every remainder in result { 0 < remainder.turtles == @left(turtles, remainder.outcome) }
+  claim every outcome: Outcome {
+    if @left(turtles, outcome) > 0 { has_outcome(result, outcome) }
+  }
+
   var outcomes = List<Remainder>()
   for symbol, count in @with_symbol {
+    invariant outcomes.all_distinct(remainder => remainder.outcome)
+    invariant every remainder in outcomes {
+      remainder.outcome is some(done)
+        and done < symbol
+        and 0 < remainder.turtles == @with_symbol[done]
+    }
+
+    invariant every done: Symbol {
+      if done < symbol and @with_symbol[done] > 0 { has_outcome(outcomes, done) }
+    }
+
     if count > 0 {
       outcomes.push(Remainder { outcome: u8(symbol), turtles: count })
     }
@@ -206,6 +233,7 @@ pub type Tally {
 
 // How many turtles are counted as staying in the list after this look.
 pub spec fn Tally.left(self, look: Look) -> Int {
+  opaque
   if @rulers.get(look.reading) is some(rulers) { left_on(rulers, @turtles, look) } else { 0 }
 }
 
@@ -249,24 +277,98 @@ pub fn Tally.add_turtle(edit self, tags: [Tag], fits: [List<Fit>]) {
   }
 }
 
+// The check lists just the outcomes that would leave a turtle, each with its count.
+pub spec fn Tally.agrees_with(self, check: Check) -> Bool {
+  (every remainder in check.outcomes {
+    0 < remainder.turtles == @left(check.showing(remainder.outcome))
+  })
+    and every outcome: Outcome {
+      if @left(check.showing(outcome)) > 0 { has_outcome(check.outcomes, outcome) }
+    }
+}
+
+pub spec fn has_outcome(outcomes: [Remainder], outcome: Outcome) -> Bool {
+  any remainder in outcomes { remainder.outcome == outcome }
+}
+
+// The character could turn out to be this, and could also be something else.
+pub spec fn Tally.is_uncertain(self, look: Look) -> Bool {
+  @left(look) > 0
+    and any other: Outcome { other != look.outcome and @left(look.showing(other)) > 0 }
+}
+
 // Returns none if there aren't two turtles to tell apart, or every character is already certain.
 pub fn Tally.best_check(self) -> Check? {
-  if @turtles < 2 { return none }
-
-  var checks = List<Check>(), ties = List<(Int, Bool, Int)>()
-  for which, reading in @readings {
-    for piece, ruler in @rulers[which] {
-      for i, column in ruler.columns {
-        place = Place { piece, offset: ruler.first_offset + i }
-        check = Check { reading: which, place, outcomes: column.outcomes(@turtles) }
-        if check.outcomes.size < 2 { continue }
-        ties.push(tie_breaker(check, reading.pieces[piece].marks.size))
-        checks.push(check)
-      }
+  claim if result is some(check) { @turtles >= 2 and @offers(check) }
+  claim every look: Look {
+    if @turtles >= 2 and @is_uncertain(look) {
+      result is some(check)
+        and any outcome: Outcome { @left(look.showing(outcome)) >= check.worst_case() }
     }
   }
 
+  if @turtles < 2 { return none }
+
+  checks = @uncertain_checks()
+  ties = checks.map(
+    check => tie_breaker(check, @readings[check.reading].pieces[check.place.piece].marks.size)
+  )
   choose(checks, ties)
+}
+
+pub spec fn Tally.offers(self, check: Check) -> Bool {
+  @agrees_with(check)
+    and check.outcomes.size >= 2
+    and check.outcomes.all_distinct(remainder => remainder.outcome)
+}
+
+fn Tally.uncertain_checks(self) -> List<Check> {
+  claim has_checks_before(self, result, @readings.size, 0)
+
+  var checks = List<Check>()
+  for which, rulers in @rulers {
+    invariant has_checks_before(self, checks, which, 0)
+
+    for piece in 0..rulers.size {
+      invariant has_checks_before(self, checks, which, piece)
+
+      checks.append(@checks_from(which, piece))
+    }
+  }
+
+  checks
+}
+
+// Returns a check for each uncertain character that's counted from this piece.
+fn Tally.checks_from(self, which: Size, piece: Size) -> List<Check> {
+  claim every check in result { @offers(check) }
+  claim every look: Look {
+    if look.reading == which and look.place.piece == piece and @is_uncertain(look) {
+      has_check(result, look)
+    }
+  }
+
+  ruler = @rulers[which][piece]
+  proof left_is_in_a_column(self, which, piece)
+  var checks = List<Check>()
+  for i, column in ruler.columns {
+    invariant every check in checks { @offers(check) }
+    invariant every look: Look {
+      if look.reading == which
+          and look.place.piece == piece
+          and look.place.offset < ruler.first_offset + i
+          and @is_uncertain(look) {
+        has_check(checks, look)
+      }
+    }
+
+    place = Place { piece, offset: ruler.first_offset + i }
+    check = Check { reading: which, place, outcomes: column.outcomes(@turtles) }
+    prove ruler.column(place.offset) == column and @agrees_with(check)
+    if check.outcomes.size >= 2 { checks.push(check) }
+  }
+
+  checks
 }
 
 // Prefers the check that does best in the other cases, and then one that's close to something that

@@ -100,3 +100,29 @@ proof fn finishing_counts_her(first: [Ruler], unfinished: [Ruler], rulers: [Rule
     }
   }
 }
+
+spec fn Column.left(self, turtles: Int, outcome: Outcome) -> Int {
+  if outcome is some(symbol) { @with_symbol[symbol] } else { turtles - @always_on_tag }
+}
+
+proof fn left_is_in_a_column(tally: Tally, which: Size, piece: Size) {
+  require which < tally.rulers.size, piece < tally.rulers[which].size
+  claim every look: Look {
+    if look.reading == which and look.place.piece == piece {
+      tally.left(look)
+        == tally.rulers[which][piece].column(look.place.offset).left(tally.turtles, look.outcome)
+    }
+  }
+}
+
+spec fn has_check(checks: [Check], look: Look) -> Bool {
+  any check in checks { check.reading == look.reading and check.place == look.place }
+}
+
+// There's a check for each uncertain character that's counted from a piece before this one.
+spec fn has_checks_before(tally: Tally, checks: [Check], which: Int, piece: Int) -> Bool {
+  (every check in checks { tally.offers(check) }) and every look: Look {
+    is_before = look.reading < which or (look.reading == which and look.place.piece < piece)
+    if is_before and tally.is_uncertain(look) { has_check(checks, look) }
+  }
+}
