@@ -1,49 +1,17 @@
 // Finds the turtles that fit the readings, puts them in order, and picks a character to check.
 //
 // The index only proposes turtles. Whether each one fits is decided from her tags, spelled out.
-part proofs/lookup
+part lookup_rules, proofs/lookup
 
 import ./alphabet { Tag }
 import ./index { Index }
 import ./pairing { Fit }
 import ./permuterm { Rows }
 import ./prefixes
-import ./reading { Reading }
-import ./suggestion { Check, Tally }
+import ./reading { Outcome, Reading }
+import ./suggestion { Check, Look, Tally }
 
 pub type Readings = List<Reading> where 1 <= it.size <= 2
-
-// A turtle with these tags fits the readings. Two readings have to fit two different tags.
-pub spec fn turtle_fits(readings: [Reading], tags: [Tag]) -> Bool {
-  opaque
-  match readings {
-    [only] => any tag in tags { only.fits(tag) }
-    [first, second] => any a in tags {
-      any b in tags { a != b and first.fits(a) and second.fits(b) }
-    }
-    else => false
-  }
-}
-
-// She fits with this many confused characters in all, and with no fewer.
-pub spec fn turtle_needs(readings: [Reading], tags: [Tag], total: Int) -> Bool {
-  opaque
-  fits_with(readings, tags, total)
-    and every fewer in 0..total { not fits_with(readings, tags, fewer) }
-}
-
-spec fn fits_with(readings: [Reading], tags: [Tag], total: Int) -> Bool {
-  match readings {
-    [only] => any tag in tags { only.needs(tag, total) }
-    [first, second] => any a in tags {
-      any b in tags {
-        a != b
-          and any share in 0..=total { first.needs(a, share) and second.needs(b, total - share) }
-      }
-    }
-    else => false
-  }
-}
 
 // `fits` has, for each reading, the tags that it could have been taken from.
 data Match { confusions: Int, fits: List<List<Fit>> }
@@ -55,15 +23,26 @@ fn match_turtle(readings: Readings, tags: [Tag]) -> Match? {
     turtle_needs(readings, tags, found.confusions)
   }
 
+  claim if are_different and result is some(found) {
+    shows_as_she_stays(readings, tags, found.fits)
+  }
+
   first = fits_of(readings[0], tags)
   best = try first.min_by(fit => fit.confusions)
-  if readings.size == 1 { return Match { confusions: best.confusions, fits: [first] } }
+  if readings.size == 1 {
+    proof one_reading_shows(readings, tags, first)
+    return Match { confusions: best.confusions, fits: [first] }
+  }
 
   second = fits_of(readings[1], tags)
-  Match {
-    confusions: try pairing.fewest_confusions(first, second),
-    fits: [pairing.with_partner(first, second), pairing.with_partner(second, first)],
+  confusions = try pairing.fewest_confusions(first, second)
+  fits: List<List<Fit>> = [pairing.with_partner(first, second), pairing.with_partner(second, first)]
+  proof if are_different {
+    partnered_fits_show(readings, tags, 0, first, second, fits[0])
+    partnered_fits_show(readings, tags, 1, second, first, fits[1])
   }
+
+  Match { confusions, fits }
 }
 
 fn fits_of(reading: Reading, tags: [Tag]) -> List<Fit> {
@@ -138,10 +117,6 @@ fn rank(edit candidates: List<Candidate>) {
 
 pub data Findings { candidates: List<Candidate>, check: Check? }
 
-pub spec fn lists(candidates: [Candidate], turtle: Int) -> Bool {
-  any candidate in candidates { candidate.turtle == turtle }
-}
-
 pub fn find(known: Index, readings: Readings) -> Findings {
   // Each turtle that fits is listed once, with her fewest confusions, and no other is.
   claim if succeeds {
@@ -169,8 +144,19 @@ pub fn find(known: Index, readings: Readings) -> Findings {
     }
   }
 
+  // A character is suggested whenever one could help, and no other leaves fewer turtles at worst.
+  claim if succeeds and known.is_sound() {
+    if result.check is some(check) {
+      has_true_counts(check, known, readings)
+        and none_does_better(known, readings, check.worst_case())
+    } else {
+      result.candidates.size < 2 or all_is_certain(known, readings)
+    }
+  }
+
   var candidates = List<Candidate>(), tally = Tally(readings)
   var owners = known.owners_of(narrowest_search(known, readings))
+  spec var passed = 0
   while owners.next() is some(index.Owner { turtle, tags }) {
     invariant identical(owners.known, known)
       and candidates.all_distinct(candidate => candidate.turtle)
@@ -188,6 +174,17 @@ pub fn find(known: Index, readings: Readings) -> Findings {
       }
     }
 
+    invariant tally.readings == readings and tally.turtles == candidates.size
+    invariant if known.is_sound() {
+      is_tallied_to(tally, known, passed) and comes_next(owners, known, readings, passed)
+    }
+
+    proof if known.is_sound() {
+      skipped_turtles_count_for_nothing(known, readings, passed, turtle)
+    }
+
+    proof only_fits_stay(readings, tags)
+    spec passed = turtle + 1
     found = match_turtle(readings, tags) else continue
     tally.add_turtle(tags, found.fits)
     candidates.push(Candidate {
@@ -199,5 +196,14 @@ pub fn find(known: Index, readings: Readings) -> Findings {
   }
 
   rank(edit candidates)
-  Findings { candidates, check: tally.best_check() }
+  check = tally.best_check()
+  proof if known.is_sound() {
+    skipped_turtles_count_for_nothing(known, readings, passed, known.turtle_count())
+    prove is_tallied_to(tally, known, known.turtle_count())
+    if check is some(best) {
+      certain_characters_do_no_better(tally, known, readings, best)
+    }
+  }
+
+  Findings { candidates, check }
 }

@@ -50,3 +50,170 @@ proof fn prefix_finds_every_fit(
     }
   }
 }
+
+spec fn shows_as_she_stays(readings: [Reading], tags: [Tag], fits: [List<Fit>]) -> Bool {
+  every look: Look {
+    suggestion.fits_can_show(readings, tags, fits, look) == turtle_stays(readings, tags, look)
+  }
+}
+
+proof fn one_reading_shows(readings: [Reading], tags: [Tag], fits: List<Fit>) {
+  require readings.size == 1, lists_fits(fits, readings[0], tags, tags.size)
+  claim shows_as_she_stays(readings, tags, [fits])
+}
+
+proof fn partnered_fits_show(
+  readings: [Reading],
+  tags: [Tag],
+  which: Int,
+  fits: [Fit],
+  others: [Fit],
+  kept: [Fit],
+) {
+  require readings.size == 2, 0 <= which <= 1, alphabet.all_differ(tags)
+  require lists_fits(fits, readings[which], tags, tags.size),
+    lists_fits(others, readings[1 - which], tags, tags.size)
+  require every fit: Fit {
+    kept.has(fit) == (fits.has(fit) and any other in others { other.tag != fit.tag })
+  }
+
+  claim every look: Look {
+    if look.reading == which {
+      suggestion.fit_can_show(readings[which], tags, kept, look)
+        == turtle_stays(readings, tags, look)
+    }
+  }
+}
+
+proof fn only_fits_stay(readings: [Reading], tags: [Tag]) {
+  claim every look: Look {
+    if turtle_stays(readings, tags, look) { turtle_fits(readings, tags) }
+  }
+}
+
+spec fn is_tallied_to(tally: Tally, known: Index, turtles: Int) -> Bool {
+  every look: Look {
+    tally.left(look) == left_among(known, tally.readings, look, turtles)
+  }
+}
+
+// The turtles that are still to come are from this one on, and include all of those that fit.
+spec fn comes_next(owners: index.Owners, known: Index, readings: [Reading], first: Int) -> Bool {
+  0 <= first <= known.turtle_count()
+    and (every turtle: Size {
+      if owners.will_give(turtle) { turtle >= first }
+    })
+    and every turtle in first..known.turtle_count() {
+      if turtle_fits(readings, known.tags_of(turtle)) { owners.will_give(turtle) }
+    }
+}
+
+proof fn skipped_turtles_count_for_nothing(known: Index, readings: [Reading], from: Int, to: Int) {
+  require 0 <= from <= to,
+    every turtle in from..to { not turtle_fits(readings, known.tags_of(turtle)) }
+  decreases to
+  claim every look: Look {
+    left_among(known, readings, look, to) == left_among(known, readings, look, from)
+  }
+
+  if from < to {
+    skipped_turtles_count_for_nothing(known, readings, from, to - 1)
+    only_fits_stay(readings, known.tags_of(to - 1))
+  }
+}
+
+proof fn she_stays_after_something(known: Index, readings: [Reading], turtle: Int, look: Look) {
+  spec tags = known.tags_of(turtle)
+
+  require turtle_fits(readings, tags), look.is_on(readings)
+
+  claim any outcome: Outcome { turtle_stays(readings, tags, look.showing(outcome)) }
+
+  one = readings[look.reading]
+  prove every tag in tags { tag.size <= Size.largest() }
+  prove every tag in tags {
+    if one.fits(tag) {
+      any outcome: Outcome { one.can_show(tag, look.place, outcome) }
+    }
+  } by {
+    reading.a_fit_shows_something(one, tag, look.place)
+  }
+}
+
+// If this outcome is the only one that leaves anyone, it leaves all who stay after any other look.
+proof fn a_certain_outcome_leaves_all(
+  known: Index,
+  readings: [Reading],
+  certain: Look,
+  other: Look,
+  turtles: Int,
+) {
+  require certain.is_on(readings)
+  require every outcome: Outcome {
+    outcome == certain.outcome
+      or left_among(known, readings, certain.showing(outcome), turtles) == 0
+  }
+
+  decreases turtles
+  claim left_among(known, readings, certain, turtles) >= left_among(known, readings, other, turtles)
+
+  if turtles > 0 {
+    a_certain_outcome_leaves_all(known, readings, certain, other, turtles - 1)
+    only_fits_stay(readings, known.tags_of(turtles - 1))
+    if turtle_stays(readings, known.tags_of(turtles - 1), other) {
+      she_stays_after_something(known, readings, turtles - 1, certain)
+    }
+  }
+}
+
+proof fn certain_characters_do_no_better(
+  tally: Tally,
+  known: Index,
+  readings: [Reading],
+  check: Check,
+) {
+  require tally.readings == readings,
+    is_tallied_to(tally, known, known.turtle_count()),
+    tally.agrees_with(check)
+  require every look: Look {
+    if tally.is_uncertain(look) {
+      any outcome: Outcome { tally.left(look.showing(outcome)) >= check.worst_case() }
+    }
+  }
+
+  claim has_true_counts(check, known, readings)
+    and none_does_better(known, readings, check.worst_case())
+
+  prove every look: Look {
+    every remainder in check.outcomes {
+      if look.is_on(readings) and is_only_outcome(tally, look) {
+        tally.left(look) >= remainder.turtles
+      }
+    }
+  } by {
+    a_certain_outcome_leaves_all(
+      known,
+      readings,
+      look,
+      check.showing(remainder.outcome),
+      known.turtle_count(),
+    )
+  }
+
+  prove every look: Look {
+    if look.is_on(readings) {
+      any outcome: Outcome { tally.left(look.showing(outcome)) >= check.worst_case() }
+    }
+  } by {
+    prove look.showing(look.outcome) == look
+    prove any outcome: Outcome {
+      tally.is_uncertain(look.showing(outcome)) or is_only_outcome(tally, look.showing(outcome))
+    }
+  }
+}
+
+spec fn is_only_outcome(tally: Tally, look: Look) -> Bool {
+  every outcome: Outcome {
+    outcome == look.outcome or tally.left(look.showing(outcome)) <= 0
+  }
+}

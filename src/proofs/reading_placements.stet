@@ -162,3 +162,33 @@ proof fn one_more_is_spread(
     prove reading.fits_with(tag, Placement { piece, start: layout.start_of(piece, tag) })
   }
 }
+
+pub proof fn only_a_fit_shows(reading: Reading, tag: [Symbol], place: Place, outcome: Outcome) {
+  about reading.can_show(tag, place, outcome)
+  claim if reading.can_show(tag, place, outcome) { reading.fits(tag) }
+}
+
+pub proof fn a_fit_shows_something(reading: Reading, tag: [Symbol], place: Place) {
+  require reading.fits(tag), place.piece < reading.pieces.size, tag.size <= Size.largest()
+  claim any outcome: Outcome { reading.can_show(tag, place, outcome) }
+
+  prove every layout: Layout {
+    if reading.fits_as(tag, layout) {
+      reading.can_show(tag, place, tag.get(layout.start_of(place.piece, tag) + place.offset))
+    }
+  } by {
+    layout_shows(reading, tag, layout, place)
+  }
+}
+
+proof fn layout_shows(reading: Reading, tag: [Symbol], layout: Layout, place: Place) {
+  require reading.fits_as(tag, layout),
+    place.piece < reading.pieces.size,
+    tag.size <= Size.largest()
+
+  spec start = layout.start_of(place.piece, tag)
+  claim reading.can_show(tag, place, tag.get(start + place.offset))
+
+  prove 0 <= start <= tag.size
+  prove reading.fits_with(tag, Placement { piece: place.piece, start })
+}
