@@ -9,6 +9,7 @@ import ./pairing { Fit }
 import ./permuterm { Rows }
 import ./prefixes
 import ./reading { Outcome, Reading }
+import ./register { Turtle }
 import ./suggestion { Check, Look, Tally }
 
 pub type Readings = List<Reading> where 1 <= it.size <= 2

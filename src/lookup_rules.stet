@@ -1,5 +1,57 @@
-// The spec's words, as the claims about a lookup use them. None of this is built.
+// The rules of a lookup, from a register's turtles to what's found in their index, and then the
+// spec's words as the claims use them. None of this is built.
 part of lookup
+
+// Each turtle that fits is listed once, and no other is. She comes ahead of any that needs more
+// confused characters.
+pub proof fn the_list_is_right(turtles: List<Turtle>, readings: Readings) {
+  require every turtle in turtles { alphabet.are_proper(turtle.tags) }
+
+  spec known = index.open(index.build(turtles))
+  claim if find(known, readings) returns found {
+    listed = found.candidates
+    listed.all_distinct(candidate => candidate.turtle)
+      and (every number, turtle in turtles {
+        lists(listed, number) == turtle_fits(readings, turtle.tags)
+      })
+      and every i, candidate in listed {
+        turtle_needs(readings, turtles[candidate.turtle].tags, candidate.confusions)
+          and every later in listed[i..] { candidate.confusions <= later.confusions }
+      }
+  }
+
+  prove known.holds(turtles)
+  prove every number, turtle in turtles {
+    are_alike(readings, known.tags_of(number), turtle.tags)
+  } by {
+    order_of_tags_is_ignored(readings, known.tags_of(number), turtle.tags)
+  }
+}
+
+// The turtles that a suggestion counts under an outcome are just those that fit once it's given as
+// an answer.
+pub proof fn an_answer_leaves_those_counted(
+  before: Readings,
+  after: Readings,
+  look: Look,
+  tags: List<Tag>,
+) {
+  require look.reading < after.size == before.size, every tag in tags { tag.size <= Size.largest() }
+  require every which, answered in after {
+    if which == look.reading {
+      answered.adds_answer(before[which], look.place, look.outcome)
+    } else {
+      answered == before[which]
+    }
+  }
+
+  claim turtle_fits(after, tags) == turtle_stays(before, tags, look)
+
+  (was, now) = (before[look.reading], after[look.reading])
+  prove every tag in tags { now.fits(tag) == was.can_show(tag, look.place, look.outcome) } by {
+    reading.an_answer_keeps_what_can_show_it(was, now, tag, look.place, look.outcome)
+  }
+}
 
 // A turtle with these tags fits the readings. Two readings have to fit two different tags.
 pub spec fn turtle_fits(readings: [Reading], tags: [Tag]) -> Bool {

@@ -297,6 +297,15 @@ pub spec fn Reading.can_show(self, tag: [Symbol], place: Place, outcome: Outcome
   }
 }
 
+// This is the other reading with one more answer.
+pub spec fn Reading.adds_answer(self, before: Reading, place: Place, outcome: Outcome) -> Bool {
+  answer = Answer { offset: place.offset, outcome }
+  place.piece < @pieces.size == before.pieces.size and every i, piece in @pieces {
+    piece.marks == before.pieces[i].marks
+      and piece.answers == before.pieces[i].answers + if i == place.piece { [answer] } else { [] }
+  }
+}
+
 pub spec fn Placement.shows(self, tag: [Symbol], place: Place, outcome: Outcome) -> Bool {
   @piece == place.piece and tag.get(@start + place.offset) == outcome
 }

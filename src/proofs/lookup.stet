@@ -217,3 +217,18 @@ spec fn is_only_outcome(tally: Tally, look: Look) -> Bool {
     outcome == look.outcome or tally.left(look.showing(outcome)) <= 0
   }
 }
+
+spec fn are_alike(readings: [Reading], a: [Tag], b: [Tag]) -> Bool {
+  turtle_fits(readings, a) == turtle_fits(readings, b) and every total: Int {
+    turtle_needs(readings, a, total) == turtle_needs(readings, b, total)
+  }
+}
+
+proof fn order_of_tags_is_ignored(readings: [Reading], a: [Tag], b: [Tag]) {
+  require alphabet.are_same(a, b)
+  claim are_alike(readings, a, b)
+
+  prove every total: Int {
+    fits_with(readings, a, total) == fits_with(readings, b, total)
+  }
+}

@@ -192,3 +192,34 @@ proof fn layout_shows(reading: Reading, tag: [Symbol], layout: Layout, place: Pl
   prove 0 <= start <= tag.size
   prove reading.fits_with(tag, Placement { piece: place.piece, start })
 }
+
+pub proof fn an_answer_keeps_what_can_show_it(
+  before: Reading,
+  after: Reading,
+  tag: [Symbol],
+  place: Place,
+  outcome: Outcome,
+) {
+  require after.adds_answer(before, place, outcome), tag.size <= Size.largest()
+  claim after.fits(tag) == before.can_show(tag, place, outcome)
+
+  prove every layout: Layout {
+    after.fits_as(tag, layout)
+      == (before.fits_as(tag, layout)
+        and tag.get(layout.start_of(place.piece, tag) + place.offset) == outcome)
+  } by {
+    unfold after.fits_as(tag, layout)
+    unfold before.fits_as(tag, layout)
+    prove every i, start in layout.starts {
+      after.may_place(tag, i, start)
+        == (before.may_place(tag, i, start)
+          and (i != place.piece or tag.get(start + place.offset) == outcome))
+    }
+  }
+
+  prove every layout: Layout {
+    if after.fits_as(tag, layout) { before.can_show(tag, place, outcome) }
+  } by {
+    layout_shows(before, tag, layout, place)
+  }
+}
