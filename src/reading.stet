@@ -186,9 +186,17 @@ pub fn outcome_code(outcome: Outcome) -> Text {
 }
 
 fn Reading.add_answer(edit self, text: Str) {
+  claim if succeeds {
+    any place: Place {
+      any outcome: Outcome { @adds_answer(old self, place, outcome) }
+    }
+  }
+
   (code, some(shown)) = text.cut('=') else fail Problem.bad_answer
   place = @parse_place(code) else fail Problem.bad_answer
-  @pieces[place.piece].answers.push(Answer { offset: place.offset, outcome: parse_outcome(shown) })
+  outcome = parse_outcome(shown)
+  @pieces[place.piece].answers.push(Answer { offset: place.offset, outcome })
+  prove @adds_answer(old self, place, outcome)
 }
 
 fn parse_outcome(text: Str) -> Outcome {

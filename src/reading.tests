@@ -93,3 +93,12 @@ test "every answer narrows a short reading as the model says" {
     }
   }
 }
+
+test "one wrong answer among many rules a tag out" {
+  var answers: List<Text> = ["1=K", "2=A", "3=2", "4=4", "-1=8", "-2=1", "1:1=4", "1:-1=2"]
+  expect fit("*4*,{answers.join(",")}", "KA2418") == 0
+
+  wrong = each(0..answers.size)
+  answers[wrong] = "{answers[wrong].cut('=').0}=X"
+  expect fit("*4*,{answers.join(",")}", "KA2418") is none
+}

@@ -26,6 +26,17 @@ test "a spreadsheet's export is read" {
   expect describe(text) == ["Zoë, the elder 2026-07-14 KA18"]
 }
 
+test "the rows after an empty one are still read" {
+  empty_row = each("", ",,", " , , ")
+  expect describe(header + "Luna,KA18,2025-07-01\n{empty_row}\nLuna,KA19,2026-01-02")
+    == ["Luna 2026-01-02 KA18+KA19"]
+}
+
+test "cells are trimmed, and then names are compared exactly" {
+  rows = "Luna,KA18,2025-07-01\n Luna\t,\tKA19 , 2026-01-02 \nluna,B7,"
+  expect describe(header + rows) == ["Luna 2026-01-02 KA18+KA19", "luna never B7"]
+}
+
 test "a bad row is refused, with its line" {
   expect parse("turtle,tag\nLuna,KA18") fails BadRow { line: 1, problem: :missing_column }
   expect parse("") fails BadRow { line: 1, problem: :missing_column }
