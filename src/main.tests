@@ -1,4 +1,5 @@
 // These tests run the real main on a simulated machine.
+import crc
 import server/scenarios {
   CommandResult, check_all_or_nothing, check_concurrent, read_file, read_file_bytes, run_command,
   write_file,
@@ -33,8 +34,9 @@ test "an index can be rebuilt" with scenarios {
   })
 }
 
-test "a bad register is reported" with scenarios {
+test "a bad register is reported, and leaves the old index" with scenarios {
   on_the_beach(() => {
+    old_index = read_file_bytes("beach.idx")
     write_file("date.csv", "{beach}\nAda,K1,July")
     write_file("short.csv", "{beach}\nAda,K1")
     expect run_command("index date.csv beach.idx")
@@ -42,6 +44,7 @@ test "a bad register is reported" with scenarios {
     expect run_command("index short.csv beach.idx")
       == refused("short.csv: a row has a different number of cells than the header, on line 8")
     expect run_command("index gone.csv beach.idx") == refused("gone.csv: no such file or folder")
+    expect read_file_bytes("beach.idx") == old_index
   })
 }
 
@@ -54,6 +57,41 @@ test "a register is never overwritten" with scenarios {
     write_file("sides.csv", "FLIPPER,TURTLE,TAG,LAST_NESTED\nleft,Luna,KA2418,")
     expect run_command("index sides.csv sides.csv")
       == refused("sides.csv isn't a tag index, so it won't be replaced")
+  })
+}
+
+test "an empty file is replaced, and one that's shorter than a signature isn't" with scenarios {
+  on_the_beach(() => {
+    write_file("empty", "")
+    expect run_command("index beach.csv empty").exit_code == 0
+    expect read_file_bytes("empty") == read_file_bytes("beach.idx")
+
+    write_file("note", "KA18")
+    expect run_command("index beach.csv note")
+      == refused("note isn't a tag index, so it won't be replaced")
+    expect read_file("note") == "KA18"
+  })
+}
+
+test "an index that's damaged or from another version is refused, and can be rebuilt"
+    with scenarios {
+  on_the_beach(() => {
+    whole = read_file_bytes("beach.idx") else panic("it was just made")
+    var changed = copy whole
+    changed[index.signature.size] += 1
+    write_file("damaged.idx", changed)
+    changed.truncate(whole.size - 4)
+    changed.put_le32(crc.crc32(0, changed))
+    write_file("newer.idx", changed)
+
+    expect run_command("find damaged.idx KA*")
+      == refused("damaged.idx is damaged, so copy it or index the register again")
+    expect run_command("find newer.idx KA*")
+      == refused("newer.idx is from another version of flipper, so index the register again")
+    for name in ["damaged.idx", "newer.idx"] {
+      expect run_command("index beach.csv {name}").exit_code == 0
+      expect read_file_bytes(name) == whole
+    }
   })
 }
 
