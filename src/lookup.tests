@@ -16,19 +16,8 @@ fn index_file(rows: [model.Row]) -> List<u8> {
   index.build(register.parse(model.register_text(rows)))
 }
 
-// Every short tag, dealt out unevenly, so that turtles have one to three tags and some share one.
-fn crowded_beach() -> List<model.Row> {
-  var rows = List<model.Row>()
-  tags = model.all_texts("38B", 3)
-  for i, tag in tags + tags[..9] {
-    rows.push(model.Row { name: "T{i * i % 61 % 23}", tag, date: model.Date.all[i % 3].text })
-  }
-
-  rows
-}
-
 test "every short reading lists the turtles that the model does" {
-  rows = crowded_beach()
+  rows = model.crowded_beach()
   file = index_file(rows)
   known = index.open(file)
   for text in model.all_texts("38?*", 5) {
@@ -37,7 +26,7 @@ test "every short reading lists the turtles that the model does" {
 }
 
 test "every pair of short readings lists the turtles that the model does" {
-  rows = crowded_beach()
+  rows = model.crowded_beach()
   file = index_file(rows)
   known = index.open(file)
   for first in model.all_texts("38?*", 3) {
@@ -82,7 +71,7 @@ fn expect_best_check(known: Index, rows: [model.Row], texts: [Text]) {
 }
 
 test "no character beats the suggestion for a short reading" {
-  rows = crowded_beach()
+  rows = model.crowded_beach()
   file = index_file(rows)
   known = index.open(file)
   for text in model.all_texts("8?*", 3) + ["*3?*", "*?3*", "*3*B*", "8*,2=3", "*8*,1:2=none"] {
@@ -91,7 +80,7 @@ test "no character beats the suggestion for a short reading" {
 }
 
 test "no character beats the suggestion for two readings" {
-  rows = crowded_beach()
+  rows = model.crowded_beach()
   file = index_file(rows)
   expect_best_check(index.open(file), rows, [
     each("*", "3*", "B*3", "*B*", "?3"),
@@ -113,7 +102,7 @@ test "no character beats the suggestion in any register" (
 
 // A patrol holds a turtle, reads nothing at first, and truthfully answers each suggestion.
 test "following the suggestions never loses the turtle, and ends with her tags alone" {
-  rows = crowded_beach()
+  rows = model.crowded_beach()
   file = index_file(rows)
   known = index.open(file)
   reads_both = each(true, false)
@@ -142,7 +131,7 @@ test "following the suggestions never loses the turtle, and ends with her tags a
 }
 
 test "a forged index with a good checksum is refused or searched, with no panic or hang" {
-  file = index_file(crowded_beach()[..12])
+  file = index_file(model.crowded_beach()[..12])
   var searched = 0, refusals = 0
   for position in index.signature.size + 1..file.size - 4 {
     // The last two swap neighboring bits, which leaves the wavelet tree's counts right.

@@ -4,6 +4,7 @@ import server/scenarios {
   CommandResult, check_all_or_nothing, check_concurrent, read_file, read_file_bytes, run_command,
   write_file,
 }
+import ./model
 
 const beach = """
   turtle,tag,last_nested
@@ -198,6 +199,16 @@ test "the advice names the tag, and says when it can't promise much" with scenar
       "It should be 9 or none, and leaves at most 1 turtle.",
       "If it's 9, look up 'K1' 'W*,3=9'",
     ]
+    expect advice_for("A,K1 A,W4 B,K1 B,W49", "W* K1") == [
+      "Check the 3rd character from the start of the first tag.",
+      "It should be 9 or none, and leaves at most 1 turtle.",
+      "If it's 9, look up 'W*,3=9' 'K1'",
+    ]
+    expect advice_for("A,K1 A,WA4 B,K1 B,WN4", "K1 *4") == [
+      "Check the 2nd character from the end of the second tag.",
+      "It should be A or N, and leaves at most 1 turtle.",
+      "If it's A, look up 'K1' '*4,-2=A'",
+    ]
     expect advice_for("A,K4 A,K9 B,K4", "K?")[1]
       == "It should be 4 or 9, and may leave them all, as may any other character."
     expect advice_for("A,K4 B,K4", "K?") == ["They have the same tag, so try the other flipper."]
@@ -212,5 +223,52 @@ test "with both ends worn, the advice counts from what was read" with scenarios 
       "It should be A, N or W, and leaves at most 1 turtle.",
       "If it's A, look up '*4?9*,1:2=A'",
     ]
+  })
+}
+
+test "of characters that are equally good at worst, the most even split is suggested"
+    with scenarios {
+  on_the_beach(() => {
+    expect advice_for("A,KA4 B,KA4 C,KN9 D,KNW", "K??")[1]
+      == "It should be 4, 9 or W, and leaves at most 2 turtles."
+  })
+}
+
+// Holds all that a lookup prints against the model: the list, and what its advice promises.
+fn expect_as_the_model(rows: [model.Row], readings: [Text]) {
+  found = run_command("find model.idx {readings.join(" ")}")
+  listed = model.list(rows, readings)
+  expect found.exit_code == if listed.is_empty() { 1 } else { 0 }
+  (list, advice) = found.stdout.trim_end().cut_text("\n\n")
+  expect list == model.printed(listed)
+
+  [_, promise, next] = (advice else "").lines() else return
+  answered = (next.cut_text("look up ").1 else "").words().map(word => word.replace("'", ""))
+  which = Int(answered[0] == readings[0])
+  place = (answered[which].cut_last(',').1 else "").cut('=').0
+  left = model.left_after(rows, readings, which, place)
+  outcomes = left.map(((outcome, _)) => outcome)
+  worst = left.map(((_, count)) => count).max() else 0
+
+  var expected = copy readings
+  expected[which] += ",{place}={outcomes[0]}"
+  expect answered == expected and next.starts_with("If it's {outcomes[0]},")
+  expect promise.replace(" or ", ", ")
+    == "It should be {outcomes.join(", ")}, and "
+      + if worst < listed.size {
+        "leaves at most {worst.with_noun("turtle", "turtles")}."
+      } else {
+        "may leave them all, as may any other character."
+      }
+}
+
+test "what's printed for a crowded register is what the model says" with scenarios {
+  rows = model.crowded_beach()
+  scenarios.run(main, autostart: false, files: [("model.csv", model.register_text(rows))], () => {
+    expect run_command("index model.csv model.idx").exit_code == 0
+    for first in ["888", "K", "3*", "*B", "B*3", "*3?*", "*8*,1:2=none", "?8"] {
+      expect_as_the_model(rows, [first])
+      for second in ["8*", "*B*", "*33"] { expect_as_the_model(rows, [first, second]) }
+    }
   })
 }

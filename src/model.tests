@@ -141,6 +141,17 @@ pub fn rows_of(drawn: [SmallRow]) -> List<Row> {
   drawn.map(row => Row { name: row.name.text, tag: tag_text(row.tag), date: row.date.text })
 }
 
+// Every short tag, dealt out unevenly, so that turtles have one to three tags and some share one.
+pub fn crowded_beach() -> List<Row> {
+  var rows = List<Row>()
+  tags = all_texts("38B", 3)
+  for i, tag in tags + tags[..9] {
+    rows.push(Row { name: "T{i * i % 61 % 23}", tag, date: Date.all[i % 3].text })
+  }
+
+  rows
+}
+
 pub fn register_text(rows: [Row]) -> Text {
   "turtle,tag,last_nested\n" + rows.map(row => "{row.name},{row.tag},{row.date}\n").join("")
 }
@@ -182,6 +193,26 @@ pub fn list(rows: [Row], readings: [Text]) -> List<Listed> {
 
   listed.sort_with((a, b) => (a.confusions, b.date, a.name) < (b.confusions, a.date, b.name))
   listed
+}
+
+pub fn printed(listed: [Listed]) -> Text {
+  if listed.is_empty() { return "No known turtle fits." }
+
+  var text = ""
+  for i, turtle in listed {
+    if i == 0 or listed[i - 1].confusions != turtle.confusions {
+      text.add(match turtle.confusions {
+        0 => "Exact:\n"
+        1 => "With 1 confused character:\n"
+        else => "With {turtle.confusions} confused characters:\n"
+      })
+    }
+
+    nesting = if turtle.date == "" { "no nesting on record" } else { "last nested {turtle.date}" }
+    text.add("  {turtle.name}, {nesting}: {turtle.tags}\n")
+  }
+
+  text + if listed.size == 1 { "1 turtle fits." } else { "{listed.size} turtles fit." }
 }
 
 // How many turtles are listed after each answer at this place, where any are.

@@ -11,6 +11,7 @@ fn worded(pattern: Str, code: Str) -> Text {
 test "a place's words and its code mean the same character" {
   expect worded("KA*4?9*18", "1") == "the 1st character from the start of it"
   expect worded("KA?", "3") == "the 3rd character from the start of it"
+  expect worded("KA*", "4") == "the 4th character from the start of it"
   expect worded("KA*4?9*18", "-1") == "the 1st character from the end of it"
   expect worded("KA*4?9*18", "-12") == "the 12th character from the end of it"
   expect worded("KA*4?9*18", "1:-1") == "the 1st character before 4?9 on it"
