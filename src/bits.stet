@@ -45,11 +45,9 @@ pub fn RankedBits.new(bytes: [u8]) -> RankedBits {
   var ones_before_block = List<Size>(), ones_before_word = List.filled(bytes.size / 8, u16(0))
   var ones = 0, ones_in_block = 0
   for word in 0..ones_before_word.size {
-    invariant ones_before_word.size == bytes.size / 8
     invariant ones + ones_in_block == ones_before(bytes, 64 * word)
     invariant ones_before_block.size == (word + words_per_block - 1) / words_per_block
     invariant word == 0 or ones_before_block.last() == ones
-    invariant has_counts(bytes, ones_before_block, ones_before_word, word)
 
     proof counts_word(bytes, word)
     if word % words_per_block == 0 {

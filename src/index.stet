@@ -81,8 +81,6 @@ fn sorted_tags(turtles: [Turtle]) -> List<([Symbol], packed.Number)> {
 
   var tags = List<([Symbol], packed.Number)>()
   for owner, turtle in turtles {
-    invariant has_tags_before(tags, turtles, owner, 0)
-
     for position, tag in turtle.tags {
       invariant has_tags_before(tags, turtles, owner, position)
 
@@ -266,9 +264,6 @@ fn Index.turtles_of(self, found: [Rows]) -> BitSet {
 
   var turtles = BitSet.new(), batch = List<Size>()
   for i, rows in found {
-    invariant are_turtles(self, turtles)
-    invariant every done in found[..i] { are_taken(self, turtles, batch, done.start, done.end) }
-
     for row in rows.start..rows.end {
       invariant are_turtles(self, turtles) and are_taken(self, turtles, batch, rows.start, row)
       invariant every done in found[..i] { are_taken(self, turtles, batch, done.start, done.end) }
@@ -293,9 +288,7 @@ fn Index.add_owners(self, rows: [Size], edit turtles: BitSet) {
   }
 
   numbers = @tags.tag_numbers(rows)
-  for i, number in numbers {
-    invariant every done in numbers[..i] { turtles.has(@owners.number(done)) }
-
+  for number in numbers {
     turtle = @owners.at(number)
     if turtle >= @names.size { fail Damaged {} }
     turtles.add(turtle)

@@ -30,10 +30,7 @@ fn match_turtle(readings: Readings, tags: [Tag]) -> Match? {
 
   first = fits_of(readings[0], tags)
   best = try first.min_by(fit => fit.confusions)
-  if readings.size == 1 {
-    proof one_reading_shows(readings, tags, first)
-    return Match { confusions: best.confusions, fits: [first] }
-  }
+  if readings.size == 1 { return Match { confusions: best.confusions, fits: [first] } }
 
   second = fits_of(readings[1], tags)
   confusions = try pairing.fewest_confusions(first, second)
@@ -51,8 +48,6 @@ fn fits_of(reading: Reading, tags: [Tag]) -> List<Fit> {
 
   var fits = List<Fit>()
   for position, tag in tags {
-    invariant lists_fits(fits, reading, tags, position)
-
     if reading.confusions(tag) is some(confusions) { fits.push(Fit { tag: position, confusions }) }
   }
 
@@ -69,8 +64,6 @@ fn narrowest_search(known: Index, readings: Readings) -> List<Rows> {
     invariant every found in searches { leads_to_every_fit(known, readings, found) }
 
     for prefix in prefixes.of(reading) {
-      invariant every found in searches { leads_to_every_fit(known, readings, found) }
-
       proof prefix_finds_every_fit(known, readings, reading, prefix)
       searches.push(known.search(prefix))
     }
@@ -200,7 +193,6 @@ pub fn find(known: Index, readings: Readings) -> Findings {
   check = tally.best_check()
   proof if known.is_sound() {
     skipped_turtles_count_for_nothing(known, readings, passed, known.turtle_count())
-    prove is_tallied_to(tally, known, known.turtle_count())
     if check is some(best) {
       certain_characters_do_no_better(tally, known, readings, best)
     }

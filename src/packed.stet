@@ -26,10 +26,8 @@ pub fn write(numbers: [Number], edit out: List<u8>) {
   claim out.starts_with(old out) and is_saved(out[old out.size..], numbers)
 
   width: Width = max(u64(numbers.max() else 0).bit_width(), 1)
-  prove every number in numbers { number < 1 << width }
   var bytes = List.filled(byte_size(numbers.size, width), u8(0))
   for i, number in numbers {
-    invariant bytes.size == byte_size(numbers.size, width)
     invariant has_only(bytes, numbers[..i], width)
 
     spec before = bytes

@@ -30,7 +30,6 @@ pub fn write(tags: [[Symbol]], edit out: List<u8>) {
 
   column = last_column(tags)
   prove alphabet.in_order(tags)
-  prove if have_no_separator(tags) { is_last_column(column, tags) }
   wavelet.write(column, edit out)
 }
 
@@ -48,11 +47,7 @@ fn last_column(tags: [[Symbol]]) -> List<Symbol> {
   var groups = starts_by_symbol(text), column = List<Symbol>()
   spec var order = List<Size>()
   for symbol in 0..symbol_count {
-    invariant groups.size == symbol_count
-    invariant every later in symbol..symbol_count {
-      is_group(groups[later], text, later, text.size)
-    }
-
+    // `order` has where each row so far starts in the text.
     invariant is_sorted_below(order, text, symbol) and is_column(column, text, order)
 
     spec unsorted = groups[symbol]
@@ -71,13 +66,9 @@ fn joined(tags: [[Symbol]]) -> List<u8> {
   claim starts_each(result, tags, rotations_of(tags, tags.size))
 
   var text: List<u8> = [separator]
-  for number, tag in tags {
-    invariant starts_each(text, tags, rotations_of(tags, number))
-
-    spec before = text
+  for tag in tags {
     text.extend(tag)
     text.push(separator)
-    proof one_more_is_joined(before, text, tags, number)
   }
 
   text
@@ -90,9 +81,7 @@ fn starts_by_symbol(text: [u8]) -> List<List<Size>> {
 
   var groups = List.filled(symbol_count, List<Size>())
   for start in 1..text.size {
-    invariant groups.size == symbol_count
     invariant every symbol, group in groups { is_group(group, text, symbol, start) }
-    invariant every done in 1..start { text[done] < symbol_count }
 
     groups[text[start]].push(start)
   }
@@ -140,7 +129,6 @@ pub fn read(edit input: Cursor) -> Permuterm {
   var first_row: [Size; symbol_count] = [0; symbol_count]
   for symbol in 1..symbol_count {
     invariant every done in 1..symbol { first_row[done] >= last_column.count(separator) }
-    invariant are_running_totals(first_row, last_column, symbol)
 
     first_row[symbol] = first_row[symbol - 1] + last_column.count(u8(symbol - 1))
   }
@@ -253,6 +241,7 @@ pub fn Permuterm.search(self, prefix: [SymbolSet]) -> List<Rows> {
 
   var found: List<Rows> = [Rows { start: 0, end: @last_column.size() }]
   for at, wanted in reverse prefix {
+    // The search goes backward, so it has matched the prefix from `at` on.
     invariant has_every_match(self, prefix[at..], found)
 
     spec before = found
@@ -269,13 +258,7 @@ fn Permuterm.preceded_by(self, wanted: SymbolSet, found: [Rows]) -> List<Rows> {
   claim has_rotated_rows(self, wanted, found, result)
 
   var ranks = List<wavelet.Ranks>()
-  for i, rows in found {
-    invariant every done in found[..i] {
-      every row in done.start..done.end {
-        if alphabet.has(wanted, @last_symbol(row)) { wavelet.has_rank(ranks, @last_column.at(row)) }
-      }
-    }
-
+  for rows in found {
     @last_column.add_symbols_in(rows.start, rows.end, wanted, edit ranks)
   }
 
@@ -332,11 +315,7 @@ pub fn Permuterm.tag_numbers(self, rows: [Size]) -> List<Size> {
     spec before = walks
     walks = @rotate(walks)
     proof rotating_stays_on_a_tag(self, rows, before, walks)
-    for walk in walks {
-      invariant are_numbers_so_far(self, rows, numbers)
-
-      numbers[walk.lane] = walk.row
-    }
+    for walk in walks { numbers[walk.lane] = walk.row }
 
     // Rotating permutes the rows, so even in a forged index each walk comes back round.
     walks.retain(walk => walk.symbol != separator and walk.row != rows[walk.lane])
@@ -365,7 +344,6 @@ pub fn Permuterm.tags(self, numbers: [Size]) -> List<Tag> {
 
   spec last_first = tags
   for at, edit tag in tags {
-    invariant tags.size == numbers.size
     invariant every lane, number in numbers {
       tags[lane] == if lane < at { @tag(number) } else { last_first[lane] }
     }
@@ -381,9 +359,5 @@ fn add_symbols(edit tags: [Tag], walks: [Walk]) {
   proved require walks.all_distinct(walk => walk.lane)
   claim have_grown(old tags, tags, walks)
 
-  for i, walk in walks {
-    invariant have_grown(old tags, tags, walks[..i])
-
-    tags[walk.lane].push(walk.symbol)
-  }
+  for walk in walks { tags[walk.lane].push(walk.symbol) }
 }

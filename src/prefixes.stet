@@ -19,11 +19,7 @@ pub fn of(reading: Reading) -> List<Prefix> {
   if pieces.size == 1 { return [without_gap(pieces[0].marks)] }
 
   var prefixes: List<Prefix> = [across_the_ends(pieces[0].marks, pieces[pieces.size - 1].marks)]
-  for middle in pieces[1..pieces.size - 1] {
-    invariant prefixes.size > 0 and every prefix in prefixes { finds_all(prefix, reading) }
-
-    prefixes.push(anywhere(middle.marks))
-  }
+  for middle in pieces[1..pieces.size - 1] { prefixes.push(anywhere(middle.marks)) }
 
   prefixes
 }
@@ -40,11 +36,6 @@ fn anywhere(marks: [Mark]) -> Prefix {
   }
 
   whole = sets(marks)
-  prove every tag: Tag {
-    every start in 0..=tag.size {
-      if has_marks_at(tag, start, marks) { matches_at(twice_round(tag), start, whole) }
-    }
-  }
 
   trimmed(whole)
 }
@@ -77,9 +68,6 @@ fn without_gap(marks: [Mark]) -> Prefix {
 
   if longest == 0 { return whole_tag(marks) }
   (start, end) = (marks[..longest_end - longest], marks[longest_end..])
-  prove every tag: Tag {
-    if has_just(tag, marks) { has_ends(tag, start, end) }
-  }
 
   across_the_ends(start, end)
 }

@@ -69,8 +69,6 @@ fn Piece.confusions_at(self, tag: [Symbol], start: Int) -> Size? {
 
   var confusions: Size = 0
   for i, mark in @marks {
-    invariant confusions == range_list(0, i).count(k => @is_misread(tag, start, k))
-
     if mark == :blank or mark == :seen(tag[start + i]) { continue }
     if not alphabet.has(mark.allowed(), tag[start + i]) { return none }
     confusions += 1
@@ -196,7 +194,6 @@ fn Reading.add_answer(edit self, text: Str) {
   place = @parse_place(code) else fail Problem.bad_answer
   outcome = parse_outcome(shown)
   @pieces[place.piece].answers.push(Answer { offset: place.offset, outcome })
-  prove @adds_answer(old self, place, outcome)
 }
 
 fn parse_outcome(text: Str) -> Outcome {
@@ -239,11 +236,7 @@ pub fn Reading.confusions(self, tag: [Symbol]) -> Size? {
 
   // fewest[n] is the best way to put the pieces so far within the tag's first n characters.
   var fewest = List<Size?>.filled(tag.size + 1, 0)
-  for index in 0..@pieces.size {
-    invariant is_fewest_table(self, tag, index, fewest)
-
-    fewest = @with_piece(tag, index, fewest)
-  }
+  for index in 0..@pieces.size { fewest = @with_piece(tag, index, fewest) }
 
   proof fewest_is_right(self, tag)
   fewest[tag.size]
@@ -257,7 +250,6 @@ inline fn Reading.with_piece(self, tag: [Symbol], index: Size, fewest: [Size?]) 
   var next = List<Size?>.filled(tag.size + 1, none)
   (first, last) = @starts(index, tag.size)
   for start in first..last + 1 {
-    invariant next.size == tag.size + 1
     invariant every end in 0..next.size {
       next[end]
         == if end < start + piece.marks.size {
@@ -273,7 +265,6 @@ inline fn Reading.with_piece(self, tag: [Symbol], index: Size, fewest: [Size?]) 
   }
 
   for end in 1..tag.size + 1 {
-    invariant next.size == tag.size + 1
     invariant every n in 0..end { next[n] == fewest_within(self, tag, index + 1, n) }
     invariant every n in end..next.size { next[n] == fewest_ending_at(self, tag, index, n) }
 
@@ -328,6 +319,7 @@ pub fn Reading.placements(self, tag: [Symbol]) -> List<Placement> {
   var found = List<Placement>(), free_to = tag.size
   spec var spread = Layout { starts: earliest }
   for index, piece in reverse @pieces {
+    // `spread` is the fit that leaves the next piece the most room.
     invariant is_spread(self, tag, spread, earliest, index, free_to)
     invariant every placement: Placement {
       found.has(placement) == (placement.piece >= index and @fits_with(tag, placement))
@@ -372,16 +364,8 @@ inline fn Reading.earliest_starts(self, tag: [Symbol]) -> List<Int>? {
       == if index == 0 { 0 } else { earliest[index - 1] + @pieces[index - 1].marks.size }
 
     (first, last) = @starts(index, tag.size)
-    proof comes_after_the_earliest(self, tag, earliest, free_from)
     var start = max(first, free_from)
-    while start <= last and piece.confusions_at(tag, start) is none {
-      invariant start >= max(first, free_from)
-      invariant every layout: Layout {
-        if @fits_as(tag, layout) { start <= layout.start_of(index, tag) }
-      }
-
-      start += 1
-    }
+    while start <= last and piece.confusions_at(tag, start) is none { start += 1 }
 
     if start > last { return none }
     earliest.push(start)

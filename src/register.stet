@@ -113,7 +113,6 @@ fn drop_repeats(edit tags: List<Tag>) {
   tags.sort()
   prove alphabet.in_order(tags)
   tags.dedup()
-  prove alphabet.in_order(tags)
   prove every j in 1..tags.size {
     every i in 0..j { tags[i] != tags[j] }
   } by {

@@ -71,7 +71,6 @@ fn Column.outcomes(self, turtles: Size) -> List<Remainder> {
 
   var outcomes = List<Remainder>()
   for symbol, count in @with_symbol {
-    invariant outcomes.all_distinct(remainder => remainder.outcome)
     invariant every remainder in outcomes {
       remainder.outcome is some(done)
         and done < symbol
@@ -116,7 +115,6 @@ fn Ruler.add_placement(edit self, turtle: Size, tag: [Symbol], start: Int) {
   (low, high) = (-start, tag.size - start)
   @reach(low, high)
   for position, symbol in tag {
-    invariant @common == old @common
     invariant every offset: Int {
       has_counted(
         (old self).column(offset),
@@ -139,17 +137,11 @@ inline fn Ruler.reach(edit self, low: Int, high: Int) {
     and every offset: Int { @column(offset) == (old self).column(offset) }
 
   while low < @first_offset {
-    invariant every offset: Int { @column(offset) == (old self).column(offset) }
-
     @columns.push_front(Column {})
     @first_offset -= 1
   }
 
-  while @first_offset + @columns.size < high {
-    invariant every offset: Int { @column(offset) == (old self).column(offset) }
-
-    @columns.push_back(Column {})
-  }
+  while @first_offset + @columns.size < high { @columns.push_back(Column {}) }
 }
 
 fn Ruler.finish_turtle(edit self) {
@@ -174,7 +166,6 @@ inline fn add_tag(edit rulers: [Ruler], turtle: Size, reading: Reading, tag: [Sy
 
   placements = reading.placements(tag)
   for i, placement in placements {
-    invariant all_follow(rulers, old rulers, turtle)
     invariant every look: Look {
       any_shows(rulers, turtle, look)
         == (any_shows(old rulers, turtle, look)
@@ -195,7 +186,6 @@ fn add_fits(edit rulers: [Ruler], turtle: Size, reading: Reading, tags: [Tag], f
   }
 
   for i, fit in fits {
-    invariant all_follow(rulers, old rulers, turtle)
     invariant every look: Look {
       any_shows(rulers, turtle, look) == fit_can_show(reading, tags, fits[..i], look)
     }
@@ -204,12 +194,7 @@ fn add_fits(edit rulers: [Ruler], turtle: Size, reading: Reading, tags: [Tag], f
   }
 
   spec unfinished = rulers
-  for at, edit ruler in rulers {
-    invariant every piece in 0..at { has_finished(unfinished[piece], rulers[piece]) }
-    invariant every piece in at..rulers.size { identical(rulers[piece], unfinished[piece]) }
-
-    ruler.finish_turtle()
-  }
+  for edit ruler in rulers { ruler.finish_turtle() }
 
   proof finishing_counts_her(old rulers, unfinished, rulers, turtle)
 }
@@ -259,20 +244,6 @@ pub fn Tally.add_turtle(edit self, tags: [Tag], fits: [List<Fit>]) {
 
   @turtles += 1
   for which, reading in @readings {
-    invariant @rulers.size == @readings.size and which <= fits.size
-    invariant every later in which..@rulers.size { identical(@rulers[later], (old @rulers)[later]) }
-    invariant every done in 0..which {
-      @rulers[done].size == @readings[done].pieces.size
-        and every ruler in @rulers[done] { ruler.is_past(@turtles) }
-    }
-
-    invariant every look: Look {
-      if look.reading < which {
-        left_on(@rulers[look.reading], @turtles, look)
-          == (old self).left(look) + Int(fits_can_show(@readings, tags, fits, look))
-      }
-    }
-
     add_fits(edit @rulers[which], @turtles, reading, tags, fits[which])
   }
 }
@@ -327,8 +298,6 @@ fn Tally.uncertain_checks(self) -> List<Check> {
 
   var checks = List<Check>()
   for which, rulers in @rulers {
-    invariant has_checks_before(self, checks, which, 0)
-
     for piece in 0..rulers.size {
       invariant has_checks_before(self, checks, which, piece)
 
@@ -352,7 +321,6 @@ fn Tally.checks_from(self, which: Size, piece: Size) -> List<Check> {
   proof left_is_in_a_column(self, which, piece)
   var checks = List<Check>()
   for i, column in ruler.columns {
-    invariant every check in checks { @offers(check) }
     invariant every look: Look {
       if look.reading == which
           and look.place.piece == piece
@@ -364,7 +332,6 @@ fn Tally.checks_from(self, which: Size, piece: Size) -> List<Check> {
 
     place = Place { piece, offset: ruler.first_offset + i }
     check = Check { reading: which, place, outcomes: column.outcomes(@turtles) }
-    prove ruler.column(place.offset) == column and @agrees_with(check)
     if check.outcomes.size >= 2 { checks.push(check) }
   }
 

@@ -40,19 +40,16 @@ fn shape(counts: [Size]) -> Tree {
   var nodes = [Node {}; node_count], loose = List<NodeId>()
   for symbol, count in counts {
     invariant loose.size == symbol and every i in 0..symbol { loose[i] == i }
-    invariant every i in 0..symbol { is_leaf(nodes, i) and nodes[i].size == counts[i] }
 
     nodes[symbol] = Node { symbols: alphabet.only(u8(symbol)), size: count }
     loose.push(symbol)
     proof only_has_one(u8(symbol))
   }
 
-  proof leaves_are_a_forest(nodes, loose)
   var first_bit = 0, ones_before = 0
   for id in symbol_count..node_count {
+    // Each pass joins two of the trees, until only the root is loose.
     invariant is_forest(nodes, id, loose)
-    invariant (first_bit, ones_before) == bits_before(nodes, id)
-    invariant every symbol, count in counts { nodes[symbol].size == count }
 
     spec unsorted = loose
     loose.sort_by(node => (nodes[node].size, node))
@@ -103,11 +100,7 @@ fn count_symbols(sequence: [Symbol]) -> List<Size> {
   claim are_counts(result, sequence)
 
   var counts = List<Size>.filled(symbol_count, 0)
-  for i, symbol in sequence {
-    invariant are_counts(counts, sequence[..i])
-
-    counts[symbol] += 1
-  }
+  for symbol in sequence { counts[symbol] += 1 }
 
   counts
 }
@@ -119,17 +112,13 @@ fn branch_bits(nodes: Tree, sequence: [Symbol]) -> List<u8> {
   var bytes = List.filled(byte_size(nodes), u8(0))
   var next_bit = nodes.map(node => node.first_bit)
   for i, symbol in sequence {
-    invariant bytes.size == byte_size(nodes)
-    invariant is_written_to(nodes, sequence, bytes, next_bit, i, root)
-
     var id: NodeId = root
     while id >= symbol_count {
-      invariant bytes.size == byte_size(nodes) and passes(nodes[id].symbols, symbol)
+      // The branches above this one have their bit for the symbol.
       invariant is_written_to(nodes, sequence, bytes, next_bit, i, id)
 
       spec (bytes_before, next_before) = (bytes, next_bit)
       goes_right = alphabet.has(nodes[nodes[id].children[1]].symbols, symbol)
-      prove goes_right == passes(nodes[nodes[id].children[1]].symbols, symbol)
       if goes_right { bits.set(edit bytes, next_bit[id]) }
       next_bit[id] += 1
       proof one_more_is_written(nodes, sequence, bytes_before, bytes, next_before, next_bit, i, id)
@@ -261,7 +250,6 @@ pub fn Sequence.symbols_at(self, positions: [Size]) -> List<(Symbol, Size)> {
     List.filled_by(positions.size, lane => Descent { lane, node: root, at: positions[lane] })
   for position in positions { @ranked.prefetch(@nodes[root].first_bit + position) }
 
-  prove every lane in 0..positions.size { descents[lane].lane == lane }
   var unfinished = descents.size
   while unfinished > 0 {
     invariant are_on_their_way(self, positions, descents)
@@ -271,15 +259,12 @@ pub fn Sequence.symbols_at(self, positions: [Size]) -> List<(Symbol, Size)> {
     // Those that reach a leaf are swapped to the back, without a branch that would be mispredicted.
     var kept = 0
     for i in 0..unfinished {
-      invariant are_on_their_way(self, positions, descents) and 0 <= kept <= i
       invariant every j in 0..unfinished { kept <= j < i or descents[j].node >= symbol_count }
 
-      spec before = descents
       next = @step_down(descents[i])
       @ranked.prefetch(@nodes[next.node].first_bit + next.at)
       descents[i] = descents[kept]
       descents[kept] = next
-      proof step_keeps_the_way(self, positions, before, descents, i, kept)
       kept += Int(next.node >= symbol_count)
     }
 
@@ -288,7 +273,6 @@ pub fn Sequence.symbols_at(self, positions: [Size]) -> List<(Symbol, Size)> {
 
   var found = List<(Symbol, Size)>.filled(positions.size, (0, 0))
   for i, done in descents {
-    invariant found.size == positions.size
     invariant every j in 0..i { found[descents[j].lane] == @at(positions[descents[j].lane]) }
 
     found[done.lane] = (u8(done.node), done.at)

@@ -29,10 +29,7 @@ proof fn mask_keeps_low_ones(bits: u64, kept: Int, n: Int) {
   require 0 <= kept < 64, 0 <= n <= 64
   claim count_ones(bits & ((u64(1) << kept) - 1), n) == count_ones(bits, min(kept, n))
 
-  if n > 0 {
-    mask_keeps_low_ones(bits, kept, n - 1)
-    prove has_bit(bits & ((u64(1) << kept) - 1), n - 1) == (n <= kept and has_bit(bits, n - 1))
-  }
+  if n > 0 { mask_keeps_low_ones(bits, kept, n - 1) }
 }
 
 proof fn counts_part_of_word(bytes: [u8], word: Int, n: Int) {

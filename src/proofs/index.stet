@@ -113,10 +113,6 @@ proof fn her_tags_read_back(known: Index, saved: Saved, turtles: [Turtle], turtl
   prove every j in 0..numbers.size {
     every i in 0..j { numbers[i] < numbers[j] }
   }
-
-  prove every number, owner in saved.owners {
-    if owner == turtle { numbers.has(number) }
-  }
 }
 
 proof fn reads_back(known: Index, saved: Saved, turtles: [Turtle]) {

@@ -43,11 +43,6 @@ proof fn prefix_finds_every_fit(
     if known.is_sound() and turtle_fits(readings, known.tags_of(turtle)) {
       any tag in known.tags_of(turtle) { permuterm.has_prefix(tag, prefix) }
     }
-  } by {
-    prove any tag in known.tags_of(turtle) { one.fits(tag) }
-    prove every tag in known.tags_of(turtle) {
-      not tag.has(alphabet.separator) and tag.size <= 1 << 48
-    }
   }
 }
 
@@ -55,11 +50,6 @@ spec fn shows_as_she_stays(readings: [Reading], tags: [Tag], fits: [List<Fit>]) 
   every look: Look {
     suggestion.fits_can_show(readings, tags, fits, look) == turtle_stays(readings, tags, look)
   }
-}
-
-proof fn one_reading_shows(readings: [Reading], tags: [Tag], fits: List<Fit>) {
-  require readings.size == 1, lists_fits(fits, readings[0], tags, tags.size)
-  claim shows_as_she_stays(readings, tags, [fits])
 }
 
 proof fn partnered_fits_show(
@@ -118,7 +108,6 @@ proof fn skipped_turtles_count_for_nothing(known: Index, readings: [Reading], fr
 
   if from < to {
     skipped_turtles_count_for_nothing(known, readings, from, to - 1)
-    only_fits_stay(readings, known.tags_of(to - 1))
   }
 }
 
@@ -130,7 +119,6 @@ proof fn she_stays_after_something(known: Index, readings: [Reading], turtle: In
   claim any outcome: Outcome { turtle_stays(readings, tags, look.showing(outcome)) }
 
   one = readings[look.reading]
-  prove every tag in tags { tag.size <= Size.largest() }
   prove every tag in tags {
     if one.fits(tag) {
       any outcome: Outcome { one.can_show(tag, look.place, outcome) }
@@ -159,7 +147,6 @@ proof fn a_certain_outcome_leaves_all(
 
   if turtles > 0 {
     a_certain_outcome_leaves_all(known, readings, certain, other, turtles - 1)
-    only_fits_stay(readings, known.tags_of(turtles - 1))
     if turtle_stays(readings, known.tags_of(turtles - 1), other) {
       she_stays_after_something(known, readings, turtles - 1, certain)
     }
@@ -203,11 +190,6 @@ proof fn certain_characters_do_no_better(
   prove every look: Look {
     if look.is_on(readings) {
       any outcome: Outcome { tally.left(look.showing(outcome)) >= check.worst_case() }
-    }
-  } by {
-    prove look.showing(look.outcome) == look
-    prove any outcome: Outcome {
-      tally.is_uncertain(look.showing(outcome)) or is_only_outcome(tally, look.showing(outcome))
     }
   }
 }

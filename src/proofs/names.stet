@@ -56,8 +56,6 @@ proof fn has_one_more(
   require starts
     == if entries.size % block_size == 0 { starts_before + [entry.start] } else { starts_before }
   claim are_entries(entries + [entry], names, starts, bytes)
-
-  prove every other in entries + [entry] { other.is_in(bytes) }
 }
 
 spec data Saved {

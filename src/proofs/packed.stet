@@ -14,16 +14,6 @@ spec fn is_ored(bytes: [u8], before: [u8], bit: Int, number: Number) -> Bool {
   }
 }
 
-proof fn or_has_bit(word: u64, number: u64, shift: Int, k: Int) {
-  require 0 <= shift < 8, 0 <= k < 64
-  claim has_bit(word | (number <<% shift), k) == (has_bit(word, k) or has_bit(number, k - shift))
-}
-
-proof fn has_no_high_bit(number: u64, width: Int, k: Int) {
-  require 0 <= width <= 56, number < 1 << width
-  claim if k >= width { not has_bit(number, k) }
-}
-
 proof fn stored_word_is_ored(bytes: [u8], before: [u8], bit: Size, number: Number) {
   require bytes.size == before.size, bit / 8 + 8 <= bytes.size
   require bytes.load_le64(bit / 8) == before.load_le64(bit / 8) | (u64(number) <<% (bit % 8))
@@ -32,17 +22,6 @@ proof fn stored_word_is_ored(bytes: [u8], before: [u8], bit: Size, number: Numbe
 
   low_bits.load_matches(bytes, bit / 8)
   low_bits.load_matches(before, bit / 8)
-  prove every at in 0..8 * bytes.size {
-    low_bits.bit_at(bytes, at)
-      == if has_bit(u64(number), at - bit) { 1 } else { low_bits.bit_at(before, at) }
-  } by {
-    k = at - bit / 8 * 8
-    if 0 <= k < 64 {
-      or_has_bit(before.load_le64(bit / 8), u64(number), bit % 8, k)
-    } else {
-      has_no_high_bit(u64(number), 56, at - bit)
-    }
-  }
 }
 
 proof fn has_one_more(before: [u8], bytes: [u8], numbers: [Number], i: Size, width: Width) {
@@ -50,14 +29,6 @@ proof fn has_one_more(before: [u8], bytes: [u8], numbers: [Number], i: Size, wid
   require has_only(before, numbers[..i], width), is_ored(bytes, before, i * width, numbers[i])
   claim has_only(bytes, numbers[..i + 1], width)
 
-  prove every j in 0..i { low_bits.number_at(bytes, j * width, width) == numbers[j] } by {
-    mul_monotonic(j + 1, i, width)
-    low_bits.same_bits_give_same_number(bytes, j * width, before, j * width, width)
-  }
-
   low_bits.field_is_number(u64(numbers[i]), bytes, i * width, 0, width)
   prove low_bits.number_at(bytes, i * width, width) == numbers[i]
-  prove every at in (i + 1) * width..8 * bytes.size { low_bits.bit_at(bytes, at) == 0 } by {
-    has_no_high_bit(u64(numbers[i]), width, at - i * width)
-  }
 }

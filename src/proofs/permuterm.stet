@@ -56,8 +56,6 @@ proof fn one_more_is_matched(index: Permuterm, prefix: [SymbolSet], before: [Row
     }
   } by {
     rows_follow_the_tag(index, number, from)
-    prove matches_at(twice_round(index.tag(number)), from + 1, prefix[1..])
-    prove has_row(before, row_from(index, number, from + 1))
   }
 }
 
@@ -65,12 +63,6 @@ proof fn matches_lead_to_tags(index: Permuterm, prefix: [SymbolSet], found: [Row
   require has_every_match(index, prefix, found)
   claim every number in 0..index.tag_count() {
     if index.is_whole() and has_prefix(index.tag(number), prefix) { index.leads_to(found, number) }
-  }
-
-  prove every number in 0..index.tag_count() {
-    every from in 0..=twice_round(index.tag(number)).size {
-      if index.is_whole() { index.is_rotation(row_from(index, number, from), number) }
-    }
   }
 }
 
@@ -111,7 +103,6 @@ proof fn next_is_a_rotation(index: Permuterm, row: Int, number: Int) {
   require index.is_rotation(row, number)
   claim index.is_rotation(index.rotated(row, 1), number)
 
-  prove index.is_rotation(index.rotated(number, 0), number)
   prove every times in 0..=index.tag(number).size {
     if row == index.rotated(number, times) { index.is_rotation(index.rotated(row, 1), number) }
   } by {
@@ -177,11 +168,6 @@ proof fn one_more_is_spelled(
       and walk.symbol == index.last_symbol(index.rotated(numbers[walk.lane], size))
       and walk.row == index.rotated(numbers[walk.lane], size + 1)
   }
-
-  prove every lane, tag in tags { index.ends_with(numbers[lane], tag) }
-  prove every i, walk in before {
-    index.last_symbol(walk.row) == separator or walks.has(rotated[i])
-  }
 }
 
 proof fn spells_the_rest(index: Permuterm, row: Int, tag: [Symbol], skipped: Int, limit: Int) {
@@ -191,10 +177,7 @@ proof fn spells_the_rest(index: Permuterm, row: Int, tag: [Symbol], skipped: Int
   decreases tag.size - skipped
   claim index.spelled(row, skipped, limit) == tag[..tag.size - skipped]
 
-  if skipped < tag.size {
-    spells_the_rest(index, row, tag, skipped + 1, limit)
-    prove tag.reversed()[skipped] == tag[tag.size - 1 - skipped]
-  }
+  if skipped < tag.size { spells_the_rest(index, row, tag, skipped + 1, limit) }
 }
 
 proof fn is_the_tag(index: Permuterm, number: Int, tag: [Symbol]) {

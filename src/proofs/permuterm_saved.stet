@@ -29,8 +29,6 @@ spec fn Table.row_of(self, rotation: Rotation) -> Int {
 proof fn rows_are_in_order(table: Table, tags: [[Symbol]], a: Rotation, b: Rotation) {
   require table.is_of(tags), a.is_of(tags), b.is_of(tags), a.is_before(b, tags)
   claim 0 <= table.row_of(a) < table.row_of(b) < table.rows.size
-
-  prove table.rows.has(a) and table.rows.has(b) and not b.is_before(a, tags)
 }
 
 // The order that two rows are in once they've been rotated.
@@ -48,16 +46,7 @@ proof fn turning_keeps_order(tags: [[Symbol]], a: Rotation, b: Rotation) {
   require a.last(tags) < b.last(tags) or (a.last(tags) == b.last(tags) and a.is_before(b, tags))
   claim a.turned(tags).is_before(b.turned(tags), tags)
 
-  (x, y) = (a.turned(tags).head(tags), b.turned(tags).head(tags))
-  prove (a.cut == 0) == (a.last(tags) == separator) and (b.cut == 0) == (b.last(tags) == separator)
-  less_past(x, y, 0)
-  if a.cut > 0 and a.last(tags) == b.last(tags) {
-    prove x[1..] == a.head(tags) and y[1..] == b.head(tags)
-    less_past(x, y, 1)
-  }
-
   if b.cut == 0 {
-    prove a.head(tags) == tags[a.tag] and b.head(tags) == tags[b.tag]
     symbols_sort_as_bytes(tags[b.tag], tags[a.tag], b.head(tags), a.head(tags))
   }
 }
@@ -77,7 +66,6 @@ proof fn turned_rows_are_in_order(
   claim 0 <= turned_row(table, tags, i) < turned_row(table, tags, j) < column.size
 
   turning_keeps_order(tags, table.rows[i], table.rows[j])
-  rows_are_in_order(table, tags, table.rows[i].turned(tags), table.rows[j].turned(tags))
 }
 
 spec fn count_below(column: [Symbol], symbol: Int) -> Int { column.count(other => other < symbol) }
@@ -120,7 +108,6 @@ proof fn last_to_first(table: Table, tags: [[Symbol]], column: [Symbol], row: In
   }
 
   turned = turned_row(table, tags, row)
-  prove 0 <= turned < column.size
   pigeonhole_in_range(
     rows_beside(column, row, column.size, true),
     other => turned_row(table, tags, other),
@@ -143,7 +130,6 @@ proof fn first_rows_are_the_tags(table: Table, tags: [[Symbol]], number: Int) {
 
   rotation = Rotation { tag: number, cut: tags[number].size }
   row = table.row_of(rotation)
-  prove table.rows.has(rotation)
   if number > 0 {
     first_rows_are_the_tags(table, tags, number - 1)
     rows_are_in_order(
@@ -159,15 +145,12 @@ proof fn first_rows_are_the_tags(table: Table, tags: [[Symbol]], number: Int) {
     prove other.is_of(tags) and other.is_before(rotation, tags)
     prove other.cut == tags[other.tag].size and other.tag < number
     first_rows_are_the_tags(table, tags, other.tag)
-    prove table.rows[other.tag] == other and other.is_before(other, tags)
   }
 }
 
 proof fn separator_leads_to_its_tag(table: Table, tags: [[Symbol]], column: [Symbol], row: Int) {
   require is_table(table, tags, column), 0 <= row < column.size, column[row] == separator
   claim column[..row].count_of(separator) == table.rows[row].tag < tags.size
-
-  prove table.rows[row].is_of(tags) and table.rows[row].cut == 0
 
   last_to_first(table, tags, column, row)
   first_rows_are_the_tags(table, tags, table.rows[row].tag)
@@ -190,7 +173,6 @@ proof fn each_tag_has_a_separator(table: Table, tags: [[Symbol]], column: [Symbo
   no_separator_is_spare(table, tags, column, column.size)
   if tags.size > 0 {
     whole = Rotation { tag: tags.size - 1, cut: 0 }
-    prove table.rows.has(whole)
     separator_leads_to_its_tag(table, tags, column, table.row_of(whole))
   }
 }
@@ -268,7 +250,6 @@ proof fn walks_back_along_the_tag(
     walks_back_along_the_tag(index, table, tags, column, number, times - 1)
   }
 
-  prove row == table.row_of(rotation)
   rotates_as_the_table(index, table, tags, column, rotation)
 }
 
@@ -291,7 +272,6 @@ proof fn tag_reads_back(
     walks_back_along_the_tag(index, table, tags, column, number, times)
   }
 
-  prove index.ends_with(number, tag.reversed())
   walks_back_along_the_tag(index, table, tags, column, number, tag.size)
   first_rows_are_the_tags(table, tags, number)
 }

@@ -89,17 +89,6 @@ spec fn starts_each(text: [u8], tags: [[Symbol]], rotations: [Rotation]) -> Bool
     and every i, rotation in rotations { rotation.starts_at(text, i + 1, tags) }
 }
 
-proof fn one_more_is_joined(before: [u8], text: [u8], tags: [[Symbol]], number: Int) {
-  require 0 <= number < tags.size, starts_each(before, tags, rotations_of(tags, number))
-  require text == before + tags[number] + [separator]
-  claim starts_each(text, tags, rotations_of(tags, number + 1))
-
-  prove every i, rotation in rotations_of(tags, number) { rotation.starts_at(text, i + 1, tags) }
-  prove every cut in 0..=tags[number].size {
-    Rotation { tag: number, cut }.starts_at(text, before.size + cut, tags)
-  }
-}
-
 spec fn are_rising(starts: [Size]) -> Bool {
   every j in 0..starts.size {
     every i in 0..j { starts[i] < starts[j] }
@@ -148,8 +137,6 @@ spec fn is_column(column: [Symbol], text: [u8], order: [Size]) -> Bool {
 proof fn first_symbol_decides(text: [u8], a: Int, b: Int) {
   require 0 <= a < text.size, 0 <= b < text.size, text[a] < text[b]
   claim sorts_before(text, a, b)
-
-  less_past(suffix(text, a), suffix(text, b), 0)
 }
 
 proof fn one_more_group(order: [Size], unsorted: [Size], group: [Size], text: [u8], symbol: Int) {
@@ -157,7 +144,6 @@ proof fn one_more_group(order: [Size], unsorted: [Size], group: [Size], text: [u
   require is_permutation(group, unsorted), is_by_suffix(group, text)
   claim is_sorted_below(order + group, text, symbol + 1)
 
-  prove every start in group { 0 < start < text.size and text[start] == symbol }
   prove every a in order {
     every b in group { sorts_before(text, a, b) }
   } by {
@@ -168,8 +154,6 @@ proof fn one_more_group(order: [Size], unsorted: [Size], group: [Size], text: [u
 proof fn suffix_is_the_head(tags: [[Symbol]], text: [u8], rotation: Rotation, start: Int) {
   require have_no_separator(tags), rotation.starts_at(text, start, tags)
   claim suffix(text, start) == rotation.head(tags)
-
-  prove not rotation.head(tags).has(separator)
 }
 
 proof fn order_gives_the_table(
@@ -190,12 +174,6 @@ proof fn order_gives_the_table(
   rows = order.map(start => rotations[start - 1])
   prove every i, start in order { suffix(text, start) == rows[i].head(tags) } by {
     suffix_is_the_head(tags, text, rows[i], start)
-  }
-
-  prove every j in 0..rows.size {
-    every i in 0..j { rows[i].is_before(rows[j], tags) }
-  } by {
-    prove sorts_before(text, order[i], order[j]) and rows[i].is_of(tags) and rows[j].is_of(tags)
   }
 
   prove every i, rotation in rotations { rows.has(rotation) } by { prove order.has(i + 1) }

@@ -29,7 +29,6 @@ proof fn layout_has_the_marks(target: Reading, tag: [Symbol], layout: reading.La
   require target.fits_as(tag, layout), not tag.has(alphabet.separator)
   claim has_all_marks(tag, target)
 
-  unfold target.fits_as(tag, layout)
   prove every mark: Mark {
     every real: Symbol {
       if mark.could_be(real) and real != alphabet.separator { alphabet.has(mark.allowed(), real) }

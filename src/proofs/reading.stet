@@ -35,7 +35,6 @@ proof fn no_layout_has_fewer(reading: Reading, tag: [Symbol], starts: [Int], cou
     and fewest <= reading.misread_in_first(tag, starts, count)
 
   if count > 0 {
-    prove reading.may_place(tag, count - 1, starts[count - 1])
     if starts[count - 1] + reading.pieces[count - 1].marks.size < end {
       no_layout_has_fewer(reading, tag, starts, count, end - 1)
     } else {
@@ -111,8 +110,6 @@ proof fn fewest_is_right(reading: Reading, tag: [Symbol]) {
 
   if fewest is not none {
     some_layout_has_as_few(reading, tag, reading.pieces.size, tag.size)
-    best = Layout { starts: best_starts(reading, tag, reading.pieces.size, tag.size) }
-    prove reading.fits_as(tag, best) and fewest == reading.misread_count(tag, best)
   }
 }
 

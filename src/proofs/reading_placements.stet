@@ -21,26 +21,6 @@ spec fn are_earliest(reading: Reading, tag: [Symbol], starts: [Int]) -> Bool {
   }
 }
 
-proof fn comes_after_the_earliest(
-  reading: Reading,
-  tag: [Symbol],
-  earliest: [Int],
-  free_from: Int,
-) {
-  spec next = earliest.size
-
-  require next < reading.pieces.size, are_earliest(reading, tag, earliest)
-  require free_from
-    == if next == 0 { 0 } else { earliest[next - 1] + reading.pieces[next - 1].marks.size }
-
-  claim every layout: Layout {
-    if reading.fits_as(tag, layout) {
-      free_from <= layout.start_of(next, tag)
-        and reading.may_place(tag, next, layout.start_of(next, tag))
-    }
-  }
-}
-
 // A fit that has the pieces before `split` as early as they can be, and that one as late.
 spec fn is_spread(
   reading: Reading,
@@ -85,8 +65,6 @@ proof fn can_move(
   claim if is_between(reading, tag, piece, start, earliest[piece], free_to) {
     reading.fits_as(tag, spread.moved(piece, start))
   }
-
-  unfold reading.fits_as(tag, spread)
 }
 
 proof fn fits_between(
@@ -104,12 +82,6 @@ proof fn fits_between(
     if placement.piece == piece {
       reading.fits_with(tag, placement)
         == is_between(reading, tag, piece, placement.start, earliest[piece], free_to)
-    }
-  }
-
-  prove every layout: Layout {
-    if reading.fits_as(tag, layout) {
-      is_between(reading, tag, piece, layout.start_of(piece, tag), earliest[piece], free_to)
     }
   }
 
@@ -153,12 +125,9 @@ proof fn one_more_is_spread(
 
   claim is_spread(reading, tag, spread.moved(piece, latest), earliest, piece, latest)
 
-  fits_between(reading, tag, spread, earliest, piece, free_to)
-  can_move(reading, tag, spread, earliest, piece, free_to, latest)
   prove every layout: Layout {
     if reading.fits_as(tag, layout) { layout.start_of(piece, tag) <= latest }
   } by {
-    prove 0 <= layout.start_of(piece, tag) <= free_to
     prove reading.fits_with(tag, Placement { piece, start: layout.start_of(piece, tag) })
   }
 }
@@ -189,7 +158,6 @@ proof fn layout_shows(reading: Reading, tag: [Symbol], layout: Layout, place: Pl
   spec start = layout.start_of(place.piece, tag)
   claim reading.can_show(tag, place, tag.get(start + place.offset))
 
-  prove 0 <= start <= tag.size
   prove reading.fits_with(tag, Placement { piece: place.piece, start })
 }
 
@@ -207,14 +175,6 @@ pub proof fn an_answer_keeps_what_can_show_it(
     after.fits_as(tag, layout)
       == (before.fits_as(tag, layout)
         and tag.get(layout.start_of(place.piece, tag) + place.offset) == outcome)
-  } by {
-    unfold after.fits_as(tag, layout)
-    unfold before.fits_as(tag, layout)
-    prove every i, start in layout.starts {
-      after.may_place(tag, i, start)
-        == (before.may_place(tag, i, start)
-          and (i != place.piece or tag.get(start + place.offset) == outcome))
-    }
   }
 
   prove every layout: Layout {

@@ -92,13 +92,6 @@ proof fn finishing_counts_her(first: [Ruler], unfinished: [Ruler], rulers: [Rule
     left_on(rulers, turtle, look)
       == left_on(first, turtle - 1, look) + Int(any_shows(unfinished, turtle, look))
   }
-
-  prove every piece, ruler in rulers {
-    every answer: Answer {
-      ruler.earlier(turtle + 1, answer)
-        == unfinished[piece].earlier(turtle, answer) + Int(unfinished[piece].shows(turtle, answer))
-    }
-  }
 }
 
 spec fn Column.left(self, turtles: Int, outcome: Outcome) -> Int {

@@ -70,14 +70,6 @@ proof fn only_has_one(symbol: Symbol) {
 
 proof fn or_is_union(a: SymbolSet, b: SymbolSet) { claim is_union(a | b, a, b) }
 
-proof fn leaves_are_a_forest(nodes: Tree, loose: [NodeId]) {
-  require loose.size == symbol_count,
-    every i in 0..symbol_count { loose[i] == i and is_leaf(nodes, i) }
-  claim is_forest(nodes, symbol_count, loose)
-
-  prove every symbol in 0..symbol_count { passes(nodes[loose[symbol]].symbols, symbol) }
-}
-
 proof fn order_is_ignored(nodes: Tree, end: Int, loose: [NodeId], sorted: [NodeId]) {
   require is_forest(nodes, end, loose), is_permutation(sorted, loose)
   claim is_forest(nodes, end, sorted)
@@ -109,12 +101,7 @@ proof fn joining_keeps_a_forest(
     }
   }
 
-  prove is_branch(nodes, id)
-  prove every other in 0..symbol_count { is_leaf(nodes, other) }
-  prove every other in symbol_count..id { is_branch(nodes, other) } by {
-    prove is_branch(before, other)
-  }
+  prove every other in symbol_count..id { is_branch(nodes, other) }
 
   prove every other in loose { is_topmost(nodes, other, id + 1) }
-  prove loose.all_distinct(other => other)
 }

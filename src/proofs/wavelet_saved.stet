@@ -39,19 +39,12 @@ proof fn passing_a_leaf(nodes: Tree, sequence: [Symbol], symbol: Symbol, n: Int)
   claim passing(nodes[symbol].symbols, sequence, n) == sequence[..n].count_of(symbol)
 }
 
-proof fn passing_a_union(both: SymbolSet, a: SymbolSet, b: SymbolSet, sequence: [Symbol], n: Int) {
-  require is_union(both, a, b), are_apart(a, b)
-  claim passing(both, sequence, n) == passing(a, sequence, n) + passing(b, sequence, n)
-}
-
 proof fn passing_a_branch(nodes: Tree, sequence: [Symbol], id: NodeId, n: Int) {
   require is_branch(nodes, id)
 
   spec (left, right) = (nodes[nodes[id].children[0]].symbols, nodes[nodes[id].children[1]].symbols)
   claim passing(nodes[id].symbols, sequence, n)
     == passing(left, sequence, n) + passing(right, sequence, n)
-
-  passing_a_union(nodes[id].symbols, left, right, sequence, n)
 }
 
 proof fn passing_the_root(nodes: Tree, sequence: [Symbol], n: Int) {
@@ -74,7 +67,6 @@ proof fn size_adds_up(nodes: Tree, sequence: [Symbol], id: NodeId) {
   if id < symbol_count {
     passing_a_leaf(nodes, sequence, u8(id), sequence.size)
   } else {
-    passing_a_branch(nodes, sequence, id, sequence.size)
     size_adds_up(nodes, sequence, nodes[id].children[0])
     size_adds_up(nodes, sequence, nodes[id].children[1])
   }
@@ -85,7 +77,6 @@ proof fn sizes_add_up(nodes: Tree, sequence: [Symbol]) {
     every symbol in 0..symbol_count { nodes[symbol].size == sequence.count_of(u8(symbol)) }
   claim is_tree_for(nodes, sequence)
 
-  passing_the_root(nodes, sequence, sequence.size)
   prove every id in 0..node_count {
     nodes[id].size == passing(nodes[id].symbols, sequence, sequence.size)
   } by {
@@ -140,8 +131,6 @@ proof fn branches_are_apart(nodes: Tree, earlier: NodeId, later: NodeId) {
   require is_tree(nodes), symbol_count <= earlier < later
   claim nodes[earlier].first_bit + nodes[earlier].size <= nodes[later].first_bit
 
-  prove is_branch(nodes, later)
-
   if earlier < later - 1 { branches_are_apart(nodes, earlier, later - 1) }
 }
 
@@ -161,14 +150,6 @@ proof fn ways_are_kept(
   }
 
   claim has_ways(nodes, sequence, bytes, id, n)
-
-  prove every i in 0..n {
-    if passes(branch.symbols, sequence[i]) {
-      passing(branch.symbols, sequence, i) < passing(branch.symbols, sequence, n)
-    }
-  } by {
-    passing_grows(branch.symbols, sequence, i, n)
-  }
 }
 
 proof fn passing_is_bounded(symbols: SymbolSet, sequence: [Symbol], i: Int, n: Int) {
@@ -207,7 +188,6 @@ proof fn one_more_is_written(
   prove is_branch(nodes, id)
     and passes(nodes[child].symbols, sequence[i])
     and is_topmost(nodes, child, id)
-  prove is_filled_to(nodes, sequence, before, id, i, next_before[id])
   passing_grows(nodes[id].symbols, sequence, i, sequence.size)
   prove every other in symbol_count..node_count {
     is_filled_to(
@@ -220,11 +200,9 @@ proof fn one_more_is_written(
     )
   } by {
     n = if other > id { i + 1 } else { i }
-    prove is_filled_to(nodes, sequence, before, other, n, next_before[other])
     if other != id { branches_are_apart(nodes, min(other, id), max(other, id)) }
     passing_is_bounded(nodes[other].symbols, sequence, n, sequence.size)
     ways_are_kept(nodes, sequence, before, bytes, other, n)
-    cases other == id, other > id, other > child
   }
 }
 
@@ -308,7 +286,6 @@ proof fn reads_back(sequence: Sequence, symbols: [Symbol]) {
     bits.ones_before(bytes, nodes[id].first_bit + nodes[id].size)
       == nodes[id].ones_before + nodes[nodes[id].children[1]].size
   } by {
-    ones_before_branch(nodes, symbols, bytes, id)
     ones_in_branch(nodes, symbols, bytes, id, symbols.size)
   }
 }

@@ -13,32 +13,6 @@ spec fn are_on_their_way(sequence: Sequence, positions: [Size], descents: [Desce
     }
 }
 
-proof fn step_keeps_the_way(
-  sequence: Sequence,
-  positions: [Size],
-  before: [Descent],
-  after: [Descent],
-  i: Int,
-  kept: Int,
-) {
-  require are_on_their_way(sequence, positions, before),
-    0 <= kept <= i < before.size,
-    after.size == before.size
-
-  spec next = after[kept]
-
-  require after == before.with_item_at(i, before[kept]).with_item_at(kept, next),
-    next.lane == before[i].lane
-  require sequence.leaf_below(next.node, next.at)
-    == sequence.leaf_below(before[i].node, before[i].at)
-
-  claim are_on_their_way(sequence, positions, after)
-
-  prove every j in 0..before.size {
-    before[j].lane == after[if j == i { kept } else if j == kept { i } else { j }].lane
-  }
-}
-
 spec fn has_all_below(
   sequence: Sequence,
   id: NodeId,
