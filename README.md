@@ -60,25 +60,42 @@ Measured on a server's core, with two tags for each turtle:
 | 1,000,000 | 60 MB | 20 MB | 6 s, 490 MB | 50 ms, 22 MB | 4 s, 117 MB |
 
 ## What's proved
-- A lookup's list is in order of confused characters, so exact fits come first, and sorting it
-  neither loses nor repeats a turtle. Counting a whole reading's confusions, and printing the list,
-  are only tested.
-- A stretch of a reading with no gap counts as exact at a place on a tag just when every character
-  that was read there is right, and no answer rules it out. Which answers do is only tested.
-- Given the tags that each of two readings fits, the pairing rule accepts them just when they can be
-  two different tags, and gives the fewest confusions of any such pair. Finding those tags, and
-  listing the turtle, are only tested.
-- Of the characters that were tallied, the one that's suggested has the smallest worst case. The
-  tally is only tested.
-- `index` saves only after its check that the file may be replaced has passed. That check is only
-  tested.
+The proofs start from a register's parsed rows and the parsed readings, go through the bytes of the
+index, and stop at a lookup's findings, before they're printed. They cover an index as `index` wrote
+it, and a command that gets as far as an answer.
 
-## What's tested
-- That every turtle that fits is listed once, and no other, with her latest date. Lists are compared
-  with a slow model's, for every short reading on a crowded register and for generated ones, and with
-  awk's on 250,000 turtles.
-- That no character beats the suggestion, by trying every answer at every place in the model, and
-  that following the suggestions never loses the real turtle.
-- That a kill, a power loss or a failing disk during `index` leaves the old index or the new one.
+- **The list.** Every turtle whose tags fit is listed once, and no other. Two readings have to fit
+  two different tags of hers.
+- **Its order.** A turtle's count of confused characters is the fewest of any way that she fits, and
+  the list is in order of that count, so exact fits come first.
+- **The suggestion.** No character, counted from any part of either reading, leaves fewer turtles at
+  worst. It names just the outcomes that would leave a turtle, and each one's count is how many fit
+  once that's given as an answer. There is a suggestion unless fewer than two turtles fit, or every
+  character is certain.
+- **The register.** Each name is one turtle, with just the tags of her rows and the latest of their
+  dates.
+- **The index.** It isn't refused when it's opened, and has each turtle's tags, name and date as
+  they were written.
+- **Saving.** `index` saves only after its check that the file may be replaced has passed.
 
-An index's checksum and sizes are checked at run time, whenever it's opened.
+src/lookup_rules.stet states the first three, and src/reading.stet says what it is for a tag to fit.
+The lemmas are in src/proofs/.
+
+## What's only tested
+- Reading the CSV file into rows, and reading what's typed into marks and answers.
+- Which characters are confused. The proofs use the program's own list, and a test tries every pair
+  against the one above.
+- What's printed: the list, each turtle's name, date and tags in it, and the advice's words and codes.
+- How ties are broken, in the list and among suggestions, and that nothing is suggested when nothing
+  could help.
+- That a command ends, and doesn't crash or call a good index damaged partway through a lookup.
+- The check that a file may be replaced, and that a bad register, a kill, a power loss or a failing
+  disk during `index` leaves the old index or the new one.
+
+Lists and suggestions are also compared with a slow model's, which shares no code with the program
+or its claims, for every short reading on a crowded register and for generated ones. Lists are
+compared with awk's on 250,000 turtles.
+
+## What's checked at run time
+An index's checksum and sizes are checked whenever it's opened, and a test flips each bit of one. A
+file that was altered and then given a right checksum may pass those checks, and give wrong answers.
