@@ -226,6 +226,14 @@ test "with both ends worn, the advice counts from what was read" with scenarios 
   })
 }
 
+// After the first 4, both have an A, so a patrol that looked there would take one for the other.
+test "the advice says which 4 to count from, when two were read" with scenarios {
+  on_the_beach(() => {
+    expect advice_for("A,K4A4N B,K4A4A", "K4*4*")[0]
+      == "Check the 1st character after 4 (after gap 1) on the tag."
+  })
+}
+
 test "of characters that are equally good at worst, the most even split is suggested"
     with scenarios {
   on_the_beach(() => {
