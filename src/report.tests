@@ -1,3 +1,5 @@
+import ./model
+
 // Words the place that an answer with this code is about.
 fn worded(pattern: Str, code: Str) -> Text {
   target = reading.parse("{pattern},{code}=A")
@@ -19,4 +21,26 @@ test "a place's words and its code mean the same character" {
   expect worded("KA*4?9*18", "1:3") == "the 3rd character of 4?9 on it"
   expect worded("KA*4?9*18", "1:4") == "the 1st character after 4?9 on it"
   expect worded("*4*4*", "2:23") == "the 22nd character after 4 (after gap 2) on it"
+}
+
+// Follows the words as a patrol would, and returns each position in the pattern at which the part
+// that they count from could begin.
+fn landmarks(pattern: Str, words: Str) -> List<Int> {
+  ["the", _, "character", _, spelled, ..] = words.words().list() else panic("it names a part")
+  if words.cut_text("(after gap ").1 is some(rest) {
+    gap = rest.cut(')').0.to_int() else panic("gaps are numbered")
+    return [model.middle_starts(pattern)[gap - 1]].filter(at => pattern[at..].starts_with(spelled))
+  }
+
+  List.filled_by(pattern.size, at => at).filter(at => pattern[at..].starts_with(spelled))
+}
+
+test "in every short reading, the words lead to just the part that the answer counts from" {
+  for pattern in model.all_texts("4K?*", 7) {
+    for i, start in model.middle_starts(pattern) {
+      for count in [-1, 1, 9] {
+        expect landmarks(pattern, worded(pattern, "{i + 1}:{count}")) == [start]
+      }
+    }
+  }
 }
