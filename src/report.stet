@@ -74,9 +74,10 @@ fn describe_place(target: Reading, place: Place, tag: Str) -> Text {
     return "{nth(marks.size - offset)} from the end of {tag}"
   }
 
-  // The same piece may have been read twice.
-  is_repeated = target.pieces.count(piece => piece.marks == marks) > 1
-  piece = spell_marks(marks) + if is_repeated { " (after gap {place.piece})" } else { "" }
+  // The same characters may have been read elsewhere, as another piece or within one.
+  spelled = spell_marks(marks)
+  is_repeated = target.pieces.count(piece => spell_marks(piece.marks).contains(spelled)) > 1
+  piece = spelled + if is_repeated { " (after gap {place.piece})" } else { "" }
   if offset < 0 { return "{nth(-offset)} before {piece} on {tag}" }
   if offset < marks.size { return "{nth(offset + 1)} of {piece} on {tag}" }
   "{nth(offset + 1 - marks.size)} after {piece} on {tag}"
