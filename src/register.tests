@@ -37,6 +37,12 @@ test "cells are trimmed, and then names are compared exactly" {
   expect describe(header + rows) == ["Luna 2026-01-02 KA18+KA19", "luna never B7"]
 }
 
+test "a difference that nobody can see doesn't make a second turtle" {
+  name = each("Zoë B\u{a0}", "\u{feff}Zoë B", "Zoë B\u{200b}", "Zoë\u{a0}B", "Zoe\u{308} B")
+  expect describe(header + "Zoë B,KA18,2020-01-01\n{name},WB4,2026-01-01")
+    == ["Zoë B 2026-01-01 KA18+WB4"]
+}
+
 test "a bad row is refused, with its line" {
   expect parse("turtle,tag\nLuna,KA18") fails BadRow { line: 1, problem: :missing_column }
   expect parse("") fails BadRow { line: 1, problem: :missing_column }
