@@ -1,3 +1,5 @@
+import unicode
+
 fn describe(text: Str) -> List<Text> {
   parse(text).map(turtle => {
     date = turtle.last_nested.map(day => "{day}") else "never"
@@ -41,6 +43,28 @@ test "a difference that nobody can see doesn't make a second turtle" {
   name = each("Zoë B\u{a0}", "\u{feff}Zoë B", "Zoë B\u{200b}", "Zoë\u{a0}B", "Zoe\u{308} B")
   expect describe(header + "Zoë B,KA18,2020-01-01\n{name},WB4,2026-01-01")
     == ["Zoë B 2026-01-01 KA18+WB4"]
+}
+
+// Each character of Unicode's first plane, which has all of its spaces.
+fn common_characters() -> List<Text> {
+  List.filled_by(0x10000, code => code).filter_map(code => Char.of(u32(code)).map(char => "{char}"))
+}
+
+test "no kind of blank around a cell changes what's read" {
+  for blank in common_characters().filter(character => character.is_blank()) {
+    text = "<turtle>,<tag>,<last_nested>\n<Luna>,<KA18>,<2026-01-01>\nLuna,WB4,<>"
+    expect describe(text.replace("<", "\"{blank}").replace(">", "{blank}\""))
+      == ["Luna 2026-01-01 KA18+WB4"]
+  }
+}
+
+test "a name is the same however its spaces and accents are encoded, and loses nothing else" {
+  for character in common_characters() {
+    if character.chars.any(char => char == '"' or char.is_unsafe_to_print()) { continue }
+    usual = if character.chars.all(char => char.is_space()) { " " } else { unicode.nfc(character) }
+    rows = "\"A {character}Z\",K1,\n\"A {unicode.nfd(usual)}Z\",K2,"
+    expect describe(header + rows) == ["A {usual.trim()}Z never K1+K2"]
+  }
 }
 
 test "a bad row is refused, with its line" {
