@@ -31,7 +31,9 @@
 - A character that's already certain is never suggested. One that may rule nobody out is suggested
   only if all are like that, and the advice says so.
 - A space or a dash in a reading is refused, since it might have been meant as a blank.
-- Names are trimmed, and then compared exactly, so Luna and luna are two turtles.
+- Cells are trimmed of every kind of space, even one with no width. Within a name, any run of spaces
+  is one space, and it doesn't matter how an accent is encoded. Any other difference counts, so Luna
+  and luna are two turtles.
 - A register's row with no tag only gives a date, and one with nothing in it is skipped. Any bad row
   stops the indexing, and its line is reported. A date in the future is accepted.
 - `index` replaces only an index or an empty file.

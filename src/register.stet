@@ -1,6 +1,7 @@
 // Reads the register of known turtles, which is a CSV file with a row for each tag or sighting.
 import csv
 import time
+import unicode
 import ./alphabet { Tag }
 
 // `last_nested` is none if she has never been seen to nest.
@@ -73,7 +74,7 @@ fn merge_rows(text: Str) -> List<Turtle> {
   claim every parse_row returned row { not row.tag.has(alphabet.separator) }
 
   var rows = csv.named_reader(text, ',')
-  rows.rename_columns(name => name.trim().lower_ascii())
+  rows.rename_columns(name => trim(name).lower_ascii())
   [name_column, tag_column, date_column] = ["turtle", "tag", "last_nested"].filter_map(
     name => rows.names.find(name)
   ) else fail BadRow { line: 1, problem: :missing_column }
@@ -128,12 +129,24 @@ spec fn is_tidied(turtle: Turtle, was: Turtle) -> Bool {
 }
 
 // The tag is empty if the row only records a nest.
-data Sighting { name: Str, tag: Tag, nested: time.Date? }
+data Sighting { name: Text, tag: Tag, nested: time.Date? }
 
 fn parse_row(name: Str, tag: Str, date: Str) -> Sighting {
-  if name.is_blank() { fail Problem.no_name }
-  if name.trim().chars.any(char => char.is_unsafe_to_print()) { fail Problem.bad_name }
-  Sighting { name: name.trim(), tag: parse_tag(tag.trim()), nested: parse_date(date.trim()) }
+  Sighting {
+    name: parse_name(trim(name)),
+    tag: parse_tag(trim(tag)),
+    nested: parse_date(trim(date)),
+  }
+}
+
+// Pasted text brings no-break and zero-width spaces with it, which `Str.trim` would leave.
+fn trim(cell: Str) -> Str { unicode.trim_where(cell, char => "{char}".is_blank()) }
+
+// Only her name joins a turtle's rows, so its spaces and accents are put in one form.
+fn parse_name(text: Str) -> Text {
+  if text.is_empty() { fail Problem.no_name }
+  if text.chars.any(char => char.is_unsafe_to_print()) { fail Problem.bad_name }
+  unicode.nfc(unicode.words(text).join(" "))
 }
 
 // Registers differ in how they space a number, so KA-18 and KA 18 are both KA18.

@@ -1,5 +1,3 @@
-import unicode
-
 fn describe(text: Str) -> List<Text> {
   parse(text).map(turtle => {
     date = turtle.last_nested.map(day => "{day}") else "never"
@@ -34,7 +32,7 @@ test "the rows after an empty one are still read" {
     == ["Luna 2026-01-02 KA18+KA19"]
 }
 
-test "cells are trimmed, and then names are compared exactly" {
+test "cells are trimmed, but a name's case counts" {
   rows = "Luna,KA18,2025-07-01\n Luna\t,\tKA19 , 2026-01-02 \nluna,B7,"
   expect describe(header + rows) == ["Luna 2026-01-02 KA18+KA19", "luna never B7"]
 }
