@@ -32,6 +32,14 @@ test "the rows after an empty one are still read" {
     == ["Luna 2026-01-02 KA18+KA19"]
 }
 
+test "ignored columns may share a name" {
+  expect describe("turtle,note,tag,Note,last_nested\nLuna,,KA18,bent,") == ["Luna never KA18"]
+}
+
+test "a line of spaces is an empty row" {
+  expect describe(header + "Luna,KA18,\n  \n") == ["Luna never KA18"]
+}
+
 test "cells are trimmed, but a name's case counts" {
   rows = "Luna,KA18,2025-07-01\n Luna\t,\tKA19 , 2026-01-02 \nluna,B7,"
   expect describe(header + rows) == ["Luna 2026-01-02 KA18+KA19", "luna never B7"]
