@@ -40,6 +40,26 @@ test "a line of spaces is an empty row" {
   expect describe(header + "Luna,KA18,\n  \n") == ["Luna never KA18"]
 }
 
+test "any header is read if it names each of the three columns once, and refused otherwise" {
+  cells = Map.of_pairs([("turtle", "Luna"), ("tag", "KA18"), ("last_nested", "2026-01-01")])
+  var names = List<Text>()
+  for _ in 0..5 { names.push(each("turtle", "tag", "last_nested", "note")) }
+  text = "{names.join(",")}\n{names.map(name => cells.get(name) else "?").join(",")}"
+
+  if cells.all((name, _) => names.count(other => other == name) == 1) {
+    expect describe(text) == ["Luna 2026-01-01 KA18"]
+  } else {
+    expect parse(text) fails _
+  }
+}
+
+test "an empty row of any width, anywhere, changes nothing" {
+  var lines: List<Text> = [header.trim(), "Luna,KA18,", "Coral,B7,"]
+  empty_row = List<Text>.filled(each(1..6), each("", " \t", "\"\"")).join(",")
+  lines.insert(each(0..4), empty_row)
+  expect describe(lines.join("\n")) == ["Coral never B7", "Luna never KA18"]
+}
+
 test "cells are trimmed, but a name's case counts" {
   rows = "Luna,KA18,2025-07-01\n Luna\t,\tKA19 , 2026-01-02 \nluna,B7,"
   expect describe(header + rows) == ["Luna 2026-01-02 KA18+KA19", "luna never B7"]
@@ -81,4 +101,9 @@ test "a bad row is refused, with its line" {
   expect parse(header + "A,K?1,") fails BadRow { line: 2, problem: :bad_tag }
   expect parse(header + "A,K1,2026-02-30") fails BadRow { line: 2, problem: :bad_date }
   expect parse(header + "A,K1") fails csv.ParseError { line: 2, kind: :wrong_cell_count }
+  expect parse(header + "A,K1,,K2") fails csv.ParseError { line: 2, kind: :wrong_cell_count }
+  expect parse("turtle,tag,Tag,last_nested") fails csv.ParseError {
+    line: 1,
+    kind: :duplicate_column,
+  }
 }
