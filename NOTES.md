@@ -34,6 +34,7 @@
 - Cells are trimmed of every kind of space, even one with no width. Within a name, any run of spaces
   is one space, and it doesn't matter how an accent is encoded. Any other difference counts, so Luna
   and luna are two turtles.
+- A register is refused if `turtle`, `tag` or `last_nested` heads two columns.
 - A register's row with no tag only gives a date, and one with nothing in it is skipped. Any bad row
   stops the indexing, and its line is reported. A date in the future is accepted.
 - `index` replaces only an index or an empty file.

@@ -73,25 +73,24 @@ fn merge_rows(text: Str) -> List<Turtle> {
 
   claim every parse_row returned row { not row.tag.has(alphabet.separator) }
 
-  var rows = csv.named_reader(text, ',')
-  rows.rename_columns(name => trim(name).lower_ascii())
-  [name_column, tag_column, date_column] = ["turtle", "tag", "last_nested"].filter_map(
-    name => rows.names.find(name)
-  ) else fail BadRow { line: 1, problem: :missing_column }
-
+  var rows = csv.reader(text, ',')
+  columns = read_header(edit rows)
   var turtles = List<Turtle>(), positions = Map<Text, Size>()
-  while rows.next() {
+  while next_row(edit rows) {
     invariant every i, turtle in turtles { positions.get(turtle.name) == i }
     invariant every name, i in positions { i < turtles.size and turtles[i].name == name }
     invariant has_every_row(turtles)
     invariant every turtle in turtles { is_from_her_rows(turtle) }
     invariant every parse_row returned row { not row.tag.has(alphabet.separator) }
 
-    if rows.row.all(cell => cell.is_blank()) { continue }  // Spreadsheets leave such rows.
+    if rows.row.size != columns.count {
+      fail csv.ParseError { line: rows.line, kind: :wrong_cell_count }
+    }
+
     sighting = parse_row(
-      rows.row[name_column],
-      rows.row[tag_column],
-      rows.row[date_column],
+      rows.row[columns.name],
+      rows.row[columns.tag],
+      rows.row[columns.date],
     ) catch problem {
       fail BadRow { line: rows.line, problem }
     }
@@ -104,6 +103,37 @@ fn merge_rows(text: Str) -> List<Turtle> {
   }
 
   turtles
+}
+
+// Skips the empty rows that spreadsheets and editors leave. Returns false at the end.
+fn next_row(edit rows: csv.Reader) -> Bool {
+  while rows.next() {
+    if not rows.row.all(cell => cell.is_blank()) { return true }
+  }
+
+  false
+}
+
+// Where the cells that matter are in a row, and how many cells a row has.
+data Columns { name: Size, tag: Size, date: Size, count: Size }
+
+// `csv.named_reader` would refuse a repeated heading even on columns that are ignored.
+fn read_header(edit rows: csv.Reader) -> Columns {
+  if not next_row(edit rows) { fail BadRow { line: 1, problem: :missing_column } }
+
+  headings = rows.row.map(cell => trim(cell).lower_ascii())
+  Columns {
+    name: find_column(headings, "turtle", rows.line),
+    tag: find_column(headings, "tag", rows.line),
+    date: find_column(headings, "last_nested", rows.line),
+    count: headings.size,
+  }
+}
+
+fn find_column(headings: [Text], name: Text, line: Size) -> Size {
+  column = headings.find(name) else fail BadRow { line, problem: :missing_column }
+  if headings[column + 1..].has(name) { fail csv.ParseError { line, kind: :duplicate_column } }
+  column
 }
 
 fn drop_repeats(edit tags: List<Tag>) {
