@@ -31,5 +31,8 @@ expect_text out 'No known turtle fits.'
 expect_exit 2 "$PROGRAM" index missing.csv turtles.idx
 expect_text err 'no such file or folder'
 
+mkfifo pipe
+expect_exit 2 timeout 10 "$PROGRAM" index turtles.csv pipe
+
 expect_exit 0 "$PROGRAM" --help
 expect_text out usage
