@@ -31,8 +31,17 @@ expect_text out 'No known turtle fits.'
 expect_exit 2 "$PROGRAM" index missing.csv turtles.idx
 expect_text err 'no such file or folder'
 
+# Only a plain file can be an index, and any other kind is refused without waiting on it.
 mkfifo pipe
-expect_exit 2 timeout 10 "$PROGRAM" index turtles.csv pipe
+mkdir folder
+ln -s pipe link
+for other in pipe link folder /dev/null; do
+  expect_exit 2 timeout 10 "$PROGRAM" index turtles.csv "$other"
+  expect_text err "$other isn't a tag index, so it won't be replaced"
+done
+
+ln -s turtles.idx linked.idx
+expect_exit 0 "$PROGRAM" index turtles.csv linked.idx
 
 expect_exit 0 "$PROGRAM" --help
 expect_text out usage
