@@ -37,6 +37,7 @@ fn read_register(file: cli.File) -> List<register.Turtle> {
 // A slip on the command line mustn't cost anyone a register.
 fn may_replace(file: cli.File) -> Bool {
   existing = io.open(file.path()) catch io.Error { reason: :missing, .. } { return true }
+  if existing.stat().kind is not :file { return false }  // Reading a pipe could wait forever.
   start = existing.read_exact(0, index.signature.size) else return existing.size() == 0
   start == index.signature
 }
