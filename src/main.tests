@@ -96,6 +96,19 @@ test "an index that's damaged or from another version is refused, and can be reb
   })
 }
 
+// Looks up a turtle whose name no register could have given her.
+fn find_forged(name: Str) -> CommandResult {
+  write_file("forged.idx", index.build([register.Turtle { name, tags: [[5]] }]))
+  run_command("find forged.idx 4")
+}
+
+test "a forged name can't clear the screen" with scenarios {
+  on_the_beach(() => {
+    expect find_forged("\u{1b}[2JAda")
+      == printed("Exact:\n  \u{fffd}[2JAda, no nesting on record: 4\n1 turtle fits.")
+  })
+}
+
 test "whatever fails in a rebuild, the index is the old one or the new one" with scenarios {
   on_the_beach(() => {
     write_file("more.csv", "{beach}\nAda,KA0018,2026-09-01")
