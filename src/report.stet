@@ -1,4 +1,5 @@
 // Words the result of a lookup.
+import printf
 import ./alphabet
 import ./index { Index }
 import ./lookup { Candidate, Findings }
@@ -14,7 +15,8 @@ pub fn write_candidates<E>(known: Index, candidates: [Candidate], add: fn([u8]) 
   for group in candidates.chunks_by(candidate => candidate.confusions) {
     add("{heading(group[0].confusions)}:\n")
     for candidate in group {
-      add("  {known.name(candidate.turtle)}, {nesting(known, candidate)}: {candidate.tags}\n")
+      name = printf.replace_control_chars(known.name(candidate.turtle))  // It may be forged.
+      add("  {name}, {nesting(known, candidate)}: {candidate.tags}\n")
     }
   }
 
