@@ -138,10 +138,14 @@ pub fn find(known: Index, readings: Readings) -> Findings {
     }
   }
 
-  // A character is suggested whenever one could help, and no other leaves fewer turtles at worst.
+  // A suggestion is an uncertain character, and no other leaves fewer turtles at worst. There is
+  // one just when two turtles fit and some character is uncertain.
   claim if succeeds and known.is_sound() {
     if result.check is some(check) {
-      has_true_counts(check, known, readings)
+      result.candidates.size >= 2
+        and check.outcomes.size >= 2
+        and check.outcomes.all_distinct(remainder => remainder.outcome)
+        and has_true_counts(check, known, readings)
         and none_does_better(known, readings, check.worst_case())
     } else {
       result.candidates.size < 2 or all_is_certain(known, readings)
