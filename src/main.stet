@@ -10,6 +10,14 @@ import ./reading { Reading }
 import ./register
 import ./report
 
+// All that's ever written is a register's index, to a path that was checked first.
+claim never uses files except [files.read, io.save]
+claim before io.save(path, _) { may_replace(path) returned true }
+
+claim before io.save(_, saved) {
+  any register.parse returned turtles { index.is_saved(saved, turtles) }
+}
+
 // Identifies a turtle from a partly readable flipper tag. In a reading, write ? for one unreadable
 // character and * for a gap of any length, and put it in quotes: 'KA?4*8'. After a close
 // look at a character, add its place and what it is: 'KA?4*8,3=2'.
@@ -35,23 +43,22 @@ fn read_register(file: cli.File) -> List<register.Turtle> {
 }
 
 // A slip on the command line mustn't cost anyone a register.
-fn may_replace(file: cli.File) -> Bool {
-  existing = io.open(file.path()) catch io.Error { reason: :missing, .. } { return true }
+fn may_replace(path: Path) -> Bool {
+  existing = io.open(path) catch io.Error { reason: :missing, .. } { return true }
   if existing.stat().kind is not :file { return false }  // Reading a pipe could wait forever.
   start = existing.read_exact(0, index.signature.size) else return existing.size() == 0
   start == index.signature
 }
 
 fn make_index(register_file: cli.File, index_file: cli.File) {
-  claim before io.save(_, _) { may_replace returned true }
-
-  if not may_replace(index_file) {
+  index_path = index_file.path()
+  if not may_replace(index_path) {
     fail Refusal { message: "{index_file.text()} isn't a tag index, so it won't be replaced" }
   }
 
   turtles = read_register(register_file)
   file = index.build(turtles)
-  io.save(index_file.path(), file)
+  io.save(index_path, file)
 
   tags = turtles.sum(turtle => turtle.tags.size).with_noun("tag", "tags")
   owners = turtles.size.with_noun("turtle", "turtles")
