@@ -11,6 +11,18 @@
   counts as one tag, since a register repeats a tag at each sighting.
 - **What if the other flipper's tag isn't in the register?** Then two readings don't list her, as the
   spec says. If two readings find nothing, a patrol has to try each alone.
+- **What if the suggested character is worn away?** A patrol can't say so, and gets no second choice.
+  An answer such as `3=?` could ask for the next best.
+- **May the suggestion be on a flipper that wasn't read?** Not now, since she may have lost that tag.
+  Giving `'*'` as the second reading brings it in, but drops turtles with only one known tag.
+- **How long can a tag be?** There's no limit, and time grows with the square of its length. A lookup
+  can take 0.3 s with a tag of 10,000 characters, and over 40 s with one of 100,000. With a limit,
+  such a row would be refused.
+- **Should a doubtful row be refused?** It's taken as written. So 2062 typed for 2026 hides her real
+  date, all rows named "unknown" are one turtle, and a `"` used as a ditto mark in an ignored column
+  quotes the rows up to the next one, which are then left out.
+- **Could someone alter an index on purpose?** We assume not. Its checksum only catches accidents, and
+  a signature would need a key on each handheld.
 
 ## Rules that must always hold
 1. No turtle whose tags fit my readings is left out, and none that doesn't fit is listed.
@@ -30,6 +42,8 @@
   most evenly, and then the one nearest to something that was read.
 - A character that's already certain is never suggested. One that may rule nobody out is suggested
   only if all are like that, and the advice says so.
+- If the part that the advice counts from was also read elsewhere on the tag, it says which gap that
+  part follows. Stars in a row are one gap.
 - A space or a dash in a reading is refused, since it might have been meant as a blank.
 - Cells are trimmed of every kind of space, even one with no width. Within a name, any run of spaces
   is one space, and it doesn't matter how an accent is encoded. Any other difference counts, so Luna
@@ -37,4 +51,4 @@
 - A register is refused if `turtle`, `tag` or `last_nested` heads two columns.
 - A register's row with no tag only gives a date, and one with nothing in it is skipped. Any bad row
   stops the indexing, and its line is reported. A date in the future is accepted.
-- `index` replaces only an index or an empty file.
+- `index` replaces only an index or an empty file, and never a pipe or a device.

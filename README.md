@@ -26,6 +26,7 @@ A second reading is of the other flipper, so it has to fit another tag on the sa
     1 turtle fits.
 
 The exit code is 0 if a turtle fits, 1 if none does, and 2 for a bad reading, register or index.
+If output can't be written, `find` exits with 2, and `index` with 101, after saving the index.
 
 **The register** is a CSV file with the columns `turtle`, `tag` and `last_nested` (2026-07-14, or
 empty). Other columns are ignored. Give a turtle a row for each tag or sighting, and her latest date
@@ -70,27 +71,29 @@ it, and a command that gets as far as an answer.
   the list is in order of that count, so exact fits come first.
 - **The suggestion.** No character, counted from any part of either reading, leaves fewer turtles at
   worst. It names just the outcomes that would leave a turtle, and each one's count is how many fit
-  once that's given as an answer. There is a suggestion unless fewer than two turtles fit, or every
-  character is certain.
+  once that's given as an answer. There is a suggestion just when two or more turtles fit and some
+  character is uncertain, and it has at least two outcomes. It may still rule nobody out.
 - **The register.** Each name is one turtle, with just the tags of her rows and the latest of their
   dates.
 - **The index.** It isn't refused when it's opened, and has each turtle's tags, name and date as
   they were written.
-- **Saving.** `index` saves only after its check that the file may be replaced has passed.
+- **Saving.** The program saves nothing but a parsed register's index, and only to a path that has
+  passed its check that the file may be replaced.
 
-src/lookup_rules.stet states the first three, and src/reading.stet says what it is for a tag to fit.
-The lemmas are in src/proofs/.
+src/lookup_rules.stet and `find` in src/lookup.stet state the first three, and src/reading.stet says
+what it is for a tag to fit. The lemmas are in src/proofs/.
 
 ## What's only tested
-- Reading the CSV file into rows, and reading what's typed into marks and answers.
+- Reading the CSV file into rows, which includes that none is lost, and which names are the same.
+- Reading what's typed into marks and answers, and passing those and the index file to the lookup.
 - Which characters are confused. The proofs use the program's own list, and a test tries every pair
   against the one above.
 - What's printed: the list, each turtle's name, date and tags in it, and the advice's words and codes.
-- How ties are broken, in the list and among suggestions, and that nothing is suggested when nothing
-  could help.
+- How ties are broken, in the list and among suggestions.
 - That a command ends, and doesn't crash or call a good index damaged partway through a lookup.
 - The check that a file may be replaced, and that a bad register, a kill, a power loss or a failing
-  disk during `index` leaves the old index or the new one.
+  disk during `index` leaves the old index or the new one. On a FAT or exFAT card, a power loss can
+  lose both, so keep the register.
 
 Lists and suggestions are also compared with a slow model's, which shares no code with the program
 or its claims, for every short reading on a crowded register and for generated ones. Lists are
