@@ -31,6 +31,12 @@ pub fn parse(text: Str) -> List<Turtle> {
 
   var turtles = merge_rows(text)
   spec merged = turtles
+
+  // Each tag came from a row, so none has a separator.
+  prove every turtle in merged {
+    every tag in turtle.tags { not tag.has(alphabet.separator) }
+  }
+
   for at, edit turtle in turtles {
     invariant turtles.size == merged.size
     invariant every i in 0..at { is_tidied(turtles[i], merged[i]) }
@@ -39,6 +45,7 @@ pub fn parse(text: Str) -> List<Turtle> {
     drop_repeats(edit turtle.tags)
   }
 
+  prove every turtle in turtles { alphabet.are_proper(turtle.tags) }
   turtles.sort_by(turtle => turtle.name[..])
   turtles
 }
