@@ -1,28 +1,12 @@
 # Notes
 
 ## Open questions about the spec
-- **Which characters are easily confused?** The spec has no list. Ours is in README.md and
-  src/alphabet.stet. It's a guess from the shapes of stamped characters, so a patrol should check it.
-- **What does checking a character give?** We take it that a close look settles the character, even
-  one in a gap or one that was already read, or else shows that the tag doesn't reach that far.
-- **Which flipper has which tag?** The spec doesn't say that this is known, so either reading may
-  fit any of a turtle's tags.
-- **Can one number be on two tags?** On two turtles, yes, and both are listed. On one turtle it
-  counts as one tag, since a register repeats a tag at each sighting.
-- **What if the other flipper's tag isn't in the register?** Then two readings don't list her, as the
-  spec says. If two readings find nothing, a patrol has to try each alone.
-- **What if the suggested character is worn away?** A patrol can't say so, and gets no second choice.
-  An answer such as `3=?` could ask for the next best.
-- **May the suggestion be on a flipper that wasn't read?** Not now, since she may have lost that tag.
-  Giving `'*'` as the second reading brings it in, but drops turtles with only one known tag.
 - **How long can a tag be?** There's no limit, and time grows with the square of its length. A lookup
   can take 0.3 s with a tag of 10,000 characters, and over 40 s with one of 100,000. With a limit,
   such a row would be refused.
 - **Should a doubtful row be refused?** It's taken as written. So 2062 typed for 2026 hides her real
-  date, all rows named "unknown" are one turtle, and a `"` used as a ditto mark in an ignored column
-  quotes the rows up to the next one, which are then left out.
-- **Could someone alter an index on purpose?** We assume not. Its checksum only catches accidents, and
-  a signature would need a key on each handheld.
+  date, and a `"` used as a ditto mark in an ignored column quotes the rows up to the next one, which
+  are then left out.
 
 ## Rules that must always hold
 1. No turtle whose tags fit my readings is left out, and none that doesn't fit is listed.
@@ -34,6 +18,15 @@
 7. A damaged index is refused, and a failed rebuild leaves me the old one.
 
 ## Other rules
+- The characters that are easily confused are just those that README.md lists.
+- A close look settles a character, even one in a gap or one that was already read, or else shows
+  that the tag doesn't reach that far. There's no answer for "worn away".
+- Either reading may fit any of a turtle's tags. Two readings list only turtles that fit both, so not
+  one whose other tag isn't in the register.
+- The suggestion is always on a flipper that was read.
+- One number may be on two turtles, and both are listed. On one turtle it's one tag.
+- A name is one animal, even "unknown".
+- An index has no signature. Its checksum only catches accidents.
 - Among turtles with equally many confusions, the latest to nest comes first, those with no date
   come last, and ties are in order of name.
 - A turtle's confusions are the fewest of any way that she fits, added over both readings. An answer

@@ -33,6 +33,9 @@ empty). Other columns are ignored. Give a turtle a row for each tag or sighting,
 is kept. Tags are letters and digits, and case, spaces and dashes are dropped. The handheld needs
 only the index.
 
+A name is one animal, even "unknown". So give each unnamed turtle a name or number of her own, and
+spell it the same way on every row.
+
 ## Readings
 Put a reading in quotes, or the shell will take `*` and `?` for itself.
 
