@@ -49,6 +49,78 @@ test "a bad register is reported, and leaves the old index" with scenarios {
   })
 }
 
+// Indexing this register is refused with this message, and leaves the old index.
+fn expect_refusal(text: Str, message: Str) {
+  old_index = read_file_bytes("beach.idx")
+  write_file("bad.csv", text)
+  expect run_command("index bad.csv beach.idx") == refused("bad.csv: {message}")
+  expect read_file_bytes("beach.idx") == old_index
+}
+
+const swallowed = "a quote may have swallowed rows. Write out any ditto mark (\"), and put a note "
+  + "that has commas on one line"
+
+test "ditto marks are refused, at the row of the first" with scenarios {
+  on_the_beach(() => {
+    expect_refusal(
+      """
+        turtle,tag,last_nested,notes
+        Luna,KA2418,2026-07-14,north beach
+        Coral,KA3718,2025-08-02,"
+        Pebble,KA5518,2026-08-20,"
+
+        """,
+      "line 3: {swallowed}",
+    )
+    expect_refusal(
+      "turtle,tag,last_nested\nLuna,KA2418,2026-07-14\n\",KA1,\n\",KA2,\n",
+      "line 3: {swallowed}",
+    )
+    expect_refusal(
+      """
+        turtle,beach,tag,last_nested
+        Luna,"north
+        end",KA2418,2026-07-14
+        Coral,",KA3718,2025-08-02
+        Pebble,",KA5518,2026-08-20
+
+        """.replace("\n", "\r\n"),
+      "line 4: {swallowed}",
+    )
+  })
+}
+
+test "a note is refused only if it has both a line break and a row's commas" with scenarios {
+  on_the_beach(() => {
+    write_file(
+      "good.csv",
+      """
+        turtle,tag,last_nested,notes
+        Luna,KA2418,2026-07-14,"north beach, by the dune,
+        laid 96 eggs"
+        Coral,KA3718,2025-08-02,"green, large, calm, scarred, old"
+        Pebble,KA5518,2026-08-20,"\"\""
+        Drift,ABCD-EFGH-1234-5678 ABCD-EFGH-1234-5678,,
+
+        """,
+    )
+    expect run_command("index good.csv beach.idx")
+      == printed("Indexed 4 tags of 4 turtles in 149 bytes.")
+
+    expect_refusal(
+      """
+        turtle,tag,last_nested,notes
+        Luna,KA2418,2026-07-14,"north beach, by the dune,
+        laid 96 eggs, all whole"
+
+        """,
+      "line 2: {swallowed}",
+    )
+    expect run_command("find beach.idx KA5518")
+      == printed("Exact:\n  Pebble, last nested 2026-08-20: KA5518\n1 turtle fits.")
+  })
+}
+
 test "a register is never overwritten" with scenarios {
   on_the_beach(() => {
     expect run_command("index {each("beach.csv", "beach.idx")} beach.csv")
