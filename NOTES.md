@@ -5,8 +5,7 @@
   can take 0.3 s with a tag of 10,000 characters, and over 40 s with one of 100,000. With a limit,
   such a row would be refused.
 - **Should a doubtful row be refused?** It's taken as written. So 2062 typed for 2026 hides her real
-  date, and a `"` used as a ditto mark in an ignored column quotes the rows up to the next one, which
-  are then left out.
+  date.
 
 ## Rules that must always hold
 1. No turtle whose tags fit my readings is left out, and none that doesn't fit is listed.
@@ -15,7 +14,8 @@
 4. Two readings never count as fitting one and the same tag, or tags on two animals.
 5. No other character would leave me fewer turtles, at worst, than the one that I'm told to check.
 6. The date beside a turtle is the latest on which she's known to have nested.
-7. A damaged index is refused, and a failed rebuild leaves me the old one.
+7. A damaged index is refused, and a failed rebuild or a refused register leaves me the old one.
+8. Every row that I wrote is in the index, or the register is refused and I'm told the line.
 
 ## Other rules
 - The characters that are easily confused are just those that README.md lists.
@@ -44,4 +44,5 @@
 - A register is refused if `turtle`, `tag` or `last_nested` heads two columns.
 - A register's row with no tag only gives a date, and one with nothing in it is skipped. Any bad row
   stops the indexing, and its line is reported. A date in the future is accepted.
+- A lone CR in a quoted cell counts as a line break, since it could end a swallowed row.
 - `index` replaces only an index or an empty file, and never a pipe or a device.

@@ -36,6 +36,13 @@ only the index.
 A name is one animal, even "unknown". So give each unnamed turtle a name or number of her own, and
 spell it the same way on every row.
 
+A bad row stops the indexing, and leaves the old index. The message gives its line.
+
+- **Quotes.** Don't use `"` as a ditto mark, since it swallows the rows up to the next one. To catch
+  that, no cell, even in the header, may have both a line break and as many commas as there are
+  between the header's cells, or more. With four columns, that's three. To get a real note accepted,
+  put it on one line, or change its commas to semicolons.
+
 ## Readings
 Put a reading in quotes, or the shell will take `*` and `?` for itself.
 

@@ -12,6 +12,7 @@ pub table Problem | message: Str {
   no_name         | "the turtle has no name"
   bad_name        | "the turtle's name has a control character"
   bad_tag         | "a tag may have only letters, digits, spaces and dashes"
+  swallowed_rows  | "a quote may have swallowed rows. Write out any ditto mark (\"), and put a note that has commas on one line"
   bad_date        | "last_nested has to be a date such as 2026-07-14, or empty"
 }
 
@@ -90,6 +91,7 @@ fn merge_rows(text: Str) -> List<Turtle> {
     invariant every turtle in turtles { is_from_her_rows(turtle) }
     invariant every parse_row returned row { not row.tag.has(alphabet.separator) }
 
+    refuse_swallowed_rows(rows, columns.count)
     if rows.row.size != columns.count {
       fail csv.ParseError { line: rows.line, kind: :wrong_cell_count }
     }
@@ -121,12 +123,23 @@ fn next_row(edit rows: csv.Reader) -> Bool {
   false
 }
 
+// A ditto mark is a quote, so it takes the rows up to the next one into its cell, with their
+// commas.
+fn refuse_swallowed_rows(rows: csv.Reader, column_count: Size) {
+  for cell in rows.row {
+    if cell.bytes.any(byte => byte is '\n' | '\r') and cell.count(",") >= column_count - 1 {
+      fail BadRow { line: rows.line, problem: :swallowed_rows }
+    }
+  }
+}
+
 // Where the cells that matter are in a row, and how many cells a row has.
 data Columns { name: Size, tag: Size, date: Size, count: Size }
 
 // `csv.named_reader` would refuse a repeated heading even on columns that are ignored.
 fn read_header(edit rows: csv.Reader) -> Columns {
   if not next_row(edit rows) { fail BadRow { line: 1, problem: :missing_column } }
+  refuse_swallowed_rows(rows, rows.row.size)
 
   headings = rows.row.map(cell => trim(cell).lower_ascii())
   Columns {
