@@ -45,4 +45,6 @@
 - A register's row with no tag only gives a date, and one with nothing in it is skipped. Any bad row
   stops the indexing, and its line is reported. A date in the future is accepted.
 - A lone CR in a quoted cell counts as a line break, since it could end a swallowed row.
+- If a quote runs on and breaks the CSV on a later line, the message gives the line on which its row
+  begins, and then that one.
 - `index` replaces only an index or an empty file, and never a pipe or a device.

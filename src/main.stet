@@ -35,7 +35,7 @@ fn read_register(file: cli.File) -> List<register.Turtle> {
   register.parse(text) catch e {
     fail Refusal {
       message: match e {
-        register.BadRow(row) => "{file.text()}: line {row.line}: {row.problem.message}"
+        register.BadRow(row) => "{file.text()}: line {row.line}: {row.problem.message()}"
         csv.ParseError(malformed) => "{file.text()}: {malformed}"
       },
     }

@@ -90,6 +90,17 @@ test "ditto marks are refused, at the row of the first" with scenarios {
   })
 }
 
+test "a ditto mark that runs into a real quote is reported at its own row" with scenarios {
+  on_the_beach(() => {
+    expect_refusal(
+      "turtle,tag,last_nested,notes\nLuna,KA2418,,\"\nCoral,KA3718,,\nPebble,KA5518,,\"big, old\"",
+      "line 2: a quote may have swallowed rows, and there's text after a cell's closing quote, "
+        + "on line 4 (a quote inside a quoted cell has to be doubled)",
+    )
+    expect_refusal("turtle,tag,last_nested\n\nLuna,KA2418,\"\n", "a quote isn't closed, on line 3")
+  })
+}
+
 test "a note is refused only if it has both a line break and a row's commas" with scenarios {
   on_the_beach(() => {
     write_file(

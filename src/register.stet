@@ -7,13 +7,27 @@ import ./alphabet { Tag }
 // `last_nested` is none if she has never been seen to nest.
 pub data Turtle { name: Text, last_nested: time.Date? = none, tags: List<Tag> = [] }
 
-pub table Problem | message: Str {
-  missing_column  | "the first row has to name the columns turtle, tag and last_nested"
-  no_name         | "the turtle has no name"
-  bad_name        | "the turtle's name has a control character"
-  bad_tag         | "a tag may have only letters, digits, spaces and dashes"
-  swallowed_rows  | "a quote may have swallowed rows. Write out any ditto mark (\"), and put a note that has commas on one line"
-  bad_date        | "last_nested has to be a date such as 2026-07-14, or empty"
+pub type Problem =
+  | missing_column
+  | swallowed_rows
+  | runaway_quote(csv.ParseError)  // The row isn't CSV, which only shows on a later line.
+  | no_name
+  | bad_name
+  | bad_tag
+  | bad_date
+
+pub fn Problem.message(self) -> Text {
+  match self {
+    :missing_column => "the first row has to name the columns turtle, tag and last_nested"
+    :swallowed_rows =>
+      "a quote may have swallowed rows. Write out any ditto mark (\"), and put a note "
+        + "that has commas on one line"
+    :runaway_quote(malformed) => "a quote may have swallowed rows, and {malformed}"
+    :no_name => "the turtle has no name"
+    :bad_name => "the turtle's name has a control character"
+    :bad_tag => "a tag may have only letters, digits, spaces and dashes"
+    :bad_date => "last_nested has to be a date such as 2026-07-14, or empty"
+  }
 }
 
 pub data BadRow { line: Int, problem: Problem }
@@ -116,11 +130,15 @@ fn merge_rows(text: Str) -> List<Turtle> {
 
 // Skips the empty rows that spreadsheets and editors leave. Returns false at the end.
 fn next_row(edit rows: csv.Reader) -> Bool {
-  while rows.next() {
+  loop {
+    has_row = rows.next() catch malformed {
+      if malformed.line == rows.line { fail malformed }
+      fail BadRow { line: rows.line, problem: :runaway_quote(malformed) }
+    }
+
+    if not has_row { return false }
     if not rows.row.all(cell => cell.is_blank()) { return true }
   }
-
-  false
 }
 
 // A ditto mark is a quote, so it takes the rows up to the next one into its cell, with their

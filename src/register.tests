@@ -170,7 +170,7 @@ test "any cell is refused for a line break with a row's commas, and other notes 
   if not line_break.is_empty() and commas.size >= width - 1 {
     expect parse(text) fails BadRow { line, problem }
       and line == row + 1
-      and problem.message.starts_with("a quote may have swallowed rows")
+      and problem.message().starts_with("a quote may have swallowed rows")
   } else if column >= 3 {
     expect describe(text) == ["Luna never KA18"]
   }
