@@ -1,6 +1,17 @@
 # Notes
 
 ## Open questions about the spec
+- **Is it right to count some cells' commas together?** The rule for one cell would lose Pebble here,
+  against rule 8, since the marks share her row's five commas out among three cells:
+
+      turtle,tag,last_nested,beach,observer,notes
+      Coral,KA3718,2025-08-02,",","
+      Pebble,KA5518,2026-08-20,",","
+
+  So in a row, cells that both begin and end with a comma or a line break also count as one.
+- **Should every cell with a line break be refused?** Only that would keep rule 8 for any register. A
+  swallowed row can still pass for a note if it has too few cells, or if the quote opens in the
+  header, or if there are several stray quotes in its row and they aren't all alone in their cells.
 - **How long can a tag be?** There's no limit, and time grows with the square of its length. A lookup
   can take 0.3 s with a tag of 10,000 characters, and over 40 s with one of 100,000. With a limit,
   such a row would be refused.

@@ -40,8 +40,9 @@ A bad row stops the indexing, and leaves the old index. The message gives its li
 
 - **Quotes.** Don't use `"` as a ditto mark, since it swallows the rows up to the next one. To catch
   that, no cell, even in the header, may have both a line break and as many commas as there are
-  between the header's cells, or more. With four columns, that's three. To get a real note accepted,
-  put it on one line, or change its commas to semicolons.
+  between the header's cells, or more. With four columns, that's three. Cells in a row that both
+  begin and end with a comma or a line break, as those between ditto marks do, also count as one. To
+  get a real note accepted, put it on one line, or change its commas to semicolons.
 
 ## Readings
 Put a reading in quotes, or the shell will take `*` and `?` for itself.

@@ -142,13 +142,26 @@ fn next_row(edit rows: csv.Reader) -> Bool {
 }
 
 // A ditto mark is a quote, so it takes the rows up to the next one into its cell, with their
-// commas.
+// commas. Several marks in a row share those commas out among their cells, so such cells count
+// together.
 fn refuse_swallowed_rows(rows: csv.Reader, column_count: Size) {
-  for cell in rows.row {
-    if cell.bytes.any(byte => byte is '\n' | '\r') and cell.count(",") >= column_count - 1 {
-      fail BadRow { line: rows.line, problem: :swallowed_rows }
-    }
+  dittoed = rows.row.filter(cell => is_between_dittos(cell)).join("")
+  if could_hold_a_row(dittoed, column_count)
+      or rows.row.any(cell => could_hold_a_row(cell, column_count)) {
+    fail BadRow { line: rows.line, problem: :swallowed_rows }
   }
+}
+
+const line_breaks = ascii_set("\r\n")
+const cell_ends = ascii_set(",\r\n")
+
+fn could_hold_a_row(text: Str, column_count: Size) -> Bool {
+  text.find_in(line_breaks) is not none and text.count(",") >= column_count - 1
+}
+
+// A ditto mark stands alone, so what two of them enclose begins and ends where a cell would end.
+fn is_between_dittos(cell: Str) -> Bool {
+  not cell.is_empty() and cell_ends.has(cell[0]) and cell_ends.has(cell[cell.size - 1])
 }
 
 // Where the cells that matter are in a row, and how many cells a row has.

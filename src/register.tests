@@ -175,3 +175,20 @@ test "any cell is refused for a line break with a row's commas, and other notes 
     expect describe(text) == ["Luna never KA18"]
   }
 }
+
+test "ditto marks in several columns are refused, though no one cell gets a row's commas" {
+  text = """
+    turtle,tag,last_nested,beach,observer,notes
+    Luna,KA2418,2026-07-14,north,Ann,calm
+    Coral,KA3718,2025-08-02,",","
+    Pebble,KA5518,2026-08-20,",","
+    """
+  expect parse(text) fails BadRow { line: 3, problem: :swallowed_rows }
+}
+
+test "the commas of real notes aren't added together" {
+  first = each("a, b, c,\nd", "a, b, c, d, e, f", "\n", "\na, b,\n", ",a,b,", "a, b, c,\n")
+  second = each("a, b, c,\nd", "a, b, c, d, e, f", "\na, b, c, d")
+  expect describe("turtle,tag,last_nested,beach,notes\nLuna,KA18,,\"{first}\",\"{second}\"")
+    == ["Luna never KA18"]
+}
