@@ -4,6 +4,7 @@ import server/scenarios {
   CommandResult, check_all_or_nothing, check_concurrent, read_file, read_file_bytes, run_command,
   write_file,
 }
+import time
 import ./model
 
 const beach = """
@@ -129,6 +130,38 @@ test "a note is refused only if it has both a line break and a row's commas" wit
     )
     expect run_command("find beach.idx KA5518")
       == printed("Exact:\n  Pebble, last nested 2026-08-20: KA5518\n1 turtle fits.")
+  })
+}
+
+fn set_clock(to: Str) {
+  scenarios.move_clock((time.parse(to) else panic("it's a time")) - Clock.now())
+}
+
+fn too_late(line: Int, today: Str) -> Text {
+  "line {line}: last_nested is later than tomorrow, and this computer says that today is {today} (UTC)"
+}
+
+test "a mistyped year is refused, with a tag or without" with scenarios {
+  on_the_beach(() => {
+    set_clock("2027-01-07T12:00:00Z")
+    rows = "Luna,KA2418,2026-07-14\nCoral,KA3718,2025-08-02\nLuna,{each("", "KA2418")},2062-07-14\n"
+    expect_refusal("turtle,tag,last_nested\n{rows}", too_late(4, "2027-01-07"))
+  })
+}
+
+test "tomorrow is allowed at any time of day, and the day after isn't" with scenarios {
+  on_the_beach(() => {
+    (today, tomorrow, day_after) =
+      each(("2026-12-31", "2027-01-01", "2027-01-02"), ("2028-02-28", "2028-02-29", "2028-03-01"))
+    set_clock("{today}T{each("00:00:00", "23:59:50")}Z")
+    expect_refusal("{beach}\nAda,K1,{day_after}", too_late(8, today))
+    write_file("good.csv", "{beach}\nAda,K1,{tomorrow}")
+    expect run_command("index good.csv beach.idx").exit_code == 0
+
+    // A handheld whose clock was reset still answers.
+    set_clock("1970-01-01T00:00:00Z")
+    expect run_command("find beach.idx K1")
+      == printed("Exact:\n  Ada, last nested {tomorrow}: K1\n1 turtle fits.")
   })
 }
 
