@@ -3,6 +3,7 @@ import cli
 import csv
 import io
 import system
+import time
 import ./damage { Damaged }
 import ./index
 import ./lookup
@@ -14,8 +15,18 @@ import ./report
 claim never uses files except [files.read, io.save]
 claim before io.save(path, _) { may_replace(path) returned true }
 
+// No date in it is later than tomorrow, going by the clock in UTC.
 claim before io.save(_, saved) {
-  any register.parse returned turtles { index.is_saved(saved, turtles) }
+  any register.parse returned turtles {
+    index.is_saved(saved, turtles)
+      and any Clock.now returned now {
+        every turtle in turtles {
+          if turtle.last_nested is some(date) {
+            date.day_number() <= time.date(now).day_number() + 1
+          }
+        }
+      }
+  }
 }
 
 // Identifies a turtle from a partly readable flipper tag. In a reading, write ? for one unreadable
@@ -86,6 +97,8 @@ fn print_lookup(file: [u8], readings: lookup.Readings, typed: [Text]) -> Bool {
 }
 
 fn find(index_file: cli.File, first: Str, second: Str?) -> Bool {
+  claim Clock.now never called
+
   var typed: List<Text> = [first]
   if second is some(text) { typed.push(text) }
   readings = typed.map(text => parse_reading(text))
