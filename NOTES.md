@@ -15,8 +15,6 @@
 - **How long can a tag be?** There's no limit, and time grows with the square of its length. A lookup
   can take 0.3 s with a tag of 10,000 characters, and over 40 s with one of 100,000. With a limit,
   such a row would be refused.
-- **Should a doubtful row be refused?** It's taken as written. So 2062 typed for 2026 hides her real
-  date.
 
 ## Rules that must always hold
 1. No turtle whose tags fit my readings is left out, and none that doesn't fit is listed.
@@ -27,6 +25,7 @@
 6. The date beside a turtle is the latest on which she's known to have nested.
 7. A damaged index is refused, and a failed rebuild or a refused register leaves me the old one.
 8. Every row that I wrote is in the index, or the register is refused and I'm told the line.
+9. No register is indexed with a date later than tomorrow.
 
 ## Other rules
 - The characters that are easily confused are just those that README.md lists.
@@ -54,7 +53,7 @@
   and luna are two turtles.
 - A register is refused if `turtle`, `tag` or `last_nested` heads two columns.
 - A register's row with no tag only gives a date, and one with nothing in it is skipped. Any bad row
-  stops the indexing, and its line is reported. A date in the future is accepted.
+  stops the indexing, and its line is reported.
 - A lone CR in a quoted cell counts as a line break, since it could end a swallowed row.
 - If a quote runs on and breaks the CSV on a later line, the message gives the line on which its row
   begins, and then that one.

@@ -43,6 +43,8 @@ A bad row stops the indexing, and leaves the old index. The message gives its li
   between the header's cells, or more. With four columns, that's three. Cells in a row that both
   begin and end with a comma or a line break, as those between ditto marks do, also count as one. To
   get a real note accepted, put it on one line, or change its commas to semicolons.
+- **Dates.** No date may be later than tomorrow, going by the computer's clock in UTC. The message
+  gives today's date, in case that clock is wrong. `find` never depends on the clock.
 
 ## Readings
 Put a reading in quotes, or the shell will take `*` and `?` for itself.
@@ -90,6 +92,8 @@ it, and a command that gets as far as an answer.
   they were written.
 - **Saving.** The program saves nothing but a parsed register's index, and only to a path that has
   passed its check that the file may be replaced.
+- **The clock.** No date in an index that's saved is later than tomorrow, by the clock in UTC as
+  `index` read it. `find` doesn't read the clock.
 
 src/lookup_rules.stet and `find` in src/lookup.stet state the first three, and src/reading.stet says
 what it is for a tag to fit. The lemmas are in src/proofs/.

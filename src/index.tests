@@ -1,12 +1,14 @@
 import codec
+import ./model
 
 const sample =
   "turtle,tag,last_nested\nLuna,KA18,2026-07-14\nLuna,KA19,\nCoral,KA18,\nAda,B7,1969-12-31"
 
-fn sample_file() -> List<u8> { build(register.parse(sample)) }
+fn sample_file() -> List<u8> { build(register.parse(sample, model.today)) }
 
 test "names and dates read back, from the first possible day to the last" {
-  turtles = register.parse("{sample}\nEarly,E1,0000-01-01\nLate,L1,9999-12-31")
+  last_day = time.Date { year: 9999, month: 12, day: 31 }
+  turtles = register.parse("{sample}\nEarly,E1,0000-01-01\nLate,L1,9999-12-31", last_day)
   file = build(turtles)
   index = open(file)
   for number, turtle in turtles {
@@ -82,7 +84,7 @@ test "a search leads to each owner once, with all of her tags" {
 test "a turtle's tags stay together across batches" {
   turtle_count = each(100, 3, 2)  // With 3 her tags just fill a batch, and with 2 they overflow it.
   rows = List.filled_by(3 * batch_size, i => "T{i % turtle_count},K{i},\n").join("")
-  turtles = register.parse("turtle,tag,last_nested\n{rows}")
+  turtles = register.parse("turtle,tag,last_nested\n{rows}", model.today)
   file = build(turtles)
   index = open(file)
   var found = List<List<Tag>>(), owners = index.owners_of(index.search([]))

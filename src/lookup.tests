@@ -13,7 +13,7 @@ fn listed(known: Index, texts: [Text]) -> List<model.Listed> {
 }
 
 fn index_file(rows: [model.Row]) -> List<u8> {
-  index.build(register.parse(model.register_text(rows)))
+  index.build(register.parse(model.register_text(rows), model.today))
 }
 
 test "every short reading lists the turtles that the model does" {

@@ -43,7 +43,7 @@ data Refusal { message: Text }
 
 fn read_register(file: cli.File) -> List<register.Turtle> {
   text = io.read_text(file.path())
-  register.parse(text) catch e {
+  register.parse(text, time.date(Clock.now())) catch e {
     fail Refusal {
       message: match e {
         register.BadRow(row) => "{file.text()}: line {row.line}: {row.problem.message()}"

@@ -1,5 +1,6 @@
 // A slow and obvious version of the spec, on plain text, and the small worlds that tests try it in.
 // It shares no code with the program.
+import time
 
 // 8 looks like both 3 and B, which don't look like each other, and K looks like nothing else.
 pub table Character | text: Str {
@@ -125,6 +126,8 @@ pub table Name | text: Str {
   dot          | "Dot"
   eve          | "Eve"
 }
+
+pub const today = time.Date { year: 2027, month: 1, day: 7 }
 
 pub table Date | text: Str {
   never_nested | ""

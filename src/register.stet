@@ -15,6 +15,7 @@ pub type Problem =
   | bad_name
   | bad_tag
   | bad_date
+  | future_date(today: time.Date)
 
 pub fn Problem.message(self) -> Text {
   match self {
@@ -27,13 +28,15 @@ pub fn Problem.message(self) -> Text {
     :bad_name => "the turtle's name has a control character"
     :bad_tag => "a tag may have only letters, digits, spaces and dashes"
     :bad_date => "last_nested has to be a date such as 2026-07-14, or empty"
+    :future_date(today) =>
+      "last_nested is later than tomorrow, and this computer says that today is {today} (UTC)"
   }
 }
 
 pub data BadRow { line: Int, problem: Problem }
 
 // Returns the turtles in order of name, each with her different tags in order and her latest date.
-pub fn parse(text: Str) -> List<Turtle> {
+pub fn parse(text: Str, today: time.Date) -> List<Turtle> {
   claim if succeeds { result.all_distinct(turtle => turtle.name) }
   claim if succeeds {
     every turtle in result { alphabet.are_proper(turtle.tags) }
@@ -44,7 +47,11 @@ pub fn parse(text: Str) -> List<Turtle> {
     every turtle in result { is_from_her_rows(turtle) }
   }
 
-  var turtles = merge_rows(text)
+  claim if succeeds {
+    every turtle in result { is_by_tomorrow(turtle.last_nested, today) }
+  }
+
+  var turtles = merge_rows(text, today)
   spec merged = turtles
 
   // Each tag came from a row, so none has a separator.
@@ -86,14 +93,14 @@ spec fn is_from_her_rows(turtle: Turtle) -> Bool {
     }
 }
 
-fn merge_rows(text: Str) -> List<Turtle> {
+fn merge_rows(text: Str, today: time.Date) -> List<Turtle> {
   claim if succeeds { result.all_distinct(turtle => turtle.name) }
   claim if succeeds { has_every_row(result) }
   claim if succeeds {
     every turtle in result { is_from_her_rows(turtle) }
   }
 
-  claim every parse_row returned row { not row.tag.has(alphabet.separator) }
+  claim every parse_row returned row { row.is_allowed(today) }
 
   var rows = csv.reader(text, ',')
   columns = read_header(edit rows)
@@ -103,7 +110,7 @@ fn merge_rows(text: Str) -> List<Turtle> {
     invariant every name, i in positions { i < turtles.size and turtles[i].name == name }
     invariant has_every_row(turtles)
     invariant every turtle in turtles { is_from_her_rows(turtle) }
-    invariant every parse_row returned row { not row.tag.has(alphabet.separator) }
+    invariant every parse_row returned row { row.is_allowed(today) }
 
     refuse_swallowed_rows(rows, columns.count)
     if rows.row.size != columns.count {
@@ -114,6 +121,7 @@ fn merge_rows(text: Str) -> List<Turtle> {
       rows.row[columns.name],
       rows.row[columns.tag],
       rows.row[columns.date],
+      today,
     ) catch problem {
       fail BadRow { line: rows.line, problem }
     }
@@ -212,11 +220,19 @@ spec fn is_tidied(turtle: Turtle, was: Turtle) -> Bool {
 // The tag is empty if the row only records a nest.
 data Sighting { name: Text, tag: Tag, nested: time.Date? }
 
-fn parse_row(name: Str, tag: Str, date: Str) -> Sighting {
+spec fn Sighting.is_allowed(self, today: time.Date) -> Bool {
+  not @tag.has(alphabet.separator) and is_by_tomorrow(@nested, today)
+}
+
+spec fn is_by_tomorrow(nested: time.Date?, today: time.Date) -> Bool {
+  if nested is some(date) { date.day_number() <= today.day_number() + 1 }
+}
+
+fn parse_row(name: Str, tag: Str, date: Str, today: time.Date) -> Sighting {
   Sighting {
     name: parse_name(trim(name)),
     tag: parse_tag(trim(tag)),
-    nested: parse_date(trim(date)),
+    nested: parse_date(trim(date), today),
   }
 }
 
@@ -243,9 +259,12 @@ fn parse_tag(text: Str) -> Tag {
   tag
 }
 
-fn parse_date(text: Str) -> time.Date? {
+// Tomorrow is allowed, since `today` is in UTC and the beach may be east of that.
+fn parse_date(text: Str, today: time.Date) -> time.Date? {
   if text.is_empty() { return none }
-  time.Date.parse(text) else fail Problem.bad_date
+  date = time.Date.parse(text) else fail Problem.bad_date
+  if date.day_number() - today.day_number() > 1 { fail Problem.future_date(today) }
+  date
 }
 
 fn later(a: time.Date?, b: time.Date?) -> time.Date? {

@@ -1,5 +1,7 @@
+import ./model
+
 fn describe(text: Str) -> List<Text> {
-  parse(text).map(turtle => {
+  parse(text, model.today).map(turtle => {
     date = turtle.last_nested.map(day => "{day}") else "never"
     "{turtle.name} {date} {turtle.tags.map(tag => alphabet.spell(tag)).join("+")}"
   })
@@ -49,7 +51,7 @@ test "any header is read if it names each of the three columns once, and refused
   if cells.all((name, _) => names.count(other => other == name) == 1) {
     expect describe(text) == ["Luna 2026-01-01 KA18"]
   } else {
-    expect parse(text) fails _
+    expect parse(text, model.today) fails _
   }
 }
 
@@ -94,22 +96,34 @@ test "a name is the same however its spaces and accents are encoded, and loses n
 }
 
 test "a bad row is refused, with its line" {
-  expect parse("turtle,tag\nLuna,KA18") fails BadRow { line: 1, problem: :missing_column }
-  expect parse("") fails BadRow { line: 1, problem: :missing_column }
-  expect parse(header + "A,K1,\n ,K2,") fails BadRow { line: 3, problem: :no_name }
-  expect parse(header + "\"A\nB\",K1,") fails BadRow { line: 2, problem: :bad_name }
-  expect parse(header + "A,K?1,") fails BadRow { line: 2, problem: :bad_tag }
-  expect parse(header + "A,K1,2026-02-30") fails BadRow { line: 2, problem: :bad_date }
-  expect parse(header + "A,K1") fails csv.ParseError { line: 2, kind: :wrong_cell_count }
-  expect parse(header + "A,K1,,K2") fails csv.ParseError { line: 2, kind: :wrong_cell_count }
-  expect parse("turtle,tag,Tag,last_nested") fails csv.ParseError {
+  expect parse("turtle,tag\nLuna,KA18", model.today) fails BadRow {
+    line: 1,
+    problem: :missing_column,
+  }
+
+  expect parse("", model.today) fails BadRow { line: 1, problem: :missing_column }
+  expect parse(header + "A,K1,\n ,K2,", model.today) fails BadRow { line: 3, problem: :no_name }
+  expect parse(header + "\"A\nB\",K1,", model.today) fails BadRow { line: 2, problem: :bad_name }
+  expect parse(header + "A,K?1,", model.today) fails BadRow { line: 2, problem: :bad_tag }
+  expect parse(header + "A,K1,2026-02-30", model.today) fails BadRow { line: 2, problem: :bad_date }
+  expect parse(header + "A,K1", model.today) fails csv.ParseError {
+    line: 2,
+    kind: :wrong_cell_count,
+  }
+
+  expect parse(header + "A,K1,,K2", model.today) fails csv.ParseError {
+    line: 2,
+    kind: :wrong_cell_count,
+  }
+
+  expect parse("turtle,tag,Tag,last_nested", model.today) fails csv.ParseError {
     line: 1,
     kind: :duplicate_column,
   }
 }
 
 fn refused_line(text: Str) -> Int? {
-  _ = parse(text) catch e {
+  _ = parse(text, model.today) catch e {
     return match e {
       BadRow(row) => row.line
       csv.ParseError(malformed) => malformed.line
@@ -168,7 +182,7 @@ test "any cell is refused for a line break with a row's commas, and other notes 
   text = rows.map(cells => cells.join(",")).join("\n")
 
   if not line_break.is_empty() and commas.size >= width - 1 {
-    expect parse(text) fails BadRow { line, problem }
+    expect parse(text, model.today) fails BadRow { line, problem }
       and line == row + 1
       and problem.message().starts_with("a quote may have swallowed rows")
   } else if column >= 3 {
@@ -183,7 +197,7 @@ test "ditto marks in several columns are refused, though no one cell gets a row'
     Coral,KA3718,2025-08-02,",","
     Pebble,KA5518,2026-08-20,",","
     """
-  expect parse(text) fails BadRow { line: 3, problem: :swallowed_rows }
+  expect parse(text, model.today) fails BadRow { line: 3, problem: :swallowed_rows }
 }
 
 test "the commas of real notes aren't added together" {
