@@ -165,6 +165,28 @@ test "tomorrow is allowed at any time of day, and the day after isn't" with scen
   })
 }
 
+test "a tag of more than 32 characters is refused" with scenarios {
+  on_the_beach(() => {
+    tag = each("ABCD-EFGH-1234-5678 ABCD-EFGH-1234-56789", "A".repeat(20_000))
+    expect_refusal(
+      "turtle,tag,last_nested\nLuna,KA2418,2026-07-14\nDrift,{tag},\n",
+      "line 3: a tag may have at most 32 characters, not counting spaces and dashes",
+    )
+  })
+}
+
+test "an older index with a long tag and a future date still answers" with scenarios {
+  on_the_beach(() => {
+    last_nested = time.Date { year: 2062, month: 7, day: 14 }
+    write_file("old.idx", index.build([
+      register.Turtle { name: "Luna", last_nested, tags: [List.filled(40, 5)] },
+    ]))
+    tag = "4".repeat(40)
+    expect run_command("find old.idx {each("4*", tag)}")
+      == printed("Exact:\n  Luna, last nested 2062-07-14: {tag}\n1 turtle fits.")
+  })
+}
+
 test "a register is never overwritten" with scenarios {
   on_the_beach(() => {
     expect run_command("index {each("beach.csv", "beach.idx")} beach.csv")
