@@ -15,10 +15,13 @@ import ./report
 claim never uses files except [files.read, io.save]
 claim before io.save(path, _) { may_replace(path) returned true }
 
-// No date in it is later than tomorrow, going by the clock in UTC.
+// No tag in it is long enough to stall a lookup, and no date is later than tomorrow in UTC.
 claim before io.save(_, saved) {
   any register.parse returned turtles {
     index.is_saved(saved, turtles)
+      and (every turtle in turtles {
+        every tag in turtle.tags { tag.size <= 32 }
+      })
       and any Clock.now returned now {
         every turtle in turtles {
           if turtle.last_nested is some(date) {
