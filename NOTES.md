@@ -12,9 +12,6 @@
 - **Should every cell with a line break be refused?** Only that would keep rule 8 for any register. A
   swallowed row can still pass for a note if it has too few cells, or if the quote opens in the
   header, or if there are several stray quotes in its row and they aren't all alone in their cells.
-- **How long can a tag be?** There's no limit, and time grows with the square of its length. A lookup
-  can take 0.3 s with a tag of 10,000 characters, and over 40 s with one of 100,000. With a limit,
-  such a row would be refused.
 
 ## Rules that must always hold
 1. No turtle whose tags fit my readings is left out, and none that doesn't fit is listed.

@@ -45,6 +45,7 @@ A bad row stops the indexing, and leaves the old index. The message gives its li
   get a real note accepted, put it on one line, or change its commas to semicolons.
 - **Dates.** No date may be later than tomorrow, going by the computer's clock in UTC. The message
   gives today's date, in case that clock is wrong. `find` never depends on the clock.
+- **Tags.** A tag may have at most 32 characters, once its spaces and dashes are dropped.
 
 ## Readings
 Put a reading in quotes, or the shell will take `*` and `?` for itself.
@@ -87,7 +88,7 @@ it, and a command that gets as far as an answer.
   once that's given as an answer. There is a suggestion just when two or more turtles fit and some
   character is uncertain, and it has at least two outcomes. It may still rule nobody out.
 - **The register.** Each name is one turtle, with just the tags of her rows and the latest of their
-  dates.
+  dates. No tag that's saved has more than 32 characters.
 - **The index.** It isn't refused when it's opened, and has each turtle's tags, name and date as
   they were written.
 - **Saving.** The program saves nothing but a parsed register's index, and only to a path that has
@@ -100,6 +101,8 @@ what it is for a tag to fit. The lemmas are in src/proofs/.
 
 ## What's only tested
 - Reading the CSV file into rows, which includes that none is lost, and which names are the same.
+  Ditto marks are tried in every cell of two rows. NOTES.md says what can still pass for a note.
+- That a good row isn't refused, such as one dated tomorrow, and the line given for a bad one.
 - Reading what's typed into marks and answers, and passing those and the index file to the lookup.
 - Which characters are confused. The proofs use the program's own list, and a test tries every pair
   against the one above.

@@ -7,6 +7,10 @@ import ./alphabet { Tag }
 // `last_nested` is none if she has never been seen to nest.
 pub data Turtle { name: Text, last_nested: time.Date? = none, tags: List<Tag> = [] }
 
+// A lookup's time grows with the square of a tag's length. Older indexes may have longer tags, so
+// this isn't part of the type.
+const max_tag_size = 32
+
 pub type Problem =
   | missing_column
   | swallowed_rows
@@ -14,6 +18,7 @@ pub type Problem =
   | no_name
   | bad_name
   | bad_tag
+  | long_tag
   | bad_date
   | future_date(today: time.Date)
 
@@ -27,6 +32,7 @@ pub fn Problem.message(self) -> Text {
     :no_name => "the turtle has no name"
     :bad_name => "the turtle's name has a control character"
     :bad_tag => "a tag may have only letters, digits, spaces and dashes"
+    :long_tag => "a tag may have at most {max_tag_size} characters, not counting spaces and dashes"
     :bad_date => "last_nested has to be a date such as 2026-07-14, or empty"
     :future_date(today) =>
       "last_nested is later than tomorrow, and this computer says that today is {today} (UTC)"
@@ -48,7 +54,7 @@ pub fn parse(text: Str, today: time.Date) -> List<Turtle> {
   }
 
   claim if succeeds {
-    every turtle in result { is_by_tomorrow(turtle.last_nested, today) }
+    every turtle in result { turtle.is_within_limits(today) }
   }
 
   var turtles = merge_rows(text, today)
@@ -59,6 +65,8 @@ pub fn parse(text: Str, today: time.Date) -> List<Turtle> {
     every tag in turtle.tags { not tag.has(alphabet.separator) }
   }
 
+  prove every turtle in merged { turtle.is_within_limits(today) }
+
   for at, edit turtle in turtles {
     invariant turtles.size == merged.size
     invariant every i in 0..at { is_tidied(turtles[i], merged[i]) }
@@ -68,6 +76,7 @@ pub fn parse(text: Str, today: time.Date) -> List<Turtle> {
   }
 
   prove every turtle in turtles { alphabet.are_proper(turtle.tags) }
+  prove every turtle in turtles { turtle.is_within_limits(today) }
   turtles.sort_by(turtle => turtle.name[..])
   turtles
 }
@@ -91,6 +100,10 @@ spec fn is_from_her_rows(turtle: Turtle) -> Bool {
     and every tag in turtle.tags {
       any parse_row returned row { row.name == turtle.name and row.tag == tag }
     }
+}
+
+spec fn Turtle.is_within_limits(self, today: time.Date) -> Bool {
+  is_by_tomorrow(@last_nested, today) and every tag in @tags { tag.size <= max_tag_size }
 }
 
 fn merge_rows(text: Str, today: time.Date) -> List<Turtle> {
@@ -221,7 +234,7 @@ spec fn is_tidied(turtle: Turtle, was: Turtle) -> Bool {
 data Sighting { name: Text, tag: Tag, nested: time.Date? }
 
 spec fn Sighting.is_allowed(self, today: time.Date) -> Bool {
-  not @tag.has(alphabet.separator) and is_by_tomorrow(@nested, today)
+  not @tag.has(alphabet.separator) and @tag.size <= max_tag_size and is_by_tomorrow(@nested, today)
 }
 
 spec fn is_by_tomorrow(nested: time.Date?, today: time.Date) -> Bool {
@@ -248,7 +261,9 @@ fn parse_name(text: Str) -> Text {
 
 // Registers differ in how they space a number, so KA-18 and KA 18 are both KA18.
 fn parse_tag(text: Str) -> Tag {
-  claim if succeeds { not result.has(alphabet.separator) }
+  claim if succeeds {
+    not result.has(alphabet.separator) and result.size <= max_tag_size
+  }
 
   var tag = Tag()
   for byte in text.bytes {
@@ -256,6 +271,7 @@ fn parse_tag(text: Str) -> Tag {
     tag.push(alphabet.symbol_of(byte) else fail Problem.bad_tag)
   }
 
+  if tag.size > max_tag_size { fail Problem.long_tag }
   tag
 }
 

@@ -122,6 +122,16 @@ test "a bad row is refused, with its line" {
   }
 }
 
+test "a tag's spaces and dashes don't count toward its limit" {
+  size = each(1..40)
+  text = header + "Luna,{"A{each("", "-", " - ")}".repeat(size)},"
+  if size <= 32 {
+    expect describe(text) == ["Luna never {"A".repeat(size)}"]
+  } else {
+    expect parse(text, model.today) fails BadRow { line: 2, problem: :long_tag }
+  }
+}
+
 fn refused_line(text: Str) -> Int? {
   _ = parse(text, model.today) catch e {
     return match e {
