@@ -51,9 +51,9 @@ test "a bad register is reported, and leaves the old index" with scenarios {
 }
 
 // Indexing this register is refused with this message, and leaves the old index.
-fn expect_refusal(text: Str, message: Str) {
+fn expect_refusal(contents: [u8], message: Str) {
   old_index = read_file_bytes("beach.idx")
-  write_file("bad.csv", text)
+  write_file("bad.csv", contents)
   expect run_command("index bad.csv beach.idx") == refused("bad.csv: {message}")
   expect read_file_bytes("beach.idx") == old_index
 }
@@ -184,6 +184,16 @@ test "an older index with a long tag and a future date still answers" with scena
     tag = "4".repeat(40)
     expect run_command("find old.idx {each("4*", tag)}")
       == printed("Exact:\n  Luna, last nested 2062-07-14: {tag}\n1 turtle fits.")
+  })
+}
+
+test "a register that isn't UTF-8 is refused, with the line of its first bad byte" with scenarios {
+  on_the_beach(() => {
+    at = 11 * each(0..=beach.size / 11)
+    expect_refusal(
+      concat([beach[..at], [0xeb], beach[at..], "\nZo", [0xeb], ",K1,"]),
+      "it isn't UTF-8 text, on line {beach[..at].count("\n") + 1}",
+    )
   })
 }
 
