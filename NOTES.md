@@ -54,4 +54,5 @@
 - A lone CR in a quoted cell counts as a line break, since it could end a swallowed row.
 - If a quote runs on and breaks the CSV on a later line, the message gives the line on which its row
   begins, and then that one.
+- A register that isn't UTF-8 is refused with the line of its first bad byte, before any row is read.
 - `index` replaces only an index or an empty file, and never a pipe or a device.

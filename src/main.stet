@@ -45,7 +45,13 @@ Command is cli.Cli
 data Refusal { message: Text }
 
 fn read_register(file: cli.File) -> List<register.Turtle> {
-  text = io.read_text(file.path())
+  contents = io.read(file.path())
+  text = contents.utf8() else {
+    lines = contents.split('\n').list()
+    at = lines.find_where(line => line.utf8() is none) else panic("no character spans two lines")
+    fail Refusal { message: "{file.text()}: it isn't UTF-8 text, on line {at + 1}" }
+  }
+
   register.parse(text, time.date(Clock.now())) catch e {
     fail Refusal {
       message: match e {
