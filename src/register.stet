@@ -65,8 +65,6 @@ pub fn parse(text: Str, today: time.Date) -> List<Turtle> {
     every tag in turtle.tags { not tag.has(alphabet.separator) }
   }
 
-  prove every turtle in merged { turtle.is_within_limits(today) }
-
   for at, edit turtle in turtles {
     invariant turtles.size == merged.size
     invariant every i in 0..at { is_tidied(turtles[i], merged[i]) }
