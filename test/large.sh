@@ -45,3 +45,11 @@ compare '.*' '' '*'
 promised=$(sed -n 's/.*leaves at most \(.*\) turtles\./\1/p' out | tr -d ,)
 "$PROGRAM" find turtles.idx "$(sed -n "s/.*look up '\(.*\)'/\1/p" out)" > out
 [ "$(grep -c '^  ' out)" -le "$promised" ]
+
+# The slowest tags to search are the longest that are allowed, with one letter repeated.
+awk 'BEGIN {
+  print "turtle,tag,last_nested"
+  for (i = 0; i < 20000; i++) printf "CM-%07d,AAAAAAAAAAAAAAAAAAAAAAAAAAA%05d,\n", i, i
+}' > turtles.csv
+"$PROGRAM" index turtles.csv turtles.idx
+compare '.*A.*' '' '*A*'
