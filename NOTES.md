@@ -1,33 +1,43 @@
 # Notes
 
 ## Open questions about the spec
-- **Is it right to count some cells' commas together?** The rule for one cell would lose Pebble here,
-  against rule 8, since the marks share her row's five commas out among three cells:
-
-      turtle,tag,last_nested,beach,observer,notes
-      Coral,KA3718,2025-08-02,",","
-      Pebble,KA5518,2026-08-20,",","
-
-  So in a row, cells that both begin and end with a comma or a line break also count as one.
-- **Should every cell with a line break be refused?** Only that would keep rule 8 for any register. A
-  swallowed row can still pass for a note if it has too few cells, or if the quote opens in the
-  header, or if there are several stray quotes in its row and they aren't all alone in their cells.
+- **Does `,8=?` bar anything on a tag that has only six characters?** As built it doesn't, since that
+  tag has no 8th character to be worn. So a place that's counted from a middle part, and lands on the
+  same spot beyond that tag's end, may still be suggested. The 8th itself is never asked for again.
+- **Should "may leave them all, as may any other character" be reworded?** A character that's passed
+  over might do better. The ticket keeps the words as they were, so they mean any that can be read.
 
 ## Rules that must always hold
 1. No turtle whose tags fit my readings is left out, and none that doesn't fit is listed.
 2. No turtle is listed twice.
 3. A turtle that fits exactly comes before any that needs a confused character.
 4. Two readings never count as fitting one and the same tag, or tags on two animals.
-5. No other character would leave me fewer turtles, at worst, than the one that I'm told to check.
+5. Of the characters that I may be asked for, none would leave me fewer turtles, at worst, than the
+   one that I'm told to check. I'm told that nothing can be read only when none of them is uncertain.
 6. The date beside a turtle is the latest on which she's known to have nested.
 7. A damaged index is refused, and a failed rebuild or a refused register leaves me the old one.
 8. Every row that I wrote is in the index, or the register is refused and I'm told the line.
 9. No register is indexed with a date later than tomorrow.
+10. I'm never asked for a character that could be one I've marked as worn away, or to count into or
+    across a worn gap.
+11. Marking a character or a gap as worn away never changes the list or its order.
 
 ## Other rules
 - The characters that are easily confused are just those that README.md lists.
 - A close look settles a character, even one in a gap or one that was already read, or else shows
-  that the tag doesn't reach that far. There's no answer for "worn away".
+  that the tag doesn't reach that far. The answer `?` marks the character as worn away. It doesn't
+  say whether the tag reaches that far, and cancels no other answer.
+- In square brackets, a letter or digit fits only itself, `?` is a worn character and `*` is a worn
+  gap. Brackets don't split a part or change how gaps are numbered. Those that are unmatched, nested,
+  empty or after a comma make a bad reading.
+- The advice passes over a place if, in any way that any listed turtle fits, it falls on a worn
+  character, or lies past the near edge of a worn gap, going out from where it's counted from. That
+  holds even if the gap is empty or the tag ends first. Counting across a worn character is fine.
+- What's marked as worn in one reading bars nothing in the other.
+- Every suggestion ends with what to look up if I can't tell. It repeats my readings as typed, but
+  names a part without its brackets.
+- If every uncertain place is passed over, the advice says that nothing that can still be read tells
+  the turtles apart. If no place is uncertain, it says that they have the same tags.
 - Either reading may fit any of a turtle's tags. Two readings list only turtles that fit both, so not
   one whose other tag isn't in the register.
 - The suggestion is always on a flipper that was read.
@@ -43,7 +53,7 @@
 - A character that's already certain is never suggested. One that may rule nobody out is suggested
   only if all are like that, and the advice says so.
 - If the part that the advice counts from was also read elsewhere on the tag, it says which gap that
-  part follows. Stars in a row are one gap.
+  part follows. Stars in a row are one gap, which is worn if any of them is in brackets.
 - A space or a dash in a reading is refused, since it might have been meant as a blank.
 - Cells are trimmed of every kind of space, even one with no width. Within a name, any run of spaces
   is one space, and it doesn't matter how an accent is encoded. Any other difference counts, so Luna
@@ -51,6 +61,7 @@
 - A register is refused if `turtle`, `tag` or `last_nested` heads two columns.
 - A register's row with no tag only gives a date, and one with nothing in it is skipped. Any bad row
   stops the indexing, and its line is reported.
+- A note may have line breaks. The commas between several ditto marks in a row count together.
 - A lone CR in a quoted cell counts as a line break, since it could end a swallowed row.
 - If a quote runs on and breaks the CSV on a later line, the message gives the line on which its row
   begins, and then that one.
