@@ -43,6 +43,9 @@ A bad row stops the indexing, and leaves the old index. The message gives its li
   between the header's cells, or more. With four columns, that's three. Cells in a row that both
   begin and end with a comma or a line break, as those between ditto marks do, also count as one. To
   get a real note accepted, put it on one line, or change its commas to semicolons.
+- **Notes with line breaks** are otherwise allowed, so a swallowed row can still pass for one, and be
+  lost without a message. That can happen if the row has too few cells, if the quote opens in the
+  header, or if there are several stray quotes in its row and they aren't all alone in their cells.
 - **Dates.** No date may be later than tomorrow, going by the computer's clock in UTC. The message
   gives today's date, in case that clock is wrong. `find` never depends on the clock.
 - **Tags.** A tag may have at most 32 characters, once its spaces and dashes are dropped.
@@ -101,7 +104,7 @@ what it is for a tag to fit. The lemmas are in src/proofs/.
 
 ## What's only tested
 - Reading the CSV file into rows, which includes that none is lost, and which names are the same.
-  Ditto marks are tried in every cell of two rows. NOTES.md says what can still pass for a note.
+  Ditto marks are tried in every cell of two rows. What can still pass for a note is listed above.
 - That a good row isn't refused, such as one dated tomorrow, and the line given for a bad one.
 - Reading what's typed into marks and answers, and passing those and the index file to the lookup.
 - Which characters are confused. The proofs use the program's own list, and a test tries every pair
