@@ -314,7 +314,7 @@ test "two readings can't fit one tag, or two animals" with scenarios {
 test "a bad reading or index is an error, and not an unknown turtle" with scenarios {
   on_the_beach(() => {
     expect run_command("find beach.idx KA* KA-18") == refused(
-      "can't use the reading 'KA-18': use only letters, digits, ? for one unreadable character and * for a gap"
+      "can't use the reading 'KA-18': use only letters, digits, ? for one unreadable character and * for a gap, with or without square brackets"
     )
     expect run_command("find beach.idx A B C").exit_code == 2
     expect run_command("find beach.csv KA*") == refused("beach.csv isn't a tag index")
@@ -342,6 +342,44 @@ test "an answer leads to the next check, which may be a confused character" with
         Luna, last nested 2026-07-14: KA2418 (also KA2419)
       1 turtle fits.
       """)
+  })
+}
+
+// Runs the scene on a machine that also has wide.idx, an index with three more turtles.
+fn on_the_wide_beach(scene: fn()) {
+  on_the_beach(() => {
+    write_file(
+      "wide.csv",
+      """
+        {beach}
+        Marina,QQA-730,2023-07-09
+        Marina,QQA-731,2023-07-09
+        Sandy,KA9418,2022-06-11
+        Tide,KA66618,2021-05-30
+        """,
+    )
+    expect run_command("index wide.csv wide.idx")
+      == printed("Indexed 10 tags of 7 turtles in 185 bytes.")
+    scene()
+  })
+}
+
+test "what's in brackets isn't taken for a character like it" with scenarios {
+  on_the_wide_beach(() => {
+    expect run_command("find wide.idx [ka2418]") == printed("""
+      Exact:
+        Luna, last nested 2026-07-14: KA2418 (also KA2419)
+      1 turtle fits.
+      """)
+  })
+}
+
+test "an unmatched bracket is a bad reading" with scenarios {
+  on_the_wide_beach(() => {
+    expect run_command("find wide.idx KA[*18") == refused(
+      "can't use the reading 'KA[*18': put square brackets in pairs, around something, and not "
+        + "inside others or after a comma"
+    )
   })
 }
 

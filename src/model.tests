@@ -14,7 +14,7 @@ pub type SmallTag = List<Character> where 1 <= it.size <= 5
 
 pub fn tag_text(tag: [Character]) -> Text { tag.map(character => character.text).join("") }
 
-pub type Token = seen(Character) | blank | gap
+pub type Token = seen(Character) | blank | gap | certain(Character) | worn_blank | worn_gap
 pub type SmallReading = List<Token> where 1 <= it.size <= 6
 
 pub fn reading_text(reading: [Token]) -> Text {
@@ -23,8 +23,12 @@ pub fn reading_text(reading: [Token]) -> Text {
       :seen(character) => character.text
       :blank => "?"
       :gap => "*"
+      :certain(character) => "[{character.text}]"
+      :worn_blank => "[?]"
+      :worn_gap => "[*]"
     })
     .join("")
+    .replace("][", "")
 }
 
 // Every text of 1 to `longest` of these characters.
@@ -38,6 +42,35 @@ pub fn all_texts(characters: Str, longest: Int) -> List<Text> {
   texts.split_off(1)
 }
 
+// Every way to put brackets around some of a pattern's characters.
+pub fn bracketings(pattern: Str) -> List<Text> {
+  var texts: List<Text> = [""]
+  for character in pattern.chars {
+    texts = texts.flat_map(text => ["{text}{character}", "{text}[{character}]".replace("][", "")])
+  }
+
+  texts
+}
+
+// A pattern without its brackets, and whether each of its characters was inside them.
+data Pattern { bare: Text, is_bracketed: List<Bool> }
+
+fn read_pattern(text: Str) -> Pattern {
+  var pattern = Pattern { bare: "", is_bracketed: [] }, depth = 0
+  for character in text.chars {
+    match character {
+      '[' => depth += 1
+      ']' => depth -= 1
+      else => {
+        pattern.bare.push_char(character)
+        pattern.is_bracketed.push(depth > 0)
+      }
+    }
+  }
+
+  pattern
+}
+
 const confused_pairs = "0D 0O 0Q DO DQ OQ 17 1I 2Z 38 5S 6G 8B CG EF PR UV"
 
 pub fn are_confused(a: u8, b: u8) -> Bool {
@@ -49,8 +82,8 @@ pub fn are_confused(a: u8, b: u8) -> Bool {
 // reading's characters begins.
 pub data Overlay { positions: List<Int>, confusions: Int }
 
-fn overlays(reading: [u8], tag: [u8], at: Int = 0) -> List<Overlay> {
-  first = reading.first() else {
+fn overlays(pattern: Pattern, tag: [u8], done: Int = 0, at: Int = 0) -> List<Overlay> {
+  first = pattern.bare.get(done) else {
     return if at == tag.size { [Overlay { positions: [], confusions: 0 }] } else { [] }
   }
 
@@ -58,8 +91,11 @@ fn overlays(reading: [u8], tag: [u8], at: Int = 0) -> List<Overlay> {
   for next in at..=tag.size {
     if first != '*' and next != at + 1 { continue }
     is_exact = first == '*' or first == '?' or first == tag[at]
-    if not is_exact and not are_confused(first, tag[at]) { continue }
-    for rest in overlays(reading[1..], tag, next) {
+    if not is_exact and (pattern.is_bracketed[done] or not are_confused(first, tag[at])) {
+      continue
+    }
+
+    for rest in overlays(pattern, tag, done + 1, next) {
       found.push(Overlay {
         positions: [at] + rest.positions,
         confusions: rest.confusions + Int(not is_exact),
@@ -96,9 +132,10 @@ pub fn middle_starts(pattern: Str) -> List<Int> {
 
 pub fn confusions(reading: Str, tag: Str) -> Int? {
   parts = reading.split(',').list()
-  agreeing = overlays(parts[0], tag).filter(overlay => parts[1..].all(answer => {
+  pattern = read_pattern(parts[0])
+  agreeing = overlays(pattern, tag).filter(overlay => parts[1..].all(answer => {
     (place, outcome) = answer.cut('=')
-    outcome == look(parts[0], overlay, tag, place)
+    outcome == look(pattern.bare, overlay, tag, place)
   }))
 
   agreeing.map(overlay => overlay.confusions).min()
@@ -109,7 +146,7 @@ pub fn places(pattern: Str, longest_tag: Int) -> List<Text> {
   var all = List<Text>()
   for count in 1..=longest_tag + 1 {
     all.extend(["{count}", "{-count}"])
-    for part in 1..=middle_starts(pattern).size {
+    for part in 1..=middle_starts(read_pattern(pattern).bare).size {
       all.extend(["{part}:{count}", "{part}:{-count}"])
     }
   }

@@ -21,6 +21,8 @@ test "a gap anywhere becomes a prefix" {
 
 test "a confusable character becomes a choice" { expect shown("K*8") == ["[38B]$K"] }
 
+test "a certain character doesn't" { expect shown("K*[8]") == ["8$K"] }
+
 test "blanks are searched only where they're enclosed" {
   expect shown("K?A?*?4?9") == ["4?9$K?A"]
   expect shown("K?A???9") == ["9$K?A"]

@@ -11,20 +11,24 @@ part proofs/reading, proofs/reading_placements
 
 import ./alphabet { Symbol, SymbolSet }
 
-// One position in a piece: a character that couldn't be made out, or what it looked like.
-pub type Mark = blank | seen(Symbol)
+// One position in a piece: a character that couldn't be made out, what it looked like, or what a
+// close look showed it to be.
+pub type Mark = blank | seen(Symbol) | certain(Symbol)
 
 // The characters that a tag may have at this mark.
 pub fn Mark.allowed(self) -> SymbolSet {
   match self {
     :blank => alphabet.any_character
     :seen(symbol) => alphabet.look_alikes(symbol)
+    :certain(symbol) => alphabet.only(symbol)
   }
 }
 
 pub spec fn Mark.could_be(self, real: Symbol) -> Bool {
-  if self is :seen(symbol) {
-    symbol == real or alphabet.has(alphabet.look_alikes(symbol), real)
+  match self {
+    :blank => true
+    :seen(symbol) => symbol == real or alphabet.has(alphabet.look_alikes(symbol), real)
+    :certain(symbol) => symbol == real
   }
 }
 
@@ -69,8 +73,9 @@ fn Piece.confusions_at(self, tag: [Symbol], start: Int) -> Size? {
 
   var confusions: Size = 0
   for i, mark in @marks {
-    if mark == :blank or mark == :seen(tag[start + i]) { continue }
-    if not alphabet.has(mark.allowed(), tag[start + i]) { return none }
+    real = tag[start + i]
+    if mark == :blank or mark == :seen(real) or mark == :certain(real) { continue }
+    if not alphabet.has(mark.allowed(), real) { return none }
     confusions += 1
   }
 
@@ -83,7 +88,10 @@ fn Piece.contradicts_an_answer(self, tag: [Symbol], start: Int) -> Bool {
 
 spec fn Piece.is_read_correctly(self, tag: [Symbol], start: Int) -> Bool {
   every i in 0..@marks.size {
-    @marks[i] is :blank or (@marks[i] is :seen(symbol) and tag.get(start + i) == symbol)
+    match @marks[i] {
+      :blank => true
+      :seen(symbol) | :certain(symbol) => tag.get(start + i) == symbol
+    }
   }
 }
 
@@ -138,7 +146,8 @@ spec fn Reading.misread_in_first(self, tag: [Symbol], starts: [Int], count: Int)
 
 pub table Problem | message: Str {
   empty           | "it's empty"
-  bad_character   | "use only letters, digits, ? for one unreadable character and * for a gap"
+  bad_character   | "use only letters, digits, ? for one unreadable character and * for a gap, with or without square brackets"
+  bad_brackets    | "put square brackets in pairs, around something, and not inside others or after a comma"
   bad_answer      | "after a comma, write a place and what's there, such as 4=B, -2=7 or 8=none"
 }
 
@@ -146,6 +155,7 @@ pub fn parse(text: Str) -> Reading {
   (pattern, answers) = text.cut(',')
   var reading = parse_pattern(pattern)
   if answers is some(list) {
+    if list.has('[') or list.has(']') { fail Problem.bad_brackets }
     for answer in list.split(',') { reading.add_answer(answer) }
   }
 
@@ -156,15 +166,23 @@ fn parse_pattern(text: Str) -> Reading {
   if text.is_empty() { fail Problem.empty }
 
   var pieces = List<Piece>(), marks = List<Mark>()
-  for byte in text.bytes {
+  var is_bracketed = false
+  for at, byte in text.bytes {
     match byte {
+      '[' if not is_bracketed and text.get(at + 1) != ']' => is_bracketed = true
+      ']' if is_bracketed => is_bracketed = false
+      '[' | ']' => fail Problem.bad_brackets
       '?' => marks.push(:blank)
       '*' if marks.is_empty() and pieces.size > 0 => {}  // Two gaps in a row are one gap.
       '*' => pieces.push(Piece { marks: replace(edit marks, []) })
-      else => marks.push(:seen(alphabet.symbol_of(byte) else fail Problem.bad_character))
+      else => {
+        symbol = alphabet.symbol_of(byte) else fail Problem.bad_character
+        marks.push(if is_bracketed { :certain(symbol) } else { :seen(symbol) })
+      }
     }
   }
 
+  if is_bracketed { fail Problem.bad_brackets }
   pieces.push(Piece { marks })
   Reading { pieces }
 }

@@ -41,6 +41,51 @@ test "a space or a dash is refused, since it may be meant as a blank" {
   expect parse("") fails :empty
 }
 
+test "a character in brackets fits only itself, in either case" {
+  for seen in model.all_texts("0123456789ABCDEFGHIJKLMNOPQRSTUVWXYZ", 1) {
+    for real in model.all_texts("0123456789ABCDEFGHIJKLMNOPQRSTUVWXYZ", 1) {
+      for typed in [seen, seen.lower_ascii()] {
+        expect fit("[{typed}]", real) == if seen == real { 0 } else { none }
+      }
+    }
+  }
+
+  expect fit("[KA]Z4[1]B", "KA2418") == 2 and fit("[KA]Z4[1B]", "KA2418") is none
+}
+
+test "brackets don't split a part or change how gaps are numbered" {
+  pattern = each("K*[2]4*1*", "[K*2][4*1*]", "K*[*]*24[*]*[1]*", "[K**24**1**]")
+  expect fit("{pattern},1:2=4,2:-1=4,2:2=8", "KA2418") == 0
+  expect fit(pattern, "KA2X418") is none
+  expect parse("{pattern},3:1=8") fails :bad_answer
+}
+
+test "brackets that are unmatched, nested, empty or after a comma are refused" {
+  reading = each(
+    "[",
+    "KA[*18",
+    "KA]*18",
+    "]KA[",
+    "[KA]]",
+    "[K[A]*]",
+    "[[KA]]",
+    "[]",
+    "KA[]*",
+    "[KA*,3=2]",
+    "KA*,3=[2]",
+    "KA*,[3=2]",
+    "[KA]*,3=2,[4]=4",
+  )
+  expect parse(reading) fails :bad_brackets
+}
+
+test "every short reading with brackets fits every short tag as the model says" {
+  tags = model.all_texts("38B", 3)
+  for reading in model.all_texts("38?*", 3).flat_map(text => model.bracketings(text)) {
+    for tag in tags { expect fit(reading, tag) == model.confusions(reading, tag) }
+  }
+}
+
 test "every short reading fits every short tag as the model says" {
   tags = model.all_texts("38B", 4)
   for reading in model.all_texts("38?*", 4) {

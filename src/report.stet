@@ -86,7 +86,12 @@ fn describe_place(target: Reading, place: Place, tag: Str) -> Text {
 }
 
 fn spell_marks(marks: [Mark]) -> Text {
-  marks.map(mark => if mark is :seen(symbol) { alphabet.spell([symbol]) } else { "?" }).join("")
+  marks
+    .map(mark => match mark {
+      :blank => "?"
+      :seen(symbol) | :certain(symbol) => alphabet.spell([symbol])
+    })
+    .join("")
 }
 
 fn nth(n: Int) -> Text { "the {n}{ordinal_ending(n % 100, n % 10)} character" }

@@ -23,6 +23,11 @@ test "a place's words and its code mean the same character" {
   expect worded("*4*4*", "2:23") == "the 22nd character after 4 (after gap 2) on it"
 }
 
+test "a part is named without its brackets" {
+  expect worded("KA*[4?]9*18", "1:4") == "the 1st character after 4?9 on it"
+  expect worded("[K4]*4*", "1:2") == "the 1st character after 4 (after gap 1) on it"
+}
+
 // Follows the words as a patrol would, and returns each position in the pattern at which the part
 // that they count from could begin.
 fn landmarks(pattern: Str, words: Str) -> List<Int> {
