@@ -130,15 +130,18 @@ pub fn middle_starts(pattern: Str) -> List<Int> {
     .filter(i => i > 0 and pattern[i - 1] == '*' and pattern[i] != '*' and pattern[i..].has('*'))
 }
 
-pub fn confusions(reading: Str, tag: Str) -> Int? {
+// Every way that the tag fits the reading and its answers.
+pub fn ways_to_fit(reading: Str, tag: Str) -> List<Overlay> {
   parts = reading.split(',').list()
   pattern = read_pattern(parts[0])
-  agreeing = overlays(pattern, tag).filter(overlay => parts[1..].all(answer => {
+  overlays(pattern, tag).filter(overlay => parts[1..].all(answer => {
     (place, outcome) = answer.cut('=')
     outcome == look(pattern.bare, overlay, tag, place)
   }))
+}
 
-  agreeing.map(overlay => overlay.confusions).min()
+pub fn confusions(reading: Str, tag: Str) -> Int? {
+  ways_to_fit(reading, tag).map(overlay => overlay.confusions).min()
 }
 
 // Every place that a character could be in a tag of this size, and one more each way.

@@ -392,3 +392,27 @@ inline fn Reading.earliest_starts(self, tag: [Symbol]) -> List<Int>? {
 
   earliest
 }
+
+// In one and the same way that the tag fits, both pieces begin at these positions.
+pub spec fn Reading.fits_with_both(self, tag: [Symbol], a: Placement, b: Placement) -> Bool {
+  opaque
+  any layout: Layout {
+    @fits_as(tag, layout)
+      and layout.starts.get(a.piece) == a.start
+      and layout.starts.get(b.piece) == b.start
+  }
+}
+
+// Returns `first`, and each placement of a later piece that shares a fit with it. Two placements
+// may each be in some fit, and yet overlap or leave no room for the pieces between them.
+pub fn Reading.placements_from(self, placements: [Placement], first: Placement) -> List<Placement> {
+  var found: List<Placement> = [first], earliest = first.start
+  for piece in first.piece + 1..@pieces.size {
+    free_from = earliest + @pieces[piece - 1].marks.size
+    here = placements.filter(other => other.piece == piece and other.start >= free_from)
+    earliest = here.min_by(other => other.start)?.start else panic("a fit places every piece")
+    found.extend(here)
+  }
+
+  found
+}

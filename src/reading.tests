@@ -147,3 +147,26 @@ test "one wrong answer among many rules a tag out" {
   answers[wrong] = "{answers[wrong].cut('=').0}=X"
   expect fit("*4*,{answers.join(",")}", "KA2418") is none
 }
+
+test "two placements go together just when one of the model's fits has both" {
+  pattern = each("*8*8*", "*8*3*8*", "*?*[8]?*?*", "?*[3]*?*?", "*?*?*[3]*,2:2=8")
+  target = parse(pattern)
+  middles = model.middle_starts(pattern.cut(',').0.replace("[", "").replace("]", ""))
+  for text in model.all_texts("38K", 6) {
+    tag = text.bytes.filter_map(byte => alphabet.symbol_of(byte))
+    fits = model.ways_to_fit(pattern, text).map(way => {
+      last_start = text.size - target.pieces[middles.size + 1].marks.size
+      [0] + middles.map(at => way.positions[at]) + [last_start]
+    })
+
+    placements = target.placements(tag)
+    for first in placements {
+      expected = fits
+        .filter(starts => starts[first.piece] == first.start)
+        .flat_map(starts => List.filled_by(starts.size, piece => (piece, starts[piece])))
+        .filter(((piece, _)) => piece >= first.piece)
+      found = target.placements_from(placements, first).map(one => (Int(one.piece), one.start))
+      expect Set.of(found) == Set.of(expected)
+    }
+  }
+}
