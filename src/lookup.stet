@@ -8,9 +8,10 @@ import ./index { Index }
 import ./pairing { Fit }
 import ./permuterm { Rows }
 import ./prefixes
-import ./reading { Outcome, Reading }
+import ./reading { Outcome, Place, Reading }
 import ./register { Turtle }
-import ./suggestion { Check, Look, Tally }
+import ./suggestion { Advice, Check, Look, Tally }
+import ./wear { Barred }
 
 pub type Readings = List<Reading> where 1 <= it.size <= 2
 
@@ -109,7 +110,7 @@ fn rank(edit candidates: List<Candidate>) {
   candidates.sort_by_int(candidate => candidate.confusions)
 }
 
-pub data Findings { candidates: List<Candidate>, check: Check? }
+pub data Findings { candidates: List<Candidate>, advice: Advice }
 
 pub fn find(known: Index, readings: Readings) -> Findings {
   // Each turtle that fits is listed once, with her fewest confusions, and no other is.
@@ -138,21 +139,27 @@ pub fn find(known: Index, readings: Readings) -> Findings {
     }
   }
 
-  // A suggestion is an uncertain character, and no other leaves fewer turtles at worst. There is
-  // one just when two turtles fit and some character is uncertain.
+  // A suggestion is an uncertain character that wear doesn't bar, and no other such character
+  // leaves fewer turtles at worst. There is one just when two turtles fit and there's one to ask
+  // for.
+  claim if succeeds {
+    (result.advice is :not_needed) == (result.candidates.size < 2)
+  }
+
   claim if succeeds and known.is_sound() {
-    if result.check is some(check) {
-      result.candidates.size >= 2
-        and check.outcomes.size >= 2
+    match result.advice {
+      :not_needed => true
+      :all_certain => every look: Look { not is_uncertain(known, readings, look) }
+      :all_barred => only_barred_are_uncertain(known, readings)
+      :check(check) => check.outcomes.size >= 2
         and check.outcomes.all_distinct(remainder => remainder.outcome)
         and has_true_counts(check, known, readings)
+        and not is_barred(known, readings, check.reading, check.place)
         and none_does_better(known, readings, check.worst_case())
-    } else {
-      result.candidates.size < 2 or all_is_certain(known, readings)
     }
   }
 
-  var candidates = List<Candidate>(), tally = Tally(readings)
+  var candidates = List<Candidate>(), tally = Tally(readings), barred = Barred(readings)
   var owners = known.owners_of(narrowest_search(known, readings))
   spec var passed = 0
   while owners.next() is some(index.Owner { turtle, tags }) {
@@ -185,6 +192,7 @@ pub fn find(known: Index, readings: Readings) -> Findings {
     spec passed = turtle + 1
     found = match_turtle(readings, tags) else continue
     tally.add_turtle(tags, found.fits)
+    barred.add_turtle(tags, found.fits)
     candidates.push(Candidate {
       turtle,
       confusions: found.confusions,
@@ -194,13 +202,13 @@ pub fn find(known: Index, readings: Readings) -> Findings {
   }
 
   rank(edit candidates)
-  check = tally.best_check()
+  advice = tally.advise(barred)
   proof if known.is_sound() {
     skipped_turtles_count_for_nothing(known, readings, passed, known.turtle_count())
-    if check is some(best) {
+    if advice is :check(best) {
       certain_characters_do_no_better(tally, known, readings, best)
     }
   }
 
-  Findings { candidates, check }
+  Findings { candidates, advice }
 }

@@ -53,21 +53,27 @@ fn expect_best_check(known: Index, rows: [model.Row], texts: [Text]) {
   readings = texts.map(text => reading.parse(text))
   findings = find(known, readings)
   listed_now = findings.candidates.size
-  var fewest_at_worst = listed_now, can_learn = false
+  var fewest_at_worst = listed_now, is_any_uncertain = false, can_learn = false
   for which, text in texts {
     for place in model.places(text.cut(',').0, rows.map(row => row.tag.size).max() else 0) {
       left = model.left_after(rows, texts, which, place)
+      is_any_uncertain = is_any_uncertain or left.size > 1
+      if model.is_passed_over(rows, texts, which, place) { continue }
       fewest_at_worst = min(fewest_at_worst, left.map(((_, count)) => count).max() else 0)
       can_learn = can_learn or left.size > 1
     }
   }
 
-  expect (findings.check is not none) == (listed_now > 1 and can_learn)
-  check = findings.check else return
+  expect (findings.advice is :not_needed) == (listed_now < 2)
+  expect (findings.advice is :all_certain) == (listed_now > 1 and not is_any_uncertain)
+  expect (findings.advice is :check(_)) == (listed_now > 1 and can_learn)
+  :check(check) = findings.advice else return
+  code = readings[check.reading].place_code(check.place)
+  expect not model.is_passed_over(rows, texts, check.reading, code)
   expect check.worst_case() == fewest_at_worst
   expect check.outcomes.map(
     each_one => (reading.outcome_code(each_one.outcome), Int(each_one.turtles))
-  ) == model.left_after(rows, texts, check.reading, readings[check.reading].place_code(check.place))
+  ) == model.left_after(rows, texts, check.reading, code)
 }
 
 test "no character beats the suggestion for a short reading" {
@@ -100,6 +106,18 @@ test "no character beats the suggestion in any register" (
   expect_best_check(index.open(file), rows, texts)
 }
 
+test "no character that can be read beats the suggestion, when some are worn away" {
+  rows = model.crowded_beach()
+  file = index_file(rows)
+  known = index.open(file)
+  for text in ["*,1=?", "*,2=?,3=?", "3*,-1=?", "[?]*", "*[?]8*", "*8*,1:2=?", "[???]", "*B*,3=?"] {
+    expect_best_check(known, rows, [text])
+  }
+
+  expect_best_check(known, rows, ["[?]*,2=?", "*3"])
+  expect_best_check(known, rows, ["B*", "*[?],-2=?"])
+}
+
 // A patrol holds a turtle, reads nothing at first, and truthfully answers each suggestion.
 test "following the suggestions never loses the turtle, and ends with her tags alone" {
   rows = model.crowded_beach()
@@ -117,7 +135,7 @@ test "following the suggestions never loses the turtle, and ends with her tags a
     var texts = List<Text>.filled(tags.size, "*")
     loop {
       readings = texts.map(text => reading.parse(text))
-      check = find(known, readings).check else break
+      :check(check) = find(known, readings).advice else break
       place = readings[check.reading].place_code(check.place)
       texts[check.reading] += ",{place}={model.look_from_an_end(tags[check.reading], place)}"
       left = listed(known, texts)

@@ -123,10 +123,34 @@ pub spec fn has_true_counts(check: Check, known: Index, readings: [Reading]) -> 
     }
 }
 
-// Whichever character is checked, it may leave at least this many turtles.
+// The reading may have been taken from this tag of hers. It fits, and leaves another tag for any
+// second reading.
+spec fn may_be_read(readings: [Reading], tags: [Tag], which: Int, tag: Tag) -> Bool {
+  0 <= which < readings.size <= 2
+    and readings[which].fits(tag)
+    and (readings.size == 1
+      or any other in tags { other != tag and readings[1 - which].fits(other) })
+}
+
+// In some way that she fits, what's marked as worn in this reading gets in the way of the place.
+pub spec fn turtle_bars(readings: [Reading], tags: [Tag], which: Int, place: Place) -> Bool {
+  opaque
+  any tag in tags {
+    may_be_read(readings, tags, which, tag) and readings[which].may_hide(tag, place)
+  }
+}
+
+pub spec fn is_barred(known: Index, readings: [Reading], which: Int, place: Place) -> Bool {
+  any turtle in 0..known.turtle_count() {
+    turtle_bars(readings, known.tags_of(turtle), which, place)
+  }
+}
+
+// Whichever character is checked, of those that may be asked for, it may leave at least this many
+// turtles.
 pub spec fn none_does_better(known: Index, readings: [Reading], worst_case: Int) -> Bool {
   every look: Look {
-    if look.is_on(readings) {
+    if look.is_on(readings) and not is_barred(known, readings, look.reading, look.place) {
       any outcome: Outcome {
         left_after(known, readings, look.showing(outcome)) >= worst_case
       }
@@ -134,14 +158,16 @@ pub spec fn none_does_better(known: Index, readings: [Reading], worst_case: Int)
   }
 }
 
-// No character could turn out in two ways.
-pub spec fn all_is_certain(known: Index, readings: [Reading]) -> Bool {
-  every look: Look {
-    every other: Outcome {
-      if left_after(known, readings, look) > 0
-          and left_after(known, readings, look.showing(other)) > 0 {
-        other == look.outcome
-      }
-    }
+// The character could turn out to be this, and could also be something else.
+pub spec fn is_uncertain(known: Index, readings: [Reading], look: Look) -> Bool {
+  left_after(known, readings, look) > 0 and any other: Outcome {
+    other != look.outcome and left_after(known, readings, look.showing(other)) > 0
+  }
+}
+
+// Some character is uncertain, but none that may be asked for.
+pub spec fn only_barred_are_uncertain(known: Index, readings: [Reading]) -> Bool {
+  (any look: Look { is_uncertain(known, readings, look) }) and every look: Look {
+    if is_uncertain(known, readings, look) { is_barred(known, readings, look.reading, look.place) }
   }
 }

@@ -415,6 +415,34 @@ test "the advice names the tag, and says when it can't promise much" with scenar
   })
 }
 
+test "the advice passes over a worn character, wherever it's counted from" with scenarios {
+  on_the_beach(() => {
+    expect advice_for("A,KAA4X18 B,KAAWX18", "KA*18,3=?")[0]
+      == "Check the 4th character from the start of the tag."
+    expect advice_for("A,KA4X18 B,KAWX18 C,KANNX18", "KA*18,3=?,4=?,5=?,6=?,7=?")[0]
+      == "Check the 6th character from the end of the tag."
+    expect advice_for("A,KA4X18 B,KAWX18", "KA*18,3=?")
+      == ["Nothing that can still be read tells them apart, so try the other flipper."]
+    expect advice_for("A,K4A B,KWN", "K[?]?")[0]
+      == "Check the 3rd character from the start of the tag."
+  })
+}
+
+test "the advice says whether the tags are the same, or only what can be read" with scenarios {
+  on_the_beach(() => {
+    expect advice_for("A,K4 B,K4", "K[?]") == ["They have the same tag, so try the other flipper."]
+    expect advice_for("A,K4 A,W4 B,K9 B,W4", "K[?] W?")
+      == ["Nothing that can still be read tells them apart."]
+  })
+}
+
+test "what's worn on one flipper bars nothing on the other" with scenarios {
+  on_the_beach(() => {
+    expect advice_for("A,K4 A,W4 B,K9 B,W9", "K[?] W?")[0]
+      == "Check the 2nd character from the start of the second tag."
+  })
+}
+
 test "with both ends worn, the advice counts from what was read" with scenarios {
   on_the_beach(() => {
     expect advice_for("A,K4A9 B,4N9KK C,KK4W9K", "*4?9*") == [

@@ -106,8 +106,8 @@ fn overlays(pattern: Pattern, tag: [u8], done: Int = 0, at: Int = 0) -> List<Ove
   found
 }
 
-// What's at a place such as 4, -2 or 1:3, when the pattern lies over the tag in this way.
-fn look(pattern: Str, overlay: Overlay, tag: Str, place: Str) -> Text {
+// Where a place such as 4, -2 or 1:3 falls, when the pattern lies over the tag in this way.
+fn position_of(pattern: Str, overlay: Overlay, tag: Str, place: Str) -> Int {
   (part, rest) = place.cut(':')
   count = (rest else part).to_int() else panic("tests write valid places")
   var origin = if count > 0 { 0 } else { tag.size }
@@ -115,7 +115,11 @@ fn look(pattern: Str, overlay: Overlay, tag: Str, place: Str) -> Text {
     origin = overlay.positions[middle_starts(pattern)[(part.to_int() else 0) - 1]]
   }
 
-  position = origin + if count > 0 { count - 1 } else { count }
+  origin + if count > 0 { count - 1 } else { count }
+}
+
+fn look(pattern: Str, overlay: Overlay, tag: Str, place: Str) -> Text {
+  position = position_of(pattern, overlay, tag, place)
   if 0 <= position < tag.size { tag[position..position + 1] } else { "none" }
 }
 
@@ -136,7 +140,7 @@ pub fn ways_to_fit(reading: Str, tag: Str) -> List<Overlay> {
   pattern = read_pattern(parts[0])
   overlays(pattern, tag).filter(overlay => parts[1..].all(answer => {
     (place, outcome) = answer.cut('=')
-    outcome == look(pattern.bare, overlay, tag, place)
+    outcome == "?" or outcome == look(pattern.bare, overlay, tag, place)
   }))
 }
 
@@ -269,4 +273,40 @@ pub fn left_after(rows: [Row], readings: [Text], which: Int, place: Str) -> List
   }
 
   left
+}
+
+// The positions in the tag of the characters that the reading marks as worn away.
+fn worn_positions(reading: Str, overlay: Overlay, tag: Str) -> List<Int> {
+  parts = reading.split(',').list()
+  pattern = read_pattern(parts[0])
+  var worn = List<Int>()
+  for at, byte in pattern.bare.bytes {
+    if byte == '?' and pattern.is_bracketed[at] { worn.push(overlay.positions[at]) }
+  }
+
+  for place in parts[1..].filter_map(answer => answer.strip_suffix("=?")) {
+    worn.push(position_of(pattern.bare, overlay, tag, place))
+  }
+
+  worn.filter(position => 0 <= position < tag.size)
+}
+
+// The advice has to pass over this place, because of some way that some turtle fits.
+pub fn is_passed_over(rows: [Row], readings: [Text], which: Int, place: Str) -> Bool {
+  reading = readings[which]
+  if not reading.has('[') and not reading.contains("=?") { return false }
+
+  pattern = read_pattern(reading.cut(',').0)
+  for name in Set.of(rows.map(row => row.name)) {
+    tags = rows.filter(row => row.name == name).map(row => row.tag)
+    for way in assignments(readings, tags) {
+      tag = way.tags[which]
+      for overlay in ways_to_fit(reading, tag) {
+        position = position_of(pattern.bare, overlay, tag, place)
+        if worn_positions(reading, overlay, tag).has(position) { return true }
+      }
+    }
+  }
+
+  false
 }

@@ -7,6 +7,9 @@
 // What a close look showed follows after commas, as in KA*88,3=7,-3=B. Such an answer is kept with
 // the piece that it's counted from. It can't be written among the marks, because the 4th character
 // of a short tag may be one of its last two.
+//
+// What's marked as worn away, as in KA[?]*88,-3=?, is kept apart from the marks and the answers,
+// since it has no say in whether a tag fits. It only limits the advice.
 part proofs/reading, proofs/reading_placements
 
 import ./alphabet { Symbol, SymbolSet }
@@ -38,7 +41,11 @@ pub type Outcome = Symbol?
 // The offset counts from the piece's first mark, and may lie outside the piece on either side.
 pub data Answer { offset: Int, outcome: Outcome }
 
-pub data Piece { marks: List<Mark>, answers: List<Answer> = [] }
+pub data Piece {
+  marks: List<Mark> = [],
+  answers: List<Answer> = [],
+  worn: List<Int> = [],  // The offsets of characters that are worn away, counted as an answer's is.
+}
 
 // The piece could have been read from this position of the tag on, and its answers are true there.
 pub spec fn Piece.fits_at(self, tag: [Symbol], start: Int) -> Bool {
@@ -97,6 +104,8 @@ spec fn Piece.is_read_correctly(self, tag: [Symbol], start: Int) -> Bool {
 
 pub data Reading { pieces: List<Piece> } where pieces.size > 0
 
+pub fn Reading.has_wear(self) -> Bool { @pieces.any(piece => not piece.worn.is_empty()) }
+
 // One way to lay a reading over a tag: the position at which each piece begins.
 pub spec data Layout { starts: List<Int> }
 
@@ -148,7 +157,7 @@ pub table Problem | message: Str {
   empty           | "it's empty"
   bad_character   | "use only letters, digits, ? for one unreadable character and * for a gap, with or without square brackets"
   bad_brackets    | "put square brackets in pairs, around something, and not inside others or after a comma"
-  bad_answer      | "after a comma, write a place and what's there, such as 4=B, -2=7 or 8=none"
+  bad_answer      | "after a comma, write a place and what's there, such as 4=B, -2=7 or 8=none, or 3=? if it's worn away"
 }
 
 pub fn parse(text: Str) -> Reading {
@@ -156,7 +165,15 @@ pub fn parse(text: Str) -> Reading {
   var reading = parse_pattern(pattern)
   if answers is some(list) {
     if list.has('[') or list.has(']') { fail Problem.bad_brackets }
-    for answer in list.split(',') { reading.add_answer(answer) }
+    for answer in list.split(',') {
+      (code, some(shown)) = answer.cut('=') else fail Problem.bad_answer
+      place = reading.parse_place(code) else fail Problem.bad_answer
+      if shown == "?" {
+        reading.mark_worn(place)
+      } else {
+        reading.add_answer(place, parse_outcome(shown))
+      }
+    }
   }
 
   reading
@@ -165,25 +182,27 @@ pub fn parse(text: Str) -> Reading {
 fn parse_pattern(text: Str) -> Reading {
   if text.is_empty() { fail Problem.empty }
 
-  var pieces = List<Piece>(), marks = List<Mark>()
-  var is_bracketed = false
+  var pieces = List<Piece>(), piece = Piece {}, is_bracketed = false
   for at, byte in text.bytes {
     match byte {
       '[' if not is_bracketed and text.get(at + 1) != ']' => is_bracketed = true
       ']' if is_bracketed => is_bracketed = false
       '[' | ']' => fail Problem.bad_brackets
-      '?' => marks.push(:blank)
-      '*' if marks.is_empty() and pieces.size > 0 => {}  // Two gaps in a row are one gap.
-      '*' => pieces.push(Piece { marks: replace(edit marks, []) })
+      '?' => {
+        if is_bracketed { piece.worn.push(piece.marks.size) }
+        piece.marks.push(:blank)
+      }
+      '*' if piece.marks.is_empty() and pieces.size > 0 => {}  // Two gaps in a row are one gap.
+      '*' => pieces.push(replace(edit piece, Piece {}))
       else => {
         symbol = alphabet.symbol_of(byte) else fail Problem.bad_character
-        marks.push(if is_bracketed { :certain(symbol) } else { :seen(symbol) })
+        piece.marks.push(if is_bracketed { :certain(symbol) } else { :seen(symbol) })
       }
     }
   }
 
   if is_bracketed { fail Problem.bad_brackets }
-  pieces.push(Piece { marks })
+  pieces.push(piece)
   Reading { pieces }
 }
 
@@ -201,18 +220,13 @@ pub fn outcome_code(outcome: Outcome) -> Text {
   if outcome is some(symbol) { alphabet.spell([symbol]) } else { "none" }
 }
 
-fn Reading.add_answer(edit self, text: Str) {
-  claim if succeeds {
-    any place: Place {
-      any outcome: Outcome { @adds_answer(old self, place, outcome) }
-    }
-  }
+fn Reading.add_answer(edit self, place: Place, outcome: Outcome) {
+  claim @adds_answer(old self, place, outcome)
 
-  (code, some(shown)) = text.cut('=') else fail Problem.bad_answer
-  place = @parse_place(code) else fail Problem.bad_answer
-  outcome = parse_outcome(shown)
   @pieces[place.piece].answers.push(Answer { offset: place.offset, outcome })
 }
+
+fn Reading.mark_worn(edit self, place: Place) { @pieces[place.piece].worn.push(place.offset) }
 
 fn parse_outcome(text: Str) -> Outcome {
   if text.equals_no_case_ascii("none") { return none }
@@ -312,6 +326,20 @@ pub spec fn Reading.can_show(self, tag: [Symbol], place: Place, outcome: Outcome
   any placement: Placement {
     @fits_with(tag, placement) and placement.shows(tag, place, outcome)
   }
+}
+
+// When the reading lies over the tag in this way, the place falls on a worn character.
+spec fn Reading.hides_as(self, tag: [Symbol], layout: Layout, place: Place) -> Bool {
+  position = layout.start_of(place.piece, tag) + place.offset
+  place.piece < @pieces.size and any i, piece in @pieces {
+    0 <= position < tag.size and piece.worn.has(position - layout.start_of(i, tag))
+  }
+}
+
+// In some way that the tag fits, wear gets in the way of a look at the place.
+pub spec fn Reading.may_hide(self, tag: [Symbol], place: Place) -> Bool {
+  opaque
+  any layout: Layout { @fits_as(tag, layout) and @hides_as(tag, layout, place) }
 }
 
 // This is the other reading with one more answer.

@@ -109,6 +109,13 @@ test "a checked character is certain, and may overlap what was read" {
   expect fit("*2?1*,1:2=4,1:-1=A,1:5=none", "KA2418") == 0
 }
 
+test "a worn character doesn't say how long the tag is, and cancels no other answer" {
+  expect fit("KA*18,9=?,-9=?", "KA2418") == 0
+  for answers in ["3=2,3=?", "3=?,3=2"] {
+    expect fit("KA*18,{answers}", "KA2418") == 0 and fit("KA*18,{answers}", "KA3718") is none
+  }
+}
+
 test "a malformed answer is refused" {
   answer = each(
     "",
@@ -117,7 +124,10 @@ test "a malformed answer is refused" {
     "=A",
     "0=A",
     "4=AB",
-    "4=?",
+    "4=??",
+    "4=*",
+    "0=?",
+    "2:1=?",
     "0:1=A",
     "2:1=A",
     "1:0=A",

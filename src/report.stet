@@ -35,9 +35,13 @@ fn nesting(known: Index, candidate: Candidate) -> Text {
 
 // Says what to check next, and how to give the answer. `typed` has the readings as they were typed.
 pub fn advice(findings: Findings, readings: [Reading], typed: [Text]) -> Text {
-  if findings.candidates.size < 2 { return "" }
-  check = findings.check else {
-    return "\nThey have the same {if readings.size == 1 { "tag, so try the other flipper" } else { "tags" }}.\n"
+  next_step = if readings.size == 1 { ", so try the other flipper" } else { "" }
+  check = match findings.advice {
+    :not_needed => return ""
+    :all_certain =>
+      return "\nThey have the same {if readings.size == 1 { "tag" } else { "tags" }}{next_step}.\n"
+    :all_barred => return "\nNothing that can still be read tells them apart{next_step}.\n"
+    :check(best) => best
   }
 
   target = readings[check.reading]

@@ -1,4 +1,5 @@
-// Chooses the character to check next: the one whose worst outcome leaves the fewest turtles.
+// Chooses the character to check next: of those that wear doesn't bar, the one whose worst outcome
+// leaves the fewest turtles.
 //
 // A turtle stays in the list after an outcome if any way that she fits has that outcome. She may
 // fit by several tags, or with a piece in several positions, so she may count under several
@@ -8,6 +9,7 @@ part proofs/suggestion
 import ./alphabet { Symbol, SymbolSet, Tag, symbol_count }
 import ./pairing { Fit }
 import ./reading { Answer, Outcome, Place, Reading }
+import ./wear { Barred }
 
 // A character of one reading's tag, and something that it could turn out to be.
 pub spec data Look { reading: Size, place: Place, outcome: Outcome }
@@ -268,23 +270,41 @@ pub spec fn Tally.is_uncertain(self, look: Look) -> Bool {
     and any other: Outcome { other != look.outcome and @left(look.showing(other)) > 0 }
 }
 
-// Returns none if there aren't two turtles to tell apart, or every character is already certain.
-pub fn Tally.best_check(self) -> Check? {
-  claim if result is some(check) { @turtles >= 2 and @offers(check) }
+pub type Advice =
+  | not_needed   // There aren't two turtles to tell apart.
+  | all_certain  // No character could turn out in two ways.
+  | all_barred   // Some could, but each of those is passed over.
+  | check(Check)
+
+pub fn Tally.advise(self, barred: Barred) -> Advice {
+  claim (result is :not_needed) == (@turtles < 2)
+  claim if result is :check(check) {
+    @offers(check) and not barred.has(check.reading, check.place)
+  }
+
+  claim if result is :all_barred {
+    any look: Look { @is_uncertain(look) }
+  }
+
   claim every look: Look {
     if @turtles >= 2 and @is_uncertain(look) {
-      result is some(check)
-        and any outcome: Outcome { @left(look.showing(outcome)) >= check.worst_case() }
+      result is not :all_certain
+        and (barred.has(look.reading, look.place)
+          or (result is :check(check)
+            and any outcome: Outcome { @left(look.showing(outcome)) >= check.worst_case() }))
     }
   }
 
-  if @turtles < 2 { return none }
+  if @turtles < 2 { return :not_needed }
 
-  checks = @uncertain_checks()
+  uncertain = @uncertain_checks()
+  if uncertain.is_empty() { return :all_certain }
+
+  checks = uncertain.filter(check => not barred.has(check.reading, check.place))
   ties = checks.map(
     check => tie_breaker(check, @readings[check.reading].pieces[check.place.piece].marks.size)
   )
-  choose(checks, ties)
+  :check(choose(checks, ties) else return :all_barred)
 }
 
 pub spec fn Tally.offers(self, check: Check) -> Bool {

@@ -1,0 +1,49 @@
+import ./model
+
+fn symbols(text: Str) -> Tag { text.bytes.filter_map(byte => alphabet.symbol_of(byte)) }
+
+// Holds every place against the model, for a turtle that has just this tag.
+fn expect_as_the_model(text: Str, tag: Str) {
+  readings: List<Reading> = [reading.parse(text)]
+  if readings[0].confusions(symbols(tag)) is none { return }
+
+  var barred = Barred(readings)
+  barred.add_turtle([symbols(tag)], [[Fit { tag: 0, confusions: 0 }]])
+  rows = [model.Row { name: "Ada", tag, date: "" }]
+  pattern = text.cut(',').0
+  for code in model.places(pattern, tag.size) {
+    expect barred.has(0, place_of(pattern, code)) == model.is_passed_over(rows, [text], 0, code)
+  }
+}
+
+fn place_of(pattern: Str, code: Str) -> Place {
+  pieces = reading.parse("{pattern},{code}=A").pieces
+  piece = pieces.find_where(one => not one.answers.is_empty()) else panic("it has an answer")
+  Place { piece, offset: pieces[piece].answers[0].offset }
+}
+
+test "a worn answer bars just the places that the model does" {
+  pattern = each("*", "8*", "*8", "??8", "*8*", "*8*8*", "*?*3*?*")
+  for code in model.places(pattern, 3) {
+    for tag in model.all_texts("8K", 4) + ["K3K3K"] {
+      expect_as_the_model("{pattern},{code}=?", tag)
+    }
+  }
+}
+
+test "any reading bars just the places that the model does" (
+  tokens: model.SmallReading,
+  characters: model.SmallTag,
+) {
+  expect_as_the_model(model.reading_text(tokens), model.tag_text(characters))
+}
+
+test "a worn character bars nothing on a tag that doesn't reach it" {
+  readings: List<Reading> = [reading.parse("*4*,4=?")]
+  var barred = Barred(readings)
+  fits: List<List<Fit>> = [[Fit { tag: 0, confusions: 0 }]]
+  barred.add_turtle([symbols("KK4")], fits)
+  expect not barred.has(0, place_of("*4*", "1:2"))
+  barred.add_turtle([symbols("KK4K")], fits)
+  expect barred.has(0, place_of("*4*", "1:2"))
+}
