@@ -118,6 +118,18 @@ test "no character that can be read beats the suggestion, when some are worn awa
   expect_best_check(known, rows, ["B*", "*[?],-2=?"])
 }
 
+test "no character within reach beats the suggestion, when a gap is worn" {
+  rows = model.crowded_beach()
+  file = index_file(rows)
+  known = index.open(file)
+  for text in ["[*]", "8[*]", "[*]8", "[*]B*", "*B[*]", "[*]?[*]", "*3[*]8*", "[8*8]", "?[*],1=?"] {
+    expect_best_check(known, rows, [text])
+  }
+
+  expect_best_check(known, rows, ["[*]", "*3"])
+  expect_best_check(known, rows, ["B[*]", "[*]3*"])
+}
+
 // A patrol holds a turtle, reads nothing at first, and truthfully answers each suggestion.
 test "following the suggestions never loses the turtle, and ends with her tags alone" {
   rows = model.crowded_beach()

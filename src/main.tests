@@ -374,6 +374,23 @@ test "what's in brackets isn't taken for a character like it" with scenarios {
   })
 }
 
+test "when only a worn gap could tell them apart, the advice is to try the other flipper"
+    with scenarios {
+  on_the_wide_beach(() => {
+    expect run_command("find wide.idx [KA*18]") == printed("""
+      Exact:
+        Luna, last nested 2026-07-14: KA2418 (also KA2419)
+        Coral, last nested 2025-08-02: KA3718 (also WB0551)
+        Sandy, last nested 2022-06-11: KA9418
+        Tide, last nested 2021-05-30: KA66618
+        Drift, no nesting on record: KA5018
+      5 turtles fit.
+
+      Nothing that can still be read tells them apart, so try the other flipper.
+      """)
+  })
+}
+
 test "an unmatched bracket is a bad reading" with scenarios {
   on_the_wide_beach(() => {
     expect run_command("find wide.idx KA[*18") == refused(
@@ -433,6 +450,17 @@ test "the advice says whether the tags are the same, or only what can be read" w
     expect advice_for("A,K4 B,K4", "K[?]") == ["They have the same tag, so try the other flipper."]
     expect advice_for("A,K4 A,W4 B,K9 B,W4", "K[?] W?")
       == ["Nothing that can still be read tells them apart."]
+  })
+}
+
+test "a worn gap can't be counted across, even if it's empty or the tag ends first" with scenarios {
+  on_the_beach(() => {
+    nothing: List<Text> = [
+      "Nothing that can still be read tells them apart, so try the other flipper.",
+    ]
+    expect advice_for("A,K4 B,K49", "K4{each("[*]", "*[*]", "[*]*")}") == nothing
+    expect advice_for("A,K4A B,K4N", "K[*]4*")[0] == "Check the 1st character after 4 on the tag."
+    expect advice_for("A,K4A B,K4N", "K*4[*]") == nothing
   })
 }
 

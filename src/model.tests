@@ -291,6 +291,29 @@ fn worn_positions(reading: Str, overlay: Overlay, tag: Str) -> List<Int> {
   worn.filter(position => 0 <= position < tag.size)
 }
 
+// Counting to the place would go into or across a gap that has a star in brackets.
+fn is_past_a_worn_gap(pattern: Pattern, overlay: Overlay, tag: Str, place: Str) -> Bool {
+  bare = pattern.bare
+  position = position_of(bare, overlay, tag, place)
+  (part, rest) = place.cut(':')
+  var counted_from = if place.starts_with("-") { bare.size } else { -1 }
+  if rest is not none {
+    counted_from = middle_starts(bare)[(part.to_int() else 0) - 1]
+  }
+
+  edges = overlay.positions + [tag.size]
+  for star in 0..bare.size {
+    if bare[star] != '*' or not pattern.is_bracketed[star] { continue }
+    var first = star, end = star
+    while bare.get(first - 1) == '*' { first -= 1 }
+    while bare.get(end) == '*' { end += 1 }
+    if counted_from < star and position >= edges[first] { return true }
+    if counted_from > star and position < edges[end] { return true }
+  }
+
+  false
+}
+
 // The advice has to pass over this place, because of some way that some turtle fits.
 pub fn is_passed_over(rows: [Row], readings: [Text], which: Int, place: Str) -> Bool {
   reading = readings[which]
@@ -304,6 +327,7 @@ pub fn is_passed_over(rows: [Row], readings: [Text], which: Int, place: Str) -> 
       for overlay in ways_to_fit(reading, tag) {
         position = position_of(pattern.bare, overlay, tag, place)
         if worn_positions(reading, overlay, tag).has(position) { return true }
+        if is_past_a_worn_gap(pattern, overlay, tag, place) { return true }
       }
     }
   }

@@ -45,6 +45,7 @@ pub data Piece {
   marks: List<Mark> = [],
   answers: List<Answer> = [],
   worn: List<Int> = [],  // The offsets of characters that are worn away, counted as an answer's is.
+  follows_worn_gap: Bool = false,
 }
 
 // The piece could have been read from this position of the tag on, and its answers are true there.
@@ -104,7 +105,13 @@ spec fn Piece.is_read_correctly(self, tag: [Symbol], start: Int) -> Bool {
 
 pub data Reading { pieces: List<Piece> } where pieces.size > 0
 
-pub fn Reading.has_wear(self) -> Bool { @pieces.any(piece => not piece.worn.is_empty()) }
+pub fn Reading.has_wear(self) -> Bool {
+  @pieces.any(piece => piece.follows_worn_gap or not piece.worn.is_empty())
+}
+
+pub fn Reading.has_worn_gap_after(self, piece: Size) -> Bool {
+  piece + 1 < @pieces.size and @pieces[piece + 1].follows_worn_gap
+}
 
 // One way to lay a reading over a tag: the position at which each piece begins.
 pub spec data Layout { starts: List<Int> }
@@ -192,8 +199,11 @@ fn parse_pattern(text: Str) -> Reading {
         if is_bracketed { piece.worn.push(piece.marks.size) }
         piece.marks.push(:blank)
       }
-      '*' if piece.marks.is_empty() and pieces.size > 0 => {}  // Two gaps in a row are one gap.
-      '*' => pieces.push(replace(edit piece, Piece {}))
+      '*' => {
+        continues_gap = piece.marks.is_empty() and pieces.size > 0  // Stars in a row are one gap.
+        if not continues_gap { pieces.push(replace(edit piece, Piece {})) }
+        if is_bracketed { piece.follows_worn_gap = true }
+      }
       else => {
         symbol = alphabet.symbol_of(byte) else fail Problem.bad_character
         piece.marks.push(if is_bracketed { :certain(symbol) } else { :seen(symbol) })
@@ -328,12 +338,22 @@ pub spec fn Reading.can_show(self, tag: [Symbol], place: Place, outcome: Outcome
   }
 }
 
-// When the reading lies over the tag in this way, the place falls on a worn character.
+// When the reading lies over the tag in this way, the place falls on a worn character, or lies past
+// the near edge of a worn gap. Gap n is the one before piece n.
 spec fn Reading.hides_as(self, tag: [Symbol], layout: Layout, place: Place) -> Bool {
   position = layout.start_of(place.piece, tag) + place.offset
-  place.piece < @pieces.size and any i, piece in @pieces {
-    0 <= position < tag.size and piece.worn.has(position - layout.start_of(i, tag))
+  is_worn = 0 <= position < tag.size
+    and any i, piece in @pieces { piece.worn.has(position - layout.start_of(i, tag)) }
+  is_out_of_reach = any gap in 1..@pieces.size {
+    @pieces[gap].follows_worn_gap
+      and if place.piece < gap {
+        position >= layout.start_of(gap - 1, tag) + @pieces[gap - 1].marks.size
+      } else {
+        position < layout.start_of(gap, tag)
+      }
   }
+
+  place.piece < @pieces.size and (is_worn or is_out_of_reach)
 }
 
 // In some way that the tag fits, wear gets in the way of a look at the place.

@@ -7,15 +7,33 @@ import ./pairing { Fit }
 import ./reading { Place, Placement, Reading }
 
 // The offsets from one piece that can't be asked about.
-data Obstacles { worn: Set<Int> = Set() }
+data Obstacles {
+  worn: Set<Int> = Set(),
+  reach_from: Int? = none,  // Any lower offset is in or across a worn gap before the piece.
+  reach_to: Int? = none,    // This offset and any higher one is in or across a worn gap after it.
+}
 
-fn Obstacles.bars(self, offset: Int) -> Bool { @worn.has(offset) }
+fn Obstacles.bars(self, offset: Int) -> Bool {
+  @worn.has(offset)
+    or (@reach_from is some(from) and offset < from)
+    or (@reach_to is some(to) and offset >= to)
+}
 
-// Adds what's worn by the piece that's at `other`, when this one is at `origin`.
+// Adds the wear in and beside the piece that's at `other`, when this one is at `origin`.
 fn Obstacles.add(edit self, reading: Reading, tag: [Symbol], origin: Placement, other: Placement) {
-  for offset in reading.pieces[other.piece].worn {
-    position = other.start + offset
-    if 0 <= position < tag.size { @worn.add(position - origin.start) }
+  piece = reading.pieces[other.piece]
+  distance = other.start - origin.start
+  for offset in piece.worn {
+    if 0 <= other.start + offset < tag.size { @worn.add(distance + offset) }
+  }
+
+  if other.piece <= origin.piece and piece.follows_worn_gap {
+    @reach_from = max(@reach_from else distance, distance)
+  }
+
+  if other.piece >= origin.piece and reading.has_worn_gap_after(other.piece) {
+    edge = distance + piece.marks.size
+    @reach_to = min(@reach_to else edge, edge)
   }
 }
 

@@ -31,6 +31,13 @@ test "a worn answer bars just the places that the model does" {
   }
 }
 
+test "any stretch in brackets bars just the places that the model does" {
+  pattern = each("*", "8*?", "**8", "*8*", "?*?*", "*8**", "*8*8*")
+  for text in model.bracketings(pattern) {
+    for tag in model.all_texts("8K", 4) { expect_as_the_model(text, tag) }
+  }
+}
+
 test "any reading bars just the places that the model does" (
   tokens: model.SmallReading,
   characters: model.SmallTag,
