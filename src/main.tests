@@ -290,6 +290,7 @@ test "a gap in the middle lists exact fits first, each with her date" with scena
       Check the 3rd character from the start of the tag.
       It should be 2, 3 or 5, and leaves at most 2 turtles.
       If it's 2, look up 'KA*18,3=2'
+      If you can't tell, look up 'KA*18,3=?'
       """)
   })
 }
@@ -335,6 +336,7 @@ test "an answer leads to the next check, which may be a confused character" with
       Check the 1st character from the end of the tag.
       It should be 8 or B, and leaves at most 1 turtle.
       If it's 8, look up 'KA*18,3=2,-1=8'
+      If you can't tell, look up 'KA*18,3=2,-1=?'
 
       """)
     expect run_command("find beach.idx KA*18,3=2,-1=8") == printed("""
@@ -370,6 +372,73 @@ test "what's in brackets isn't taken for a character like it" with scenarios {
       Exact:
         Luna, last nested 2026-07-14: KA2418 (also KA2419)
       1 turtle fits.
+      """)
+  })
+}
+
+const six_that_fit = """
+  Exact:
+    Luna, last nested 2026-07-14: KA2418 (also KA2419)
+    Coral, last nested 2025-08-02: KA3718 (also WB0551)
+    Sandy, last nested 2022-06-11: KA9418
+    Tide, last nested 2021-05-30: KA66618
+    Drift, no nesting on record: KA5018
+  With 1 confused character:
+    Pebble, last nested 2026-08-20: KA241B
+  6 turtles fit.
+  """
+
+test "a worn character or gap leaves the list as it was, and changes the advice" with scenarios {
+  on_the_wide_beach(() => {
+    expect run_command("find wide.idx KA*18").stdout.starts_with(six_that_fit)
+    expect run_command("find wide.idx KA*18,3=?") == printed("""
+      {six_that_fit}
+
+      Check the 3rd character from the end of the tag.
+      It should be 0, 4, 6 or 7, and leaves at most 3 turtles.
+      If it's 0, look up 'KA*18,3=?,-3=0'
+      If you can't tell, look up 'KA*18,3=?,-3=?'
+      """)
+    expect run_command("find wide.idx KA[*]18") == printed("""
+      {six_that_fit}
+
+      Check the 1st character from the end of the tag.
+      It should be 8 or B, and leaves at most 5 turtles.
+      If it's 8, look up 'KA[*]18,-1=8'
+      If you can't tell, look up 'KA[*]18,-1=?'
+      """)
+  })
+}
+
+test "the advice names a part without brackets, and repeats the reading with them" with scenarios {
+  on_the_wide_beach(() => {
+    expect run_command("find wide.idx [*4]1*") == printed("""
+      Exact:
+        Pebble, last nested 2026-08-20: KA241B
+        Luna, last nested 2026-07-14: KA2418 KA2419
+        Sandy, last nested 2022-06-11: KA9418
+      3 turtles fit.
+
+      Check the 1st character after 41 on the tag.
+      It should be 8, 9 or B, and leaves at most 2 turtles.
+      If it's 8, look up '[*4]1*,1:3=8'
+      If you can't tell, look up '[*4]1*,1:3=?'
+      """)
+  })
+}
+
+test "with two worn readings, the advice finds what's left and repeats both" with scenarios {
+  on_the_wide_beach(() => {
+    expect run_command("find wide.idx KA[*]18 [??]?[???]") == printed("""
+      Exact:
+        Luna, last nested 2026-07-14: KA2418 KA2419
+        Coral, last nested 2025-08-02: KA3718 WB0551
+      2 turtles fit.
+
+      Check the 3rd character from the start of the second tag.
+      It should be 0 or 2, and leaves at most 1 turtle.
+      If it's 0, look up 'KA[*]18' '[??]?[???],3=0'
+      If you can't tell, look up 'KA[*]18' '[??]?[???],3=?'
       """)
   })
 }
@@ -414,16 +483,19 @@ test "the advice names the tag, and says when it can't promise much" with scenar
       "Check the 3rd character from the start of the second tag.",
       "It should be 9 or none, and leaves at most 1 turtle.",
       "If it's 9, look up 'K1' 'W*,3=9'",
+      "If you can't tell, look up 'K1' 'W*,3=?'",
     ]
     expect advice_for("A,K1 A,W4 B,K1 B,W49", "W* K1") == [
       "Check the 3rd character from the start of the first tag.",
       "It should be 9 or none, and leaves at most 1 turtle.",
       "If it's 9, look up 'W*,3=9' 'K1'",
+      "If you can't tell, look up 'W*,3=?' 'K1'",
     ]
     expect advice_for("A,K1 A,WA4 B,K1 B,WN4", "K1 *4") == [
       "Check the 2nd character from the end of the second tag.",
       "It should be A or N, and leaves at most 1 turtle.",
       "If it's A, look up 'K1' '*4,-2=A'",
+      "If you can't tell, look up 'K1' '*4,-2=?'",
     ]
     expect advice_for("A,K4 A,K9 B,K4", "K?")[1]
       == "It should be 4 or 9, and may leave them all, as may any other character."
@@ -477,6 +549,7 @@ test "with both ends worn, the advice counts from what was read" with scenarios 
       "Check the 2nd character of 4?9 on the tag.",
       "It should be A, N or W, and leaves at most 1 turtle.",
       "If it's A, look up '*4?9*,1:2=A'",
+      "If you can't tell, look up '*4?9*,1:2=?'",
     ]
   })
 }
@@ -505,7 +578,9 @@ fn expect_as_the_model(rows: [model.Row], readings: [Text]) {
   (list, advice) = found.stdout.trim_end().cut_text("\n\n")
   expect list == model.printed(listed)
 
-  [_, promise, next] = (advice else "").lines() else return
+  lines = (advice else "").lines()
+  if lines.size < 2 { return }
+  [_, promise, next, if_worn] = lines else panic("a suggestion has four lines")
   answered = (next.cut_text("look up ").1 else "").words().map(word => word.replace("'", ""))
   which = Int(answered[0] == readings[0])
   place = (answered[which].cut_last(',').1 else "").cut('=').0
@@ -516,6 +591,9 @@ fn expect_as_the_model(rows: [model.Row], readings: [Text]) {
   var expected = copy readings
   expected[which] += ",{place}={outcomes[0]}"
   expect answered == expected and next.starts_with("If it's {outcomes[0]},")
+  expected[which] = "{readings[which]},{place}=?"
+  expect if_worn == "If you can't tell, look up '{expected.join("' '")}'"
+  expect not model.is_passed_over(rows, readings, which, place)
   expect promise.replace(" or ", ", ")
     == "It should be {outcomes.join(", ")}, and "
       + if worst < listed.size {
@@ -529,7 +607,9 @@ test "what's printed for a crowded register is what the model says" with scenari
   rows = model.crowded_beach()
   scenarios.run(main, autostart: false, files: [("model.csv", model.register_text(rows))], () => {
     expect run_command("index model.csv model.idx").exit_code == 0
-    for first in ["888", "K", "3*", "*B", "B*3", "*3?*", "*8*,1:2=none", "?8"] {
+    for first in [
+      "888", "K", "3*", "*B", "B*3", "*3?*", "*8*,1:2=none", "?8", "[3]*,2=?", "[*]B*",
+    ] {
       expect_as_the_model(rows, [first])
       for second in ["8*", "*B*", "*33"] { expect_as_the_model(rows, [first, second]) }
     }

@@ -61,15 +61,22 @@ pub fn advice(findings: Findings, readings: [Reading], typed: [Text]) -> Text {
     "may leave them all, as may any other character"
   }
 
-  var answered = copy typed
-  answered[check.reading] += ",{target.place_code(check.place)}={codes[0]}"
+  place = target.place_code(check.place)
   """
 
     Check {describe_place(target, check.place, tag)}.
     It should be {choices}, and {promise}.
-    If it's {codes[0]}, look up {answered.map(text => "'{text}'").join(" ")}
+    If it's {codes[0]}, look up {with_answer(typed, check.reading, "{place}={codes[0]}")}
+    If you can't tell, look up {with_answer(typed, check.reading, "{place}=?")}
 
     """
+}
+
+// Repeats the readings, quoted for the shell, with an answer added to one of them.
+fn with_answer(typed: [Text], which: Size, answer: Str) -> Text {
+  var answered = copy typed
+  answered[which] += ",{answer}"
+  answered.map(text => "'{text}'").join(" ")
 }
 
 fn describe_place(target: Reading, place: Place, tag: Str) -> Text {

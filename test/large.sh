@@ -43,7 +43,7 @@ compare '.*' '' '*'
 # The suggested answer leaves no more turtles than was promised.
 "$PROGRAM" find turtles.idx 'K*49' > out
 promised=$(sed -n 's/.*leaves at most \(.*\) turtles\./\1/p' out | tr -d ,)
-"$PROGRAM" find turtles.idx "$(sed -n "s/.*look up '\(.*\)'/\1/p" out)" > out
+"$PROGRAM" find turtles.idx "$(sed -n "s/^If it's .*look up '\(.*\)'/\1/p" out)" > out
 [ "$(grep -c '^  ' out)" -le "$promised" ]
 
 # The slowest tags to search are the longest that are allowed, with one letter repeated.
