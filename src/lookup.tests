@@ -160,6 +160,61 @@ test "following the suggestions never loses the turtle, and ends with her tags a
   }
 }
 
+// A patrol holds a tag on which these positions are worn away, and says so when asked for one.
+// Returns the positions that were asked for, in order.
+fn follow_on_worn_tag(known: Index, first_reading: Str, row: model.Row, worn: [Int]) -> List<Int> {
+  var text = "{first_reading}", asked = List<Int>()
+  loop {
+    expect listed(known, [text]).any(turtle => turtle.name == row.name)
+    target = reading.parse(text)
+    :check(check) = find(known, [target]).advice else return asked
+    place = target.place_code(check.place)
+    count = place.to_int() else panic("the reading has no middle part")
+    position = if count > 0 { count - 1 } else { row.tag.size + count }
+    asked.push(position)
+    text += ",{place}={if worn.has(position) { "?" } else { model.look_from_an_end(row.tag, place) }}"
+  }
+}
+
+test "a patrol is never sent back to a worn character, and never loses the turtle" {
+  rows = model.crowded_beach()
+  file = index_file(rows)
+  known = index.open(file)
+  for row in rows {
+    for bits in 0..1 << row.tag.size {
+      worn = List.filled_by(row.tag.size, i => i).filter(i => ((bits >> i) & 1) == 1)
+      asked = follow_on_worn_tag(known, "*", row, worn)
+      expect worn.all(position => asked.count(other => other == position) <= 1)
+    }
+  }
+}
+
+test "a patrol is never sent into a worn gap, and never loses the turtle" {
+  rows = model.crowded_beach()
+  file = index_file(rows)
+  known = index.open(file)
+  for row in rows {
+    for from in 0..=row.tag.size {
+      for to in from..=row.tag.size {
+        asked = follow_on_worn_tag(known, "{row.tag[..from]}[*]{row.tag[to..]}", row, [])
+        expect asked.all(position => 0 <= position < from or to <= position < row.tag.size)
+      }
+    }
+  }
+}
+
+test "marking characters and gaps as worn never changes the list or its order" {
+  file = index_file(model.crowded_beach())
+  known = index.open(file)
+  other: List<Text> = if each(true, false) { ["*3"] } else { [] }
+  for text in model.all_texts("8?*", 4) {
+    before = listed(known, [text] + other)
+    var marked: List<Text> = [text.replace("?", "[?]"), text.replace("*", "[*]")]
+    for place in model.places(text, 2) { marked.push("{text},{place}=?") }
+    for worn in marked { expect listed(known, [worn] + other) == before }
+  }
+}
+
 test "a forged index with a good checksum is refused or searched, with no panic or hang" {
   file = index_file(model.crowded_beach()[..12])
   var searched = 0, refusals = 0

@@ -39,6 +39,9 @@ compare '.*4[2Z]9.*' '' '*429*'
 compare 'W..4.9.' '' 'W??4?9?'
 compare 'K.*4' '.*[5S]9' 'K*4' '*S9'
 compare '.*' '' '*'
+compare 'KA.*18' '' '[KA*18]'
+compare '.*4[2Z]9.*' '' '[*]429*,1:4=?'
+compare '.*' '' '*,3=?,-2=?'
 
 # The suggested answer leaves no more turtles than was promised.
 "$PROGRAM" find turtles.idx 'K*49' > out
@@ -53,3 +56,4 @@ awk 'BEGIN {
 }' > turtles.csv
 "$PROGRAM" index turtles.csv turtles.idx
 compare '.*A.*' '' '*A*'
+compare '.*AAA.*' '' '[*A*?*A*],1:9=?'
