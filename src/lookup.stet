@@ -26,7 +26,7 @@ fn match_turtle(readings: Readings, tags: [Tag]) -> Match? {
   }
 
   claim if are_different and result is some(found) {
-    shows_as_she_stays(readings, tags, found.fits)
+    shows_as_she_stays(readings, tags, found.fits) and hides_as_she_bars(readings, tags, found.fits)
   }
 
   first = fits_of(readings[0], tags)
@@ -184,8 +184,12 @@ pub fn find(known: Index, readings: Readings) -> Findings {
       is_tallied_to(tally, known, passed) and comes_next(owners, known, readings, passed)
     }
 
+    invariant barred.readings == readings
+    invariant if known.is_sound() { is_barred_to(barred, known, passed) }
+
     proof if known.is_sound() {
       skipped_turtles_count_for_nothing(known, readings, passed, turtle)
+      skipped_turtles_bar_nothing(known, readings, passed, turtle)
     }
 
     proof only_fits_stay(readings, tags)
@@ -205,6 +209,7 @@ pub fn find(known: Index, readings: Readings) -> Findings {
   advice = tally.advise(barred)
   proof if known.is_sound() {
     skipped_turtles_count_for_nothing(known, readings, passed, known.turtle_count())
+    skipped_turtles_bar_nothing(known, readings, passed, known.turtle_count())
     if advice is :check(best) {
       certain_characters_do_no_better(tally, known, readings, best)
     }

@@ -141,9 +141,18 @@ pub spec fn turtle_bars(readings: [Reading], tags: [Tag], which: Int, place: Pla
 }
 
 pub spec fn is_barred(known: Index, readings: [Reading], which: Int, place: Place) -> Bool {
-  any turtle in 0..known.turtle_count() {
-    turtle_bars(readings, known.tags_of(turtle), which, place)
-  }
+  is_barred_among(known, readings, which, place, known.turtle_count())
+}
+
+spec fn is_barred_among(
+  known: Index,
+  readings: [Reading],
+  which: Int,
+  place: Place,
+  turtles: Int,
+) -> Bool {
+  opaque
+  any turtle in 0..turtles { turtle_bars(readings, known.tags_of(turtle), which, place) }
 }
 
 // Whichever character is checked, of those that may be asked for, it may leave at least this many

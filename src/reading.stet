@@ -10,7 +10,7 @@
 //
 // What's marked as worn away, as in KA[?]*88,-3=?, is kept apart from the marks and the answers,
 // since it has no say in whether a tag fits. It only limits the advice.
-part proofs/reading, proofs/reading_placements
+part proofs/reading, proofs/reading_pairs, proofs/reading_placements
 
 import ./alphabet { Symbol, SymbolSet }
 
@@ -453,9 +453,28 @@ pub spec fn Reading.fits_with_both(self, tag: [Symbol], a: Placement, b: Placeme
 
 // Returns `first`, and each placement of a later piece that shares a fit with it. Two placements
 // may each be in some fit, and yet overlap or leave no room for the pieces between them.
-pub fn Reading.placements_from(self, placements: [Placement], first: Placement) -> List<Placement> {
+pub fn Reading.placements_from(
+  self,
+  tag: [Symbol],
+  placements: [Placement],
+  first: Placement,
+) -> List<Placement> {
+  proved require @fits_with(tag, first)
+  proved require every other: Placement { placements.has(other) == @fits_with(tag, other) }
+  claim every other: Placement {
+    result.has(other) == (other.piece >= first.piece and @fits_with_both(tag, first, other))
+  }
+
   var found: List<Placement> = [first], earliest = first.start
+  proof goes_with_itself(self, tag, first)
   for piece in first.piece + 1..@pieces.size {
+    invariant is_earliest_with(self, tag, first, piece - 1, earliest)
+    invariant every other: Placement {
+      found.has(other)
+        == (first.piece <= other.piece < piece and @fits_with_both(tag, first, other))
+    }
+
+    proof next_piece_goes_after(self, tag, first, piece - 1, earliest)
     free_from = earliest + @pieces[piece - 1].marks.size
     here = placements.filter(other => other.piece == piece and other.start >= free_from)
     earliest = here.min_by(other => other.start)?.start else panic("a fit places every piece")

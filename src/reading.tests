@@ -175,7 +175,7 @@ test "two placements go together just when one of the model's fits has both" {
         .filter(starts => starts[first.piece] == first.start)
         .flat_map(starts => List.filled_by(starts.size, piece => (piece, starts[piece])))
         .filter(((piece, _)) => piece >= first.piece)
-      found = target.placements_from(placements, first).map(one => (Int(one.piece), one.start))
+      found = target.placements_from(tag, placements, first).map(one => (Int(one.piece), one.start))
       expect Set.of(found) == Set.of(expected)
     }
   }

@@ -279,7 +279,7 @@ pub type Advice =
 pub fn Tally.advise(self, barred: Barred) -> Advice {
   claim (result is :not_needed) == (@turtles < 2)
   claim if result is :check(check) {
-    @offers(check) and not barred.has(check.reading, check.place)
+    @offers(check) and not barred.includes(check.reading, check.place)
   }
 
   claim if result is :all_barred {
@@ -289,7 +289,7 @@ pub fn Tally.advise(self, barred: Barred) -> Advice {
   claim every look: Look {
     if @turtles >= 2 and @is_uncertain(look) {
       result is not :all_certain
-        and (barred.has(look.reading, look.place)
+        and (barred.includes(look.reading, look.place)
           or (result is :check(check)
             and any outcome: Outcome { @left(look.showing(outcome)) >= check.worst_case() }))
     }
@@ -304,7 +304,9 @@ pub fn Tally.advise(self, barred: Barred) -> Advice {
   ties = checks.map(
     check => tie_breaker(check, @readings[check.reading].pieces[check.place.piece].marks.size)
   )
-  :check(choose(checks, ties) else return :all_barred)
+  best = choose(checks, ties) else return :all_barred
+  proof no_check_does_better(self, checks, best)
+  :check(best)
 }
 
 pub spec fn Tally.offers(self, check: Check) -> Bool {

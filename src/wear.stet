@@ -2,6 +2,8 @@
 //
 // Wear is counted from one piece, and a place may be counted from another. How far apart those two
 // are depends on the tag and on how it fits, so each pair of placements that share a fit is tried.
+part proofs/wear
+
 import ./alphabet { Symbol, Tag }
 import ./pairing { Fit }
 import ./reading { Place, Placement, Reading }
@@ -21,13 +23,24 @@ fn Obstacles.bars(self, offset: Int) -> Bool {
 
 // Adds the wear in and beside the piece that's at `other`, when this one is at `origin`.
 fn Obstacles.add(edit self, reading: Reading, tag: [Symbol], origin: Placement, other: Placement) {
+  claim every offset: Int {
+    @bars(offset) == ((old self).bars(offset) or reading.pair_hides(tag, origin, other, offset))
+  }
+
   piece = reading.pieces[other.piece]
   distance = other.start - origin.start
-  for offset in piece.worn {
+  for i, offset in piece.worn {
+    invariant every any_offset: Int {
+      @worn.has(any_offset)
+        == ((old self).worn.has(any_offset)
+          or (0 <= origin.start + any_offset < tag.size
+            and piece.worn[..i].has(any_offset - distance)))
+    }
+
     if 0 <= other.start + offset < tag.size { @worn.add(distance + offset) }
   }
 
-  if other.piece <= origin.piece and piece.follows_worn_gap {
+  if 0 < other.piece <= origin.piece and piece.follows_worn_gap {
     @reach_from = max(@reach_from else distance, distance)
   }
 
@@ -37,13 +50,76 @@ fn Obstacles.add(edit self, reading: Reading, tag: [Symbol], origin: Placement, 
   }
 }
 
+// Adds the wear by each of the two pieces to what's counted from the other.
+fn add_pair(
+  edit from_piece: [Obstacles],
+  reading: Reading,
+  tag: [Symbol],
+  a: Placement,
+  b: Placement,
+) {
+  claim from_piece.size == old from_piece.size and every place: Place {
+    any_bars(from_piece, place)
+      == (any_bars(old from_piece, place) or either_hides(reading, tag, a, b, place))
+  }
+
+  from_piece[a.piece].add(reading, tag, a, b)
+  from_piece[b.piece].add(reading, tag, b, a)
+}
+
 fn add_tag(edit from_piece: [Obstacles], reading: Reading, tag: [Symbol]) {
+  claim from_piece.size == old from_piece.size and every place: Place {
+    any_bars(from_piece, place) == (any_bars(old from_piece, place) or reading.may_hide(tag, place))
+  }
+
   placements = reading.placements(tag)
-  for first in placements {
-    for later in reading.placements_from(placements, first) {
-      from_piece[first.piece].add(reading, tag, first, later)
-      from_piece[later.piece].add(reading, tag, later, first)
+  for i, first in placements {
+    invariant every place: Place {
+      any_bars(from_piece, place)
+        == (any_bars(old from_piece, place)
+          or any done in 0..i { hides_from(reading, tag, placements[done], place) })
     }
+
+    spec before = from_piece
+    partners = reading.placements_from(tag, placements, first)
+    for j, later in partners {
+      invariant every place: Place {
+        any_bars(from_piece, place)
+          == (any_bars(before, place)
+            or any done in 0..j { either_hides(reading, tag, first, partners[done], place) })
+      }
+
+      add_pair(edit from_piece, reading, tag, first, later)
+    }
+
+    proof partners_cover(reading, tag, first, partners)
+  }
+
+  proof placements_cover(reading, tag, placements)
+}
+
+// Adds each tag that the reading could have been taken from.
+fn add_fits(edit from_piece: [Obstacles], reading: Reading, tags: [Tag], fits: [Fit]) {
+  claim every place: Place {
+    any_bars(from_piece, place)
+      == (any_bars(old from_piece, place) or fit_may_hide(reading, tags, fits, place))
+  }
+
+  if not reading.has_wear() { return }
+
+  for i, fit in fits {
+    invariant every place: Place {
+      any_bars(from_piece, place)
+        == (any_bars(old from_piece, place) or fit_may_hide(reading, tags, fits[..i], place))
+    }
+
+    add_tag(edit from_piece, reading, tags[fit.tag])
+  }
+}
+
+pub spec fn fit_may_hide(reading: Reading, tags: [Tag], fits: [Fit], place: Place) -> Bool {
+  any fit in fits {
+    tags.get(fit.tag) is some(tag) and reading.may_hide(tag, place)
   }
 }
 
@@ -53,19 +129,44 @@ pub type Barred {
   obstacles: List<List<Obstacles>>,  // One for each piece of each reading.
 }
 
+pub spec fn Barred.includes(self, which: Size, place: Place) -> Bool {
+  opaque
+  @obstacles.get(which) is some(from_piece) and any_bars(from_piece, place)
+}
+
 pub fn Barred.new(readings: [Reading]) -> Barred {
+  claim result.readings == readings and every which: Size {
+    every place: Place { not result.includes(which, place) }
+  }
+
   obstacles = readings.map(reading => List.filled(reading.pieces.size, Obstacles {}))
   Barred { readings, obstacles }
 }
 
 pub fn Barred.has(self, which: Size, place: Place) -> Bool {
+  claim result == @includes(which, place)
+
   @obstacles[which][place.piece].bars(place.offset)
+}
+
+pub spec fn fits_may_hide(
+  readings: [Reading],
+  tags: [Tag],
+  fits: [List<Fit>],
+  which: Size,
+  place: Place,
+) -> Bool {
+  which < min(readings.size, fits.size) and fit_may_hide(readings[which], tags, fits[which], place)
 }
 
 // `fits` has, for each reading, the tags that it could have been taken from.
 pub fn Barred.add_turtle(edit self, tags: [Tag], fits: [List<Fit>]) {
-  for which, reading in @readings {
-    if not reading.has_wear() { continue }
-    for fit in fits[which] { add_tag(edit @obstacles[which], reading, tags[fit.tag]) }
+  claim @readings == old @readings and every which: Size {
+    every place: Place {
+      @includes(which, place)
+        == ((old self).includes(which, place) or fits_may_hide(@readings, tags, fits, which, place))
+    }
   }
+
+  for which, reading in @readings { add_fits(edit @obstacles[which], reading, tags, fits[which]) }
 }

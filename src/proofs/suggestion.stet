@@ -119,3 +119,29 @@ spec fn has_checks_before(tally: Tally, checks: [Check], which: Int, piece: Int)
     if is_before and tally.is_uncertain(look) { has_check(checks, look) }
   }
 }
+
+proof fn no_check_does_better(tally: Tally, checks: [Check], best: Check) {
+  require every check in checks {
+    tally.offers(check) and best.worst_case() <= check.worst_case()
+  }
+
+  claim every look: Look {
+    if has_check(checks, look) {
+      any outcome: Outcome { tally.left(look.showing(outcome)) >= best.worst_case() }
+    }
+  }
+
+  prove every check in checks {
+    any remainder in check.outcomes { remainder.turtles >= best.worst_case() }
+  }
+
+  prove every look: Look {
+    every check in checks {
+      every remainder in check.outcomes {
+        if check.reading == look.reading and check.place == look.place {
+          tally.left(look.showing(remainder.outcome)) == remainder.turtles
+        }
+      }
+    }
+  }
+}
