@@ -236,6 +236,8 @@ pub fn Index.last_nested(self, turtle: Size) -> time.Date? {
 // Higher for a turtle that nested later, and 0 for one that never has.
 pub fn Index.recency(self, turtle: Size) -> packed.Number { @date_codes.at(turtle) }
 
+pub spec fn Index.recency_of(self, turtle: Int) -> Int { @date_codes.number(turtle) }
+
 // One of these rows is a rotation of one of the turtle's tags.
 pub spec fn Index.leads_to(self, found: [Rows], turtle: Int) -> Bool {
   opaque

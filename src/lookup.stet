@@ -106,6 +106,8 @@ fn rank(edit candidates: List<Candidate>) {
     every j in i..candidates.size { candidates[i].confusions <= candidates[j].confusions }
   }
 
+  claim if are_in_number_order(old candidates) { are_ranked(candidates) }
+
   candidates.sort_by_int(candidate => -candidate.recency)
   candidates.sort_by_int(candidate => candidate.confusions)
 }
@@ -136,6 +138,13 @@ pub fn find(known: Index, readings: Readings) -> Findings {
       every j in i..result.candidates.size {
         result.candidates[i].confusions <= result.candidates[j].confusions
       }
+    }
+  }
+
+  // Nothing but her confusions, her date and her number decides where a turtle comes.
+  claim if succeeds {
+    are_ranked(result.candidates) and every candidate in result.candidates {
+      candidate.recency == known.recency_of(candidate.turtle)
     }
   }
 
@@ -177,6 +186,14 @@ pub fn find(known: Index, readings: Readings) -> Findings {
       if known.is_sound() and turtle_fits(readings, known.tags_of(other)) {
         lists(candidates, other) or owners.will_give(other)
       }
+    }
+
+    invariant are_in_number_order(candidates) and every candidate in candidates {
+      candidate.turtle < passed and candidate.recency == known.recency_of(candidate.turtle)
+    }
+
+    invariant every other: Size {
+      if owners.will_give(other) { other >= passed }
     }
 
     invariant tally.readings == readings and tally.turtles == candidates.size

@@ -53,6 +53,41 @@ pub proof fn an_answer_leaves_those_counted(
   }
 }
 
+// Marking characters or gaps as worn away changes neither the list nor its order.
+pub proof fn wear_never_changes_the_list(known: Index, plain: Readings, worn: Readings) {
+  require known.is_sound(), differ_only_in_wear(plain, worn)
+  claim if find(known, plain) returns before and find(known, worn) returns after {
+    ranks(before.candidates) == ranks(after.candidates)
+  }
+
+  prove every turtle in 0..known.turtle_count() {
+    fits_alike(plain, worn, known.tags_of(turtle))
+  } by {
+    wear_is_ignored(plain, worn, known.tags_of(turtle))
+  }
+
+  if find(known, plain) returns before and find(known, worn) returns after {
+    there_is_one_list(known, plain, worn, before.candidates, after.candidates)
+  }
+}
+
+spec fn differ_only_in_wear(a: [Reading], b: [Reading]) -> Bool {
+  a.size == b.size and every which, one in a { one.is_same_but_for_wear(b[which]) }
+}
+
+// The fewest confusions come first, then the latest to nest, and then the lowest number.
+spec fn Candidate.rank(self) -> (Int, Int, Int) { (@confusions, -@recency, @turtle) }
+
+pub spec fn ranks(candidates: [Candidate]) -> [(Int, Int, Int)] {
+  candidates.map(candidate => candidate.rank())
+}
+
+pub spec fn are_ranked(candidates: [Candidate]) -> Bool {
+  every j in 0..candidates.size {
+    every i in 0..j { candidates[i].rank() < candidates[j].rank() }
+  }
+}
+
 // A turtle with these tags fits the readings. Two readings have to fit two different tags.
 pub spec fn turtle_fits(readings: [Reading], tags: [Tag]) -> Bool {
   opaque

@@ -236,7 +236,11 @@ fn Reading.add_answer(edit self, place: Place, outcome: Outcome) {
   @pieces[place.piece].answers.push(Answer { offset: place.offset, outcome })
 }
 
-fn Reading.mark_worn(edit self, place: Place) { @pieces[place.piece].worn.push(place.offset) }
+fn Reading.mark_worn(edit self, place: Place) {
+  claim @is_same_but_for_wear(old self)
+
+  @pieces[place.piece].worn.push(place.offset)
+}
 
 fn parse_outcome(text: Str) -> Outcome {
   if text.equals_no_case_ascii("none") { return none }
@@ -368,6 +372,13 @@ pub spec fn Reading.adds_answer(self, before: Reading, place: Place, outcome: Ou
   place.piece < @pieces.size == before.pieces.size and every i, piece in @pieces {
     piece.marks == before.pieces[i].marks
       and piece.answers == before.pieces[i].answers + if i == place.piece { [answer] } else { [] }
+  }
+}
+
+// The two readings differ at most in what's marked as worn away.
+pub spec fn Reading.is_same_but_for_wear(self, other: Reading) -> Bool {
+  @pieces.size == other.pieces.size and every i, piece in @pieces {
+    piece.marks == other.pieces[i].marks and piece.answers == other.pieces[i].answers
   }
 }
 

@@ -253,3 +253,69 @@ proof fn order_of_tags_is_ignored(readings: [Reading], a: [Tag], b: [Tag]) {
     fits_with(readings, a, total) == fits_with(readings, b, total)
   }
 }
+
+spec fn are_in_number_order(candidates: [Candidate]) -> Bool {
+  every j in 0..candidates.size {
+    every i in 0..j { candidates[i].turtle < candidates[j].turtle }
+  }
+}
+
+spec fn fits_alike(a: [Reading], b: [Reading], tags: [Tag]) -> Bool {
+  turtle_fits(a, tags) == turtle_fits(b, tags)
+    and every total: Int { turtle_needs(a, tags, total) == turtle_needs(b, tags, total) }
+}
+
+proof fn wear_is_ignored(a: [Reading], b: [Reading], tags: [Tag]) {
+  require differ_only_in_wear(a, b)
+  claim fits_alike(a, b, tags)
+
+  prove every which, one in a {
+    every tag in tags {
+      one.fits(tag) == b[which].fits(tag)
+        and every count: Int { one.needs(tag, count) == b[which].needs(tag, count) }
+    }
+  } by {
+    reading.wear_changes_no_fit(one, b[which], tag)
+  }
+
+  prove every total: Int { fits_with(a, tags, total) == fits_with(b, tags, total) }
+}
+
+spec fn is_the_list(listed: [Candidate], known: Index, readings: [Reading]) -> Bool {
+  are_ranked(listed)
+    and (every turtle in 0..known.turtle_count() {
+      lists(listed, turtle) == turtle_fits(readings, known.tags_of(turtle))
+    })
+    and every candidate in listed {
+      candidate.turtle < known.turtle_count()
+        and candidate.recency == known.recency_of(candidate.turtle)
+        and turtle_needs(readings, known.tags_of(candidate.turtle), candidate.confusions)
+    }
+}
+
+proof fn she_needs_one_count(readings: [Reading], tags: [Tag], a: Int, b: Int) {
+  about turtle_needs(readings, tags, a), turtle_needs(readings, tags, b)
+  claim if turtle_needs(readings, tags, a) and turtle_needs(readings, tags, b) { a == b }
+}
+
+proof fn there_is_one_list(
+  known: Index,
+  a: [Reading],
+  b: [Reading],
+  of_a: [Candidate],
+  of_b: [Candidate],
+) {
+  require is_the_list(of_a, known, a), is_the_list(of_b, known, b)
+  require every turtle in 0..known.turtle_count() { fits_alike(a, b, known.tags_of(turtle)) }
+  claim ranks(of_a) == ranks(of_b)
+
+  prove every one in of_a {
+    any other in of_b { one.rank() == other.rank() }
+  }
+
+  prove every one in of_b {
+    any other in of_a { one.rank() == other.rank() }
+  }
+
+  same_members_sorted(ranks(of_a), ranks(of_b), (x, y) => x < y)
+}
