@@ -17,6 +17,7 @@ which character to check next. Build it with `stet build -o flipper`.
     Check the 3rd character from the start of the tag.
     It should be 2, 3 or 5, and leaves at most 2 turtles.
     If it's 2, look up 'KA*18,3=2'
+    If you can't tell, look up 'KA*18,3=?'
 
 A second reading is of the other flipper, so it has to fit another tag on the same animal.
 
@@ -62,8 +63,67 @@ Put a reading in quotes, or the shell will take `*` and `?` for itself.
 | `,-2=7` | The same for the 2nd from the end |
 | `,1:3=B` and `,1:-1=B` | The 3rd from where the part after gap 1 begins, and the 1st before it, if a gap follows that part too |
 | `,8=none` | The tag doesn't reach that far |
+| `,3=?`, `,-2=?` or `,1:-1=?` | That character is worn away. This doesn't say whether the tag reaches that far, and cancels no other answer |
+| `[KA]` | Characters that you've looked at closely, so each fits only itself, in either case |
+| `[?]` | One character that's worn away |
+| `[*]` | A gap that's worn away, so you can neither read it nor count across it |
+
+Square brackets may go around any stretches before the first comma, as in `[KA]*1[?]` or `[KA*18]`.
+They have to be in pairs, and can't be empty or nested. They don't split a part or change how gaps
+are numbered. Stars in a row are one gap, which is worn if any of them is in brackets.
 
 These are confused, both ways: 0/D/O/Q, 1/7, 1/I, 2/Z, 3/8, 5/S, 6/G, 8/B, C/G, E/F, P/R and U/V.
+
+## A worn tag, from first reading to last
+A patrol is sure that a tag begins with KA, and thinks that it ends with 18. Each `...` stands for
+the four turtles that `KA*18` listed above.
+
+    $ ./flipper find turtles.idx '[KA]*18'
+    ...
+    Check the 3rd character from the start of the tag.
+    It should be 2, 3 or 5, and leaves at most 2 turtles.
+    If it's 2, look up '[KA]*18,3=2'
+    If you can't tell, look up '[KA]*18,3=?'
+
+The 3rd is corroded. Saying so leaves the list as it was, and gets other advice. That won't be the
+4th from the end, which on these tags is the same character.
+
+    $ ./flipper find turtles.idx '[KA]*18,3=?'
+    ...
+    Check the 3rd character from the end of the tag.
+    It should be 0, 4 or 7, and leaves at most 2 turtles.
+    If it's 0, look up '[KA]*18,3=?,-3=0'
+    If you can't tell, look up '[KA]*18,3=?,-3=?'
+
+It's a 4.
+
+    $ ./flipper find turtles.idx '[KA]*18,3=?,-3=4'
+    Exact:
+      Luna, last nested 2026-07-14: KA2418 (also KA2419)
+    With 1 confused character:
+      Pebble, last nested 2026-08-20: KA241B
+    2 turtles fit.
+
+    Check the 1st character from the end of the tag.
+    It should be 8 or B, and leaves at most 1 turtle.
+    If it's 8, look up '[KA]*18,3=?,-3=4,-1=8'
+    If you can't tell, look up '[KA]*18,3=?,-3=4,-1=?'
+
+It really is an 8, so she's Luna.
+
+    $ ./flipper find turtles.idx '[KA]*18,3=?,-3=4,-1=8'
+    Exact:
+      Luna, last nested 2026-07-14: KA2418 (also KA2419)
+    1 turtle fits.
+
+Had that one been worn away too, the advice would have been:
+
+    Nothing that can still be read tells them apart, so try the other flipper.
+
+The advice passes over a place if, in any way that any listed turtle fits, it falls on a worn
+character, or lies past the near edge of a worn gap, going out from the start, end or part that it's
+counted from. That holds even if the gap is empty or the tag ends first. Counting across a single
+worn character is fine, and what's marked in one reading bars nothing in the other.
 
 ## How it works
 The tag KA2418 has the rotation `18$KA24`, so `KA*18` is a search for the prefix `18$KA`. The index
@@ -77,6 +137,9 @@ Measured on a server's core, with two tags for each turtle:
 | 100,000 | 6 MB | 1.8 MB | 0.4 s, 56 MB | 12 ms | 0.2 s, 15 MB |
 | 1,000,000 | 60 MB | 20 MB | 6 s, 490 MB | 50 ms, 22 MB | 4 s, 117 MB |
 
+Marking wear adds about a quarter to a long lookup's time, and more if several parts lie between
+gaps. Listing them all by `[*?*?*?*]` takes about three times as long as by `*?*?*?*`.
+
 ## What's proved
 The proofs start from a register's parsed rows and the parsed readings, go through the bytes of the
 index, and stop at a lookup's findings, before they're printed. They cover an index as `index` wrote
@@ -86,10 +149,15 @@ it, and a command that gets as far as an answer.
   two different tags of hers.
 - **Its order.** A turtle's count of confused characters is the fewest of any way that she fits, and
   the list is in order of that count, so exact fits come first.
-- **The suggestion.** No character, counted from any part of either reading, leaves fewer turtles at
-  worst. It names just the outcomes that would leave a turtle, and each one's count is how many fit
-  once that's given as an answer. There is a suggestion just when two or more turtles fit and some
-  character is uncertain, and it has at least two outcomes. It may still rule nobody out.
+- **The suggestion.** Of the characters that aren't passed over, counted from any part of either
+  reading, none leaves fewer turtles at worst. It names just the outcomes that would leave a turtle,
+  and each one's count is how many fit once that's given as an answer. There is a suggestion just
+  when two or more turtles fit and one of those characters is uncertain, and it has at least two
+  outcomes. It may still rule nobody out.
+- **Wear.** In no way that a listed turtle fits does the suggestion fall on a worn character, or lie
+  past the near edge of a worn gap. The finding is that nothing can be read just when two or more
+  turtles fit, some characters are uncertain, and all of those are passed over. Readings that differ
+  only in what's marked as worn list the same turtles in the same order, with the same counts.
 - **The register.** Each name is one turtle, with just the tags of her rows and the latest of their
   dates. No tag that's saved has more than 32 characters.
 - **The index.** It isn't refused when it's opened, and has each turtle's tags, name and date as
@@ -99,18 +167,19 @@ it, and a command that gets as far as an answer.
 - **The clock.** No date in an index that's saved is later than tomorrow, by the clock in UTC as
   `index` read it. `find` doesn't read the clock.
 
-src/lookup_rules.stet and `find` in src/lookup.stet state the first three, and src/reading.stet says
-what it is for a tag to fit. The lemmas are in src/proofs/.
+src/lookup_rules.stet and `find` in src/lookup.stet state the first four, and src/reading.stet says
+what it is for a tag to fit and for wear to hide a place. The lemmas are in src/proofs/.
 
 ## What's only tested
 - Reading the CSV file into rows, which includes that none is lost, and which names are the same.
   Ditto marks are tried in every cell of two rows. What can still pass for a note is listed above.
 - That a good row isn't refused, such as one dated tomorrow, and the line given for a bad one.
-- Reading what's typed into marks and answers, and passing those and the index file to the lookup.
+- Reading what's typed into marks, answers and wear, which includes the brackets, and passing those
+  and the index file to the lookup.
 - Which characters are confused. The proofs use the program's own list, and a test tries every pair
   against the one above.
 - What's printed: the list, each turtle's name, date and tags in it, and the advice's words and codes.
-- How ties are broken, in the list and among suggestions.
+- That ties in the list go by date and then by name, and how they're broken among suggestions.
 - That a command ends, and doesn't crash or call a good index damaged partway through a lookup.
 - The check that a file may be replaced, and that a bad register, a kill, a power loss or a failing
   disk during `index` leaves the old index or the new one. On a FAT or exFAT card, a power loss can

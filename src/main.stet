@@ -34,7 +34,10 @@ claim before io.save(_, saved) {
 
 // Identifies a turtle from a partly readable flipper tag. In a reading, write ? for one unreadable
 // character and * for a gap of any length, and put it in quotes: 'KA?4*8'. After a close
-// look at a character, add its place and what it is: 'KA?4*8,3=2'.
+// look at a character, add its place and what it is: 'KA?4*8,3=2', or 'KA?4*8,3=?' if it's worn
+// away. Put square brackets around what you've already looked at closely: '[KA]*1[?]'. Inside them,
+// a letter or digit is certain, ? is a worn character, and * is a worn gap that you can't read or
+// count across. You're never asked for what's worn away.
 type Command =
   | index(register: cli.File, index: cli.File)  // index a CSV file of turtle,tag,last_nested
   | find(index: cli.File, reading: Text, other_flipper: Text?)  // list the turtles that fit

@@ -410,6 +410,22 @@ test "a worn character or gap leaves the list as it was, and changes the advice"
   })
 }
 
+test "the README's worn tag leads to Luna, or else to the other flipper" with scenarios {
+  on_the_beach(() => {
+    var typed = "[KA]*18"
+    for (place, answer) in [("3", "?"), ("-3", "4"), ("-1", "?")] {
+      expect run_command("find beach.idx {typed}").stdout
+        .ends_with("If you can't tell, look up '{typed},{place}=?'\n")
+      typed += ",{place}={answer}"
+    }
+
+    expect run_command("find beach.idx {typed}").stdout
+      .ends_with("Nothing that can still be read tells them apart, so try the other flipper.\n")
+    expect run_command("find beach.idx [KA]*18,3=?,-3=4,-1=8")
+      == printed("Exact:\n  Luna, last nested 2026-07-14: KA2418 (also KA2419)\n1 turtle fits.")
+  })
+}
+
 test "the advice names a part without brackets, and repeats the reading with them" with scenarios {
   on_the_wide_beach(() => {
     expect run_command("find wide.idx [*4]1*") == printed("""

@@ -45,3 +45,5 @@ expect_exit 0 "$PROGRAM" index turtles.csv linked.idx
 
 expect_exit 0 "$PROGRAM" --help
 expect_text out usage
+expect_text out '3=?'
+expect_text out 'square brackets'
