@@ -201,12 +201,10 @@ pub fn find(known: Index, readings: Readings) -> Findings {
       is_tallied_to(tally, known, passed) and comes_next(owners, known, readings, passed)
     }
 
-    invariant barred.readings == readings
     invariant if known.is_sound() { is_barred_to(barred, known, passed) }
 
     proof if known.is_sound() {
       skipped_turtles_count_for_nothing(known, readings, passed, turtle)
-      skipped_turtles_bar_nothing(known, readings, passed, turtle)
     }
 
     proof only_fits_stay(readings, tags)

@@ -477,8 +477,8 @@ pub fn Reading.placements_from(
   }
 
   var found: List<Placement> = [first], earliest = first.start
-  proof goes_with_itself(self, tag, first)
   for piece in first.piece + 1..@pieces.size {
+    // The piece before is as early as it can be, which leaves this one the most room.
     invariant is_earliest_with(self, tag, first, piece - 1, earliest)
     invariant every other: Placement {
       found.has(other)

@@ -91,8 +91,6 @@ fn add_tag(edit from_piece: [Obstacles], reading: Reading, tag: [Symbol]) {
 
       add_pair(edit from_piece, reading, tag, first, later)
     }
-
-    proof partners_cover(reading, tag, first, partners)
   }
 
   proof placements_cover(reading, tag, placements)
@@ -107,14 +105,7 @@ fn add_fits(edit from_piece: [Obstacles], reading: Reading, tags: [Tag], fits: [
 
   if not reading.has_wear() { return }
 
-  for i, fit in fits {
-    invariant every place: Place {
-      any_bars(from_piece, place)
-        == (any_bars(old from_piece, place) or fit_may_hide(reading, tags, fits[..i], place))
-    }
-
-    add_tag(edit from_piece, reading, tags[fit.tag])
-  }
+  for fit in fits { add_tag(edit from_piece, reading, tags[fit.tag]) }
 }
 
 pub spec fn fit_may_hide(reading: Reading, tags: [Tag], fits: [Fit], place: Place) -> Bool {

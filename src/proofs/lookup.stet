@@ -309,13 +309,5 @@ proof fn there_is_one_list(
   require every turtle in 0..known.turtle_count() { fits_alike(a, b, known.tags_of(turtle)) }
   claim ranks(of_a) == ranks(of_b)
 
-  prove every one in of_a {
-    any other in of_b { one.rank() == other.rank() }
-  }
-
-  prove every one in of_b {
-    any other in of_a { one.rank() == other.rank() }
-  }
-
   same_members_sorted(ranks(of_a), ranks(of_b), (x, y) => x < y)
 }

@@ -118,21 +118,10 @@ pub proof fn needs_one_count(reading: Reading, tag: [Symbol], a: Int, b: Int) {
   claim if reading.needs(tag, a) and reading.needs(tag, b) { a == b and reading.fits(tag) }
 }
 
-proof fn wear_misreads_nothing(a: Reading, b: Reading, tag: [Symbol], starts: [Int], count: Int) {
-  require a.is_same_but_for_wear(b)
-  decreases count
-  claim a.misread_in_first(tag, starts, count) == b.misread_in_first(tag, starts, count)
-
-  if count > 0 { wear_misreads_nothing(a, b, tag, starts, count - 1) }
-}
-
 pub proof fn wear_changes_no_fit(a: Reading, b: Reading, tag: [Symbol]) {
   require a.is_same_but_for_wear(b)
   claim a.fits(tag) == b.fits(tag)
   claim every count: Int { a.needs(tag, count) == b.needs(tag, count) }
 
   prove every layout: Layout { a.fits_as(tag, layout) == b.fits_as(tag, layout) }
-  prove every layout: Layout { a.misread_count(tag, layout) == b.misread_count(tag, layout) } by {
-    wear_misreads_nothing(a, b, tag, layout.starts, a.pieces.size)
-  }
 }

@@ -15,16 +15,6 @@ spec fn is_earliest_with(
   }
 }
 
-proof fn goes_with_itself(reading: Reading, tag: [Symbol], first: Placement) {
-  require reading.fits_with(tag, first)
-  claim first.piece < reading.pieces.size and reading.fits_with_both(tag, first, first)
-  claim every other: Placement {
-    if reading.fits_with_both(tag, first, other) {
-      other.piece < reading.pieces.size and (other.piece != first.piece or other == first)
-    }
-  }
-}
-
 // Takes the pieces before `split` from one layout, and the rest from another.
 spec fn spliced(left: Layout, right: Layout, split: Int) -> Layout {
   if 0 <= split <= min(left.starts.size, right.starts.size) {
@@ -151,10 +141,6 @@ proof fn layout_hides_by_a_pair(reading: Reading, tag: [Symbol], layout: Layout,
   origin = layout.placement(place.piece, tag)
   prove every i in 0..reading.pieces.size {
     reading.fits_with_both(tag, origin, layout.placement(i, tag))
-  }
-
-  prove any i in 0..reading.pieces.size {
-    reading.pair_hides(tag, origin, layout.placement(i, tag), place.offset)
   }
 }
 

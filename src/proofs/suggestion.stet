@@ -134,14 +134,4 @@ proof fn no_check_does_better(tally: Tally, checks: [Check], best: Check) {
   prove every check in checks {
     any remainder in check.outcomes { remainder.turtles >= best.worst_case() }
   }
-
-  prove every look: Look {
-    every check in checks {
-      every remainder in check.outcomes {
-        if check.reading == look.reading and check.place == look.place {
-          tally.left(look.showing(remainder.outcome)) == remainder.turtles
-        }
-      }
-    }
-  }
 }

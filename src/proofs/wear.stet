@@ -26,18 +26,6 @@ spec fn hides_from(reading: Reading, tag: [Symbol], first: Placement, place: Pla
   }
 }
 
-proof fn partners_cover(reading: Reading, tag: [Symbol], first: Placement, partners: [Placement]) {
-  require every other: Placement {
-    partners.has(other)
-      == (other.piece >= first.piece and reading.fits_with_both(tag, first, other))
-  }
-
-  claim every place: Place {
-    hides_from(reading, tag, first, place)
-      == any i in 0..partners.size { either_hides(reading, tag, first, partners[i], place) }
-  }
-}
-
 proof fn placements_cover(target: Reading, tag: [Symbol], placements: [Placement]) {
   require tag.size <= Size.largest()
   require every other: Placement { placements.has(other) == target.fits_with(tag, other) }
@@ -51,14 +39,6 @@ proof fn placements_cover(target: Reading, tag: [Symbol], placements: [Placement
       any first: Placement {
         target.fits_with(tag, first) and hides_from(target, tag, first, place)
       }
-    }
-  } by {
-    reading.some_pair_hides(target, tag, place)
-  }
-
-  prove every place: Place {
-    every first: Placement {
-      if hides_from(target, tag, first, place) { target.may_hide(tag, place) }
     }
   } by {
     reading.some_pair_hides(target, tag, place)
