@@ -1,16 +1,16 @@
 # Notes
 
 ## Open questions about the spec
-- **Does `,8=?` bar anything on a tag that has only six characters?** As built it doesn't, since that
-  tag has no 8th character to be worn. So a place that's counted from a middle part, and lands on the
-  same spot beyond that tag's end, may still be suggested. The 8th itself is never asked for again.
-- **Should "may leave them all, as may any other character" be reworded?** A character that's passed
-  over might do better. The ticket keeps the words as they were, so they mean any that can be read.
+- **Should a turtle be shown under both headings, if she fits each reading alone?** That happens when
+  both readings fit the same one of her tags, as `'KA50*' '*5018'` do. The ticket asks for each
+  reading's whole list, but doesn't name rule 2, so that rule is kept. She's shown only under the
+  first heading, and the second's count includes her: "3 turtles fit (1 already listed above)."
 
 ## Rules that must always hold
-1. No turtle whose tags fit my readings is left out, and none that doesn't fit is listed.
+1. No turtle whose tags fit my readings is left out, and none is listed under readings that she
+   doesn't fit.
 2. No turtle is listed twice.
-3. A turtle that fits exactly comes before any that needs a confused character.
+3. In each list, a turtle that fits exactly comes before any that needs a confused character.
 4. Two readings never count as fitting one and the same tag, or tags on two animals.
 5. Of the characters that I may be asked for, none would leave me fewer turtles, at worst, than the
    one that I'm told to check. I'm told that nothing can be read only when none of them is uncertain.
@@ -21,6 +21,8 @@
 10. I'm never asked for a character that could be one I've marked as worn away, or to count into or
     across a worn gap.
 11. Marking a character or a gap as worn away never changes the list or its order.
+12. When no turtle fits both readings, no turtle that fits one of them is left out.
+13. When some turtle fits both readings, I'm shown only those that do.
 
 ## Other rules
 - The characters that are easily confused are just those that README.md lists.
@@ -33,13 +35,16 @@
 - The advice passes over a place if, in any way that any listed turtle fits, it falls on a worn
   character, or lies past the near edge of a worn gap, going out from where it's counted from. That
   holds even if the gap is empty or the tag ends first. Counting across a worn character is fine.
+- `,8=?` bars nothing by way of a tag that has no 8th character.
 - What's marked as worn in one reading bars nothing in the other.
 - Every suggestion ends with what to look up if I can't tell. It repeats my readings as typed, but
   names a part without its brackets.
 - If every uncertain place is passed over, the advice says that nothing that can still be read tells
   the turtles apart. If no place is uncertain, it says that they have the same tags.
-- Either reading may fit any of a turtle's tags. Two readings list only turtles that fit both, so not
-  one whose other tag isn't in the register.
+- Either reading may fit any of a turtle's tags.
+- If no turtle fits two readings together, but some turtle fits one, each reading gets the list that
+  it would get alone, with its own groups, order and count. The second list counts a turtle that the
+  first has shown, but doesn't show her again. No advice follows, and the exit code is 1.
 - The suggestion is always on a flipper that was read.
 - One number may be on two turtles, and both are listed. On one turtle it's one tag.
 - A name is one animal, even "unknown".
@@ -51,7 +56,8 @@
 - Among characters that are equally good at worst, the suggestion is the one that splits the turtles
   most evenly, and then the one nearest to something that was read.
 - A character that's already certain is never suggested. One that may rule nobody out is suggested
-  only if all are like that, and the advice says so.
+  only if all are like that, and the advice says so. Its "any other character" means any that isn't
+  passed over.
 - If the part that the advice counts from was also read elsewhere on the tag, it says which gap that
   part follows. Stars in a row are one gap, which is worn if any of them is in brackets.
 - A space or a dash in a reading is refused, since it might have been meant as a blank.
