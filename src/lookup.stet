@@ -3,6 +3,7 @@
 // The index only proposes turtles. Whether each one fits is decided from her tags, spelled out.
 part lookup_rules, proofs/lookup
 
+import bitset { BitSet }
 import ./alphabet { Tag }
 import ./index { Index }
 import ./pairing { Fit }
@@ -231,4 +232,31 @@ pub fn find(known: Index, readings: Readings) -> Findings {
   }
 
   Findings { candidates, advice }
+}
+
+// The turtles that fit each of two readings alone. If both readings fit the same tag, its turtle
+// mustn't be listed twice, so she's in `first` and not in `second`. `repeats` counts such turtles.
+pub data SeparateLists { first: List<Candidate>, second: List<Candidate>, repeats: Size }
+
+pub type Verdict = together(Findings) | apart(SeparateLists)
+
+// One of her tags may not be in the register, so two readings that fit nobody are tried one by one.
+pub fn identify(known: Index, readings: Readings) -> Verdict {
+  findings = find(known, readings)
+  if readings.size == 1 or not findings.candidates.is_empty() { return :together(findings) }
+
+  first = find(known, [readings[0]]).candidates
+  second = find(known, [readings[1]]).candidates
+  if first.is_empty() and second.is_empty() { return :together(findings) }
+  :apart(without_repeats(first, second))
+}
+
+fn without_repeats(take first: List<Candidate>, take second: List<Candidate>) -> SeparateLists {
+  var in_first = BitSet.new()
+  for candidate in first { in_first.add(candidate.turtle) }
+
+  fit_second = second.size
+  second.retain(candidate => not in_first.has(candidate.turtle))
+  repeats = fit_second - second.size
+  SeparateLists { first, second, repeats }
 }

@@ -94,18 +94,24 @@ fn parse_reading(text: Str) -> Reading {
   }
 }
 
-// Returns whether any turtle fits.
+// Returns whether any turtle fits all of the readings.
 fn print_lookup(file: [u8], readings: lookup.Readings, typed: [Text]) -> Bool {
   known = index.open(file)
-  findings = lookup.find(known, readings)
+  match lookup.identify(known, readings) {
+    :together(findings) => {
+      // The advice comes last, so that a long list doesn't push it off a small screen.
+      io.with_stdout(add => {
+        report.write_candidates(known, findings.candidates, add)
+        add(report.advice(findings, readings, typed))
+      })
 
-  // The advice comes last, so that a long list doesn't push it off a small screen.
-  io.with_stdout(add => {
-    report.write_candidates(known, findings.candidates, add)
-    add(report.advice(findings, readings, typed))
-  })
-
-  not findings.candidates.is_empty()
+      not findings.candidates.is_empty()
+    }
+    :apart(lists) => {
+      io.with_stdout(add => report.write_separate_lists(known, lists, add))
+      false
+    }
+  }
 }
 
 fn find(index_file: cli.File, first: Str, second: Str?) -> Bool {

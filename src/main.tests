@@ -305,10 +305,34 @@ test "the other flipper narrows the list" with scenarios {
   })
 }
 
+// The result of two readings that fit nobody together, and get these lists alone.
+fn printed_apart(first: Str, second: Str) -> CommandResult {
+  CommandResult {
+    exit_code: 1,
+    stdout: """
+      No known turtle fits both readings.
+
+      The first reading alone:
+      {first}
+
+      The second reading alone:
+      {second}
+
+      """,
+  }
+}
+
+const nobody = "No known turtle fits."
+const only_drift = "Exact:\n  Drift, no nesting on record: KA5018\n1 turtle fits."
+
 test "two readings can't fit one tag, or two animals" with scenarios {
   on_the_beach(() => {
-    expect run_command("find beach.idx {each("KA50* *5018", "KA5018 WB0551")}")
-      == CommandResult { exit_code: 1, stdout: "No known turtle fits.\n" }
+    expect run_command("find beach.idx KA50* *5018")
+      == printed_apart(only_drift, "1 turtle fits (1 already listed above).")
+    expect run_command("find beach.idx KA5018 WB0551") == printed_apart(
+      only_drift,
+      "Exact:\n  Coral, last nested 2025-08-02: WB0551 (also KA3718)\n1 turtle fits.",
+    )
   })
 }
 
@@ -363,6 +387,75 @@ fn on_the_wide_beach(scene: fn()) {
     expect run_command("index wide.csv wide.idx")
       == printed("Indexed 10 tags of 7 turtles in 185 bytes.")
     scene()
+  })
+}
+
+test "a tag that isn't in the register doesn't hide who fits the other" with scenarios {
+  on_the_wide_beach(() => {
+    expect run_command("find wide.idx KA5018 WE9001") == printed_apart(only_drift, nobody)
+    expect run_command("find wide.idx WE9* QQA73?") == printed_apart(
+      nobody,
+      "Exact:\n  Marina, last nested 2023-07-09: QQA730 QQA731\n1 turtle fits.",
+    )
+  })
+}
+
+test "each reading alone has its own groups, order and count, and no advice" with scenarios {
+  on_the_wide_beach(() => {
+    luna_and_pebble = """
+      Exact:
+        Luna, last nested 2026-07-14: KA2418 (also KA2419)
+      With 1 confused character:
+        Pebble, last nested 2026-08-20: KA241B
+      2 turtles fit.
+      """
+    coral = """
+      With 1 confused character:
+        Coral, last nested 2025-08-02: WB0551 (also KA3718)
+      1 turtle fits.
+      """
+    expect run_command("find wide.idx KA2418 W80551") == printed_apart(luna_and_pebble, coral)
+    expect run_command("find wide.idx W80551 KA2418") == printed_apart(coral, luna_and_pebble)
+  })
+}
+
+test "each reading alone keeps its answers and brackets" with scenarios {
+  on_the_wide_beach(() => {
+    expect run_command("find wide.idx [KA]*1[8],-3=4 [?]QA*,-1=1") == printed_apart(
+      """
+        Exact:
+          Luna, last nested 2026-07-14: KA2418 (also KA2419)
+          Sandy, last nested 2022-06-11: KA9418
+        2 turtles fit.
+        """,
+      "Exact:\n  Marina, last nested 2023-07-09: QQA731 (also QQA730)\n1 turtle fits.",
+    )
+  })
+}
+
+test "a turtle that fits each reading alone is listed once, and counted for both" with scenarios {
+  on_the_wide_beach(() => {
+    expect run_command("find wide.idx KA5018 [KA]??[18]") == printed_apart(only_drift, """
+      Exact:
+        Luna, last nested 2026-07-14: KA2418 (also KA2419)
+        Coral, last nested 2025-08-02: KA3718 (also WB0551)
+        Sandy, last nested 2022-06-11: KA9418
+      4 turtles fit (1 already listed above).
+      """)
+  })
+}
+
+test "the readings aren't listed alone if neither fits, both fit or one is bad" with scenarios {
+  on_the_wide_beach(() => {
+    expect run_command("find wide.idx WE9001 WE9002")
+      == CommandResult { exit_code: 1, stdout: "{nobody}\n" }
+    expect run_command("find wide.idx KA*18 *O55?") == printed("""
+      With 1 confused character:
+        Coral, last nested 2025-08-02: KA3718 WB0551
+      1 turtle fits.
+      """)
+    expect run_command("find wide.idx KA5018 WE-9001")
+      == refused("can't use the reading 'WE-9001': {reading.Problem.bad_character.message}")
   })
 }
 
@@ -591,6 +684,11 @@ fn expect_as_the_model(rows: [model.Row], readings: [Text]) {
   found = run_command("find model.idx {readings.join(" ")}")
   listed = model.list(rows, readings)
   expect found.exit_code == if listed.is_empty() { 1 } else { 0 }
+  if listed.is_empty() {
+    expect found.stdout == "{model.printed_with_no_fit(rows, readings)}\n"
+    return
+  }
+
   (list, advice) = found.stdout.trim_end().cut_text("\n\n")
   expect list == model.printed(listed)
 
@@ -629,5 +727,28 @@ test "what's printed for a crowded register is what the model says" with scenari
       expect_as_the_model(rows, [first])
       for second in ["8*", "*B*", "*33"] { expect_as_the_model(rows, [first, second]) }
     }
+  })
+}
+
+test "what's printed for two readings that seldom agree is what the model says" with scenarios {
+  rows = model.crowded_beach()
+  scenarios.run(main, autostart: false, files: [("model.csv", model.register_text(rows))], () => {
+    expect run_command("index model.csv model.idx").exit_code == 0
+    texts: List<Text> = ["K", "3", "8", "?", "[B]", "B3", "[33]?", "?3,1=B", "[8*8],2=?"]
+    for first in texts {
+      for second in texts { expect_as_the_model(rows, [first, second]) }
+    }
+  })
+}
+
+test "what's printed for two readings of any register is what the model says" (
+  drawn: List<model.SmallRow>,
+  first: model.SmallReading,
+  second: model.SmallReading,
+) with scenarios {
+  rows = model.rows_of(drawn)
+  scenarios.run(main, autostart: false, files: [("model.csv", model.register_text(rows))], () => {
+    expect run_command("index model.csv model.idx").exit_code == 0
+    expect_as_the_model(rows, [model.reading_text(first), model.reading_text(second)])
   })
 }

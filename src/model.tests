@@ -242,9 +242,11 @@ pub fn list(rows: [Row], readings: [Text]) -> List<Listed> {
   listed
 }
 
-pub fn printed(listed: [Listed]) -> Text {
-  if listed.is_empty() { return "No known turtle fits." }
+// The turtles in `above` have been printed already, so they're only counted.
+pub fn printed(fitting: [Listed], above: [Listed] = []) -> Text {
+  if fitting.is_empty() { return "No known turtle fits." }
 
+  listed = fitting.filter(turtle => above.all(other => other.name != turtle.name))
   var text = ""
   for i, turtle in listed {
     if i == 0 or listed[i - 1].confusions != turtle.confusions {
@@ -259,7 +261,28 @@ pub fn printed(listed: [Listed]) -> Text {
     text.add("  {turtle.name}, {nesting}: {turtle.tags}\n")
   }
 
-  text + if listed.size == 1 { "1 turtle fits." } else { "{listed.size} turtles fit." }
+  text.add(if fitting.size == 1 { "1 turtle fits" } else { "{fitting.size} turtles fit" })
+  if listed.size < fitting.size {
+    text.add(" ({fitting.size - listed.size} already listed above)")
+  }
+
+  text + "."
+}
+
+// All that's printed when no turtle fits the readings together.
+pub fn printed_with_no_fit(rows: [Row], readings: [Text]) -> Text {
+  alone = readings.map(reading => list(rows, [reading]))
+  if alone.all(listed => listed.is_empty()) { return "No known turtle fits." }
+
+  """
+    No known turtle fits both readings.
+
+    The first reading alone:
+    {printed(alone[0])}
+
+    The second reading alone:
+    {printed(alone[1], alone[0])}
+    """
 }
 
 // How many turtles are listed after each answer at this place, where any are.

@@ -2,12 +2,27 @@
 import printf
 import ./alphabet
 import ./index { Index }
-import ./lookup { Candidate, Findings }
+import ./lookup { Candidate, Findings, SeparateLists }
 import ./reading { Mark, Place, Reading }
 
-// Passes the list to `add` a line at a time, since it may be long.
-pub fn write_candidates<E>(known: Index, candidates: [Candidate], add: fn([u8]) fails E) {
-  if candidates.is_empty() {
+pub fn write_separate_lists<E>(known: Index, lists: SeparateLists, add: fn([u8]) fails E) {
+  add("No known turtle fits both readings.\n")
+  add("\nThe first reading alone:\n")
+  write_candidates(known, lists.first, add)
+  add("\nThe second reading alone:\n")
+  write_candidates(known, lists.second, add, lists.repeats)
+}
+
+// Passes the list to `add` a line at a time, since it may be long. Its count includes any turtles
+// that fit too, but were listed above.
+pub fn write_candidates<E>(
+  known: Index,
+  candidates: [Candidate],
+  add: fn([u8]) fails E,
+  listed_above: Size = 0,
+) {
+  count = candidates.size + listed_above
+  if count == 0 {
     add("No known turtle fits.\n")
     return
   }
@@ -20,7 +35,8 @@ pub fn write_candidates<E>(known: Index, candidates: [Candidate], add: fn([u8]) 
     }
   }
 
-  add("{candidates.size.with_noun("turtle fits", "turtles fit")}.\n")
+  aside = if listed_above > 0 { " ({listed_above.with_commas()} already listed above)" } else { "" }
+  add("{count.with_noun("turtle fits", "turtles fit")}{aside}.\n")
 }
 
 fn heading(confusions: Int) -> Text {
