@@ -18,6 +18,8 @@ if [ $((3 * $(wc -c < turtles.idx))) -gt "$(wc -c < turtles.csv)" ]; then
   exit 1
 fi
 
+names_listed() { sed -n 's/^  \([^,]*\),.*/\1/p' | sort; }
+
 # Takes a regular expression for each reading, or else "" for the second, and then the readings.
 compare() {
   awk -F, -v first="^$1\$" -v second="^$2\$" 'NR > 1 {
@@ -30,7 +32,7 @@ compare() {
   shift 2
 
   "$PROGRAM" find turtles.idx "$@" > out
-  sed -n 's/^  \([^,]*\),.*/\1/p' out | sort | cmp - expected
+  names_listed < out | cmp - expected
   echo "$*: $(wc -l < expected) turtles"
 }
 
@@ -42,6 +44,25 @@ compare '.*' '' '*'
 compare 'KA.*18' '' '[KA*18]'
 compare '.*4[2Z]9.*' '' '[*]429*,1:4=?'
 compare '.*' '' '*,3=?,-2=?'
+
+owners_of() { awk -F, -v tag="^$1\$" 'NR > 1 && $2 ~ tag { print $1 }' turtles.csv | uniq; }
+
+# Like compare, for two readings that no turtle fits together.
+compare_apart() {
+  owners_of "$1" > first
+  owners_of "$2" | comm -13 first - > second
+  shift 2
+
+  code=0
+  "$PROGRAM" find turtles.idx "$@" > out || code=$?
+  [ "$code" = 1 ]
+  sed '/^The second reading alone:/,$d' out | names_listed | cmp - first
+  sed '1,/^The second reading alone:/d' out | names_listed | cmp - second
+  echo "$*: $(wc -l < first) and $(wc -l < second) turtles"
+}
+
+compare_apart '.*' 'NN.*' '*' 'NN*'
+compare_apart 'KA.*418' 'WB.*429' '[KA*418]' '[WB*429]'
 
 # The suggested answer leaves no more turtles than was promised.
 "$PROGRAM" find turtles.idx 'K*49' > out
@@ -57,3 +78,7 @@ awk 'BEGIN {
 "$PROGRAM" index turtles.csv turtles.idx
 compare '.*A.*' '' '*A*'
 compare '.*AAA.*' '' '[*A*?*A*],1:9=?'
+
+# Each of these turtles has one tag, so none fits two readings, and many fit each alone.
+compare_apart '.*4' '.*A.*' '*4' '*A*'
+[ "$(tail -n 1 out)" = '20,000 turtles fit (2,000 already listed above).' ]
