@@ -242,6 +242,22 @@ pub type Verdict = together(Findings) | apart(SeparateLists)
 
 // One of her tags may not be in the register, so two readings that fit nobody are tried one by one.
 pub fn identify(known: Index, readings: Readings) -> Verdict {
+  // The readings are listed apart just when no turtle fits both, and some turtle fits one.
+  claim if succeeds and known.is_sound() {
+    (result is :apart(_))
+      == (readings.size == 2
+        and not someone_fits(known, readings)
+        and (someone_fits(known, [readings[0]]) or someone_fits(known, [readings[1]])))
+  }
+
+  claim if succeeds and result is :together(shown) {
+    find(known, readings) returns found and shown == found
+  }
+
+  claim if succeeds and known.is_sound() and result is :apart(shown) {
+    readings.size == 2 and are_the_separate_lists(shown, known, [readings[0]], [readings[1]])
+  }
+
   findings = find(known, readings)
   if readings.size == 1 or not findings.candidates.is_empty() { return :together(findings) }
 
@@ -252,8 +268,16 @@ pub fn identify(known: Index, readings: Readings) -> Verdict {
 }
 
 fn without_repeats(take first: List<Candidate>, take second: List<Candidate>) -> SeparateLists {
+  claim result.first == old first
+  claim result.second == (old second).filter(candidate => not lists(old first, candidate.turtle))
+  claim result.second.size + result.repeats == old second.size
+
   var in_first = BitSet.new()
-  for candidate in first { in_first.add(candidate.turtle) }
+  for i, candidate in first {
+    invariant every turtle: Size { in_first.has(turtle) == lists(first[..i], turtle) }
+
+    in_first.add(candidate.turtle)
+  }
 
   fit_second = second.size
   second.retain(candidate => not in_first.has(candidate.turtle))

@@ -28,6 +28,45 @@ pub proof fn the_list_is_right(turtles: List<Turtle>, readings: Readings) {
   }
 }
 
+// If some turtle fits both readings, just those that do are shown. Otherwise, just those that fit
+// either are. No turtle is shown twice.
+pub proof fn two_readings_show_the_right_turtles(
+  turtles: List<Turtle>,
+  first: Reading,
+  second: Reading,
+) {
+  require every turtle in turtles { alphabet.are_proper(turtle.tags) }
+
+  spec known = index.open(index.build(turtles))
+  spec one_fits_both = any turtle in turtles { turtle_fits([first, second], turtle.tags) }
+  claim if identify(known, [first, second]) returns verdict {
+    verdict.shown().all_distinct(candidate => candidate.turtle)
+      and every number, turtle in turtles {
+        lists(verdict.shown(), number)
+          == if one_fits_both {
+            turtle_fits([first, second], turtle.tags)
+          } else {
+            turtle_fits([first], turtle.tags) or turtle_fits([second], turtle.tags)
+          }
+      }
+  }
+
+  prove known.holds(turtles)
+  prove every number, turtle in turtles {
+    are_alike([first, second], known.tags_of(number), turtle.tags)
+      and are_alike([first], known.tags_of(number), turtle.tags)
+      and are_alike([second], known.tags_of(number), turtle.tags)
+  } by {
+    order_of_tags_is_ignored([first, second], known.tags_of(number), turtle.tags)
+    order_of_tags_is_ignored([first], known.tags_of(number), turtle.tags)
+    order_of_tags_is_ignored([second], known.tags_of(number), turtle.tags)
+  }
+
+  if identify(known, [first, second]) returns verdict and verdict is :apart(shown) {
+    separate_lists_show_each_once(shown, known, [first], [second])
+  }
+}
+
 // The turtles that a suggestion counts under an outcome are just those that fit once it's given as
 // an answer.
 pub proof fn an_answer_leaves_those_counted(
@@ -122,6 +161,32 @@ spec fn fits_with(readings: [Reading], tags: [Tag], total: Int) -> Bool {
 
 pub spec fn lists(candidates: [Candidate], turtle: Int) -> Bool {
   any candidate in candidates { candidate.turtle == turtle }
+}
+
+pub spec fn someone_fits(known: Index, readings: [Reading]) -> Bool {
+  any turtle in 0..known.turtle_count() { turtle_fits(readings, known.tags_of(turtle)) }
+}
+
+pub spec fn Verdict.shown(self) -> [Candidate] {
+  match self {
+    :together(findings) => findings.candidates
+    :apart(separate) => separate.first + separate.second
+  }
+}
+
+// Each reading has the list that it gets alone, except that the second only counts those turtles
+// that are in the first.
+pub spec fn are_the_separate_lists(
+  shown: SeparateLists,
+  known: Index,
+  first: [Reading],
+  second: [Reading],
+) -> Bool {
+  is_the_list(shown.first, known, first) and any whole: List<Candidate> {
+    is_the_list(whole, known, second)
+      and shown.second == whole.filter(candidate => not lists(shown.first, candidate.turtle))
+      and shown.second.size + shown.repeats == whole.size
+  }
 }
 
 // She fits in some way that agrees with what the look showed.

@@ -283,6 +283,7 @@ proof fn wear_is_ignored(a: [Reading], b: [Reading], tags: [Tag]) {
 
 spec fn is_the_list(listed: [Candidate], known: Index, readings: [Reading]) -> Bool {
   are_ranked(listed)
+    and listed.all_distinct(candidate => candidate.turtle)
     and (every turtle in 0..known.turtle_count() {
       lists(listed, turtle) == turtle_fits(readings, known.tags_of(turtle))
     })
@@ -310,4 +311,18 @@ proof fn there_is_one_list(
   claim ranks(of_a) == ranks(of_b)
 
   same_members_sorted(ranks(of_a), ranks(of_b), (x, y) => x < y)
+}
+
+proof fn separate_lists_show_each_once(
+  shown: SeparateLists,
+  known: Index,
+  first: [Reading],
+  second: [Reading],
+) {
+  require are_the_separate_lists(shown, known, first, second)
+  claim (shown.first + shown.second).all_distinct(candidate => candidate.turtle)
+  claim every turtle in 0..known.turtle_count() {
+    lists(shown.first + shown.second, turtle)
+      == (turtle_fits(first, known.tags_of(turtle)) or turtle_fits(second, known.tags_of(turtle)))
+  }
 }
