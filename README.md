@@ -26,8 +26,42 @@ A second reading is of the other flipper, so it has to fit another tag on the sa
       Coral, last nested 2025-08-02: KA3718 WB0551
     1 turtle fits.
 
-The exit code is 0 if a turtle fits, 1 if none does, and 2 for a bad reading, register or index.
-If output can't be written, `find` exits with 2, and `index` with 101, after saving the index.
+One of her tags may not be in the register yet. So if no turtle fits both readings, but some turtle
+fits one, each reading gets the list that it would get alone. No advice follows.
+
+    $ ./flipper find turtles.idx 'KA5018' 'WE9001'
+    No known turtle fits both readings.
+
+    The first reading alone:
+    Exact:
+      Drift, no nesting on record: KA5018
+    1 turtle fits.
+
+    The second reading alone:
+    No known turtle fits.
+
+No turtle is listed twice. If both readings fit the same one of her tags, she's listed under the
+first, and only counted under the second. To see the second's whole list, look it up by itself.
+
+    $ ./flipper find turtles.idx 'KA50*' '[KA*18]'
+    No known turtle fits both readings.
+
+    The first reading alone:
+    Exact:
+      Drift, no nesting on record: KA5018
+    1 turtle fits.
+
+    The second reading alone:
+    Exact:
+      Luna, last nested 2026-07-14: KA2418 (also KA2419)
+      Coral, last nested 2025-08-02: KA3718 (also WB0551)
+    3 turtles fit (1 already listed above).
+
+If neither reading fits anybody, the whole output is "No known turtle fits."
+
+The exit code is 0 if a turtle fits all of the readings, 1 if none does, and 2 for a bad reading,
+register or index. If output can't be written, `find` exits with 2, and `index` with 101, after
+saving the index.
 
 **The register** is a CSV file with the columns `turtle`, `tag` and `last_nested` (2026-07-14, or
 empty). Other columns are ignored. Give a turtle a row for each tag or sighting, and her latest date
@@ -139,16 +173,21 @@ Measured on a server's core, with two tags for each turtle:
 
 Marking wear adds about a quarter to a long lookup's time, and more if several parts lie between
 gaps. Listing them all by `[*?*?*?*]` takes about three times as long as by `*?*?*?*`.
+Two readings that fit no turtle together also take the time of looking each one up alone.
 
 ## What's proved
 The proofs start from a register's parsed rows and the parsed readings, go through the bytes of the
 index, and stop at a lookup's findings, before they're printed. They cover an index as `index` wrote
 it, and a command that gets as far as an answer.
 
-- **The list.** Every turtle whose tags fit is listed once, and no other. Two readings have to fit
-  two different tags of hers.
+- **The list.** Every turtle whose tags fit is listed once, and no other. To fit two readings
+  together, she needs a different tag for each.
+- **Two readings.** If some turtle fits both, just those that do are listed. Otherwise, just those
+  that fit either are, once each. There are separate lists just when none fits both and some turtle
+  fits one. Each has its own reading's turtles, confusions and order, except that the second only
+  counts those that are in the first.
 - **Its order.** A turtle's count of confused characters is the fewest of any way that she fits, and
-  the list is in order of that count, so exact fits come first.
+  each list is in order of that count, so exact fits come first.
 - **The suggestion.** Of the characters that aren't passed over, counted from any part of either
   reading, none leaves fewer turtles at worst. It names just the outcomes that would leave a turtle,
   and each one's count is how many fit once that's given as an answer. There is a suggestion just
@@ -167,8 +206,11 @@ it, and a command that gets as far as an answer.
 - **The clock.** No date in an index that's saved is later than tomorrow, by the clock in UTC as
   `index` read it. `find` doesn't read the clock.
 
-src/lookup_rules.stet and `find` in src/lookup.stet state the first four, and src/reading.stet says
-what it is for a tag to fit and for wear to hide a place. The lemmas are in src/proofs/.
+For the advice, a turtle fits only if she fits all of the readings together.
+
+src/lookup_rules.stet, and `find` and `identify` in src/lookup.stet, state the first five.
+src/reading.stet says what it is for a tag to fit and for wear to hide a place. The lemmas are in
+src/proofs/.
 
 ## What's only tested
 - Reading the CSV file into rows, which includes that none is lost, and which names are the same.
@@ -178,7 +220,8 @@ what it is for a tag to fit and for wear to hide a place. The lemmas are in src/
   and the index file to the lookup.
 - Which characters are confused. The proofs use the program's own list, and a test tries every pair
   against the one above.
-- What's printed: the list, each turtle's name, date and tags in it, and the advice's words and codes.
+- What's printed: the lists, their headings and counts, each turtle's name, date and tags in them,
+  the advice's words and codes, and that no advice follows separate lists. The exit code, too.
 - That ties in the list go by date and then by name, and how they're broken among suggestions.
 - That a command ends, and doesn't crash or call a good index damaged partway through a lookup.
 - The check that a file may be replaced, and that a bad register, a kill, a power loss or a failing
