@@ -58,6 +58,8 @@ pub proof fn two_readings_show_the_right_turtles(
       and are_alike([second], known.tags_of(number), turtle.tags)
   } by {
     order_of_tags_is_ignored([first, second], known.tags_of(number), turtle.tags)
+
+    // The index may reorder her tags, which doesn't matter to either reading alone.
     order_of_tags_is_ignored([first], known.tags_of(number), turtle.tags)
     order_of_tags_is_ignored([second], known.tags_of(number), turtle.tags)
   }
