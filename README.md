@@ -176,45 +176,43 @@ gaps. Listing them all by `[*?*?*?*]` takes about three times as long as by `*?*
 Two readings that fit no turtle together also take the time of looking each one up alone.
 
 ## What's proved
-The proofs start from a register's parsed rows and the parsed readings, go through the bytes of the
-index, and stop at a lookup's findings, before they're printed. They cover an index as `index` wrote
-it, and a command that gets as far as an answer.
+The proofs begin once the register's rows and your readings have been read in, and end before
+anything is printed. They cover an index as `index` wrote it, and a command that gets as far as an
+answer. Reading and printing are only tested.
 
 - **The list.** Every turtle whose tags fit is listed once, and no other. To fit two readings
   together, she needs a different tag for each.
-- **Two readings.** If some turtle fits both, just those that do are listed. Otherwise, just those
-  that fit either are, once each. There are separate lists just when none fits both and some turtle
-  fits one. Each has its own reading's turtles, confusions and order, except that the second only
-  counts those that are in the first.
-- **Its order.** A turtle's count of confused characters is the fewest of any way that she fits, and
-  each list is in order of that count, so exact fits come first.
-- **The suggestion.** Of the characters that aren't passed over, counted from any part of either
-  reading, none leaves fewer turtles at worst. It names just the outcomes that would leave a turtle,
-  and each one's count is how many fit once that's given as an answer. There is a suggestion just
-  when two or more turtles fit and one of those characters is uncertain, and it has at least two
-  outcomes. It may still rule nobody out.
-- **Wear.** In no way that a listed turtle fits does the suggestion fall on a worn character, or lie
-  past the near edge of a worn gap. The finding is that nothing can be read just when two or more
-  turtles fit, some characters are uncertain, and all of those are passed over. Readings that differ
-  only in what's marked as worn list the same turtles in the same order, with the same counts.
+- **Two readings.** If some turtle fits both, just those that do are listed. If none does, but some
+  turtle fits one, each reading gets the list that it would get alone, with one exception: a turtle
+  in the first list is only counted in the second.
+- **The order.** Each list goes from the fewest confused characters to the most, so exact fits come
+  first. A turtle's count is the fewest of any way that she fits.
+- **The suggestion.** No other character on the flippers that you read would leave fewer turtles at
+  worst, apart from those that are passed over for wear. The suggestion names every answer that
+  would leave a turtle, and no other, and is right about how many could be left. It may still rule
+  nobody out.
+- **When there's advice.** There's advice just when two or more turtles fit all of your readings. It
+  suggests a character that could turn out in more than one way, if there's one that isn't passed
+  over. It says that nothing can be read only if there are such characters, and all are passed over.
+- **Wear.** In no way that a listed turtle fits does the suggestion fall on a worn character, or make
+  you count into or across a worn gap. Marking something as worn never changes a list or its order.
 - **The register.** Each name is one turtle, with just the tags of her rows and the latest of their
-  dates. No tag that's saved has more than 32 characters.
-- **The index.** It isn't refused when it's opened, and has each turtle's tags, name and date as
-  they were written.
-- **Saving.** The program saves nothing but a parsed register's index, and only to a path that has
-  passed its check that the file may be replaced.
+  dates. Deciding which rows have the same name is only tested, and two names that look the same
+  can differ by an invisible character. No tag that's saved has more than 32 characters.
+- **The index.** It opens, and has each turtle's tags, name and date as they were indexed.
+- **Saving.** The program saves nothing but a register's index, and only after checking that the
+  file may be replaced. That check, and getting the index safely onto the disk, are only tested.
 - **The clock.** No date in an index that's saved is later than tomorrow, by the clock in UTC as
   `index` read it. `find` doesn't read the clock.
 
-For the advice, a turtle fits only if she fits all of the readings together.
-
-src/lookup_rules.stet, and `find` and `identify` in src/lookup.stet, state the first five.
+src/lookup_rules.stet, and `find` and `identify` in src/lookup.stet, state the first six.
 src/reading.stet says what it is for a tag to fit and for wear to hide a place. The lemmas are in
 src/proofs/.
 
 ## What's only tested
-- Reading the CSV file into rows, which includes that none is lost, and which names are the same.
-  Ditto marks are tried in every cell of two rows. What can still pass for a note is listed above.
+- Reading the CSV file: that no row is lost, that each name, tag and date is read correctly, and
+  which names are the same. Ditto marks are tried in every cell of two rows. What can still pass for
+  a note is listed above.
 - That a good row isn't refused, such as one dated tomorrow, and the line given for a bad one.
 - Reading what's typed into marks, answers and wear, which includes the brackets, and passing those
   and the index file to the lookup.
