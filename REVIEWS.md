@@ -67,3 +67,57 @@ Each of these was seen. README.md or NOTES.md allows it, but it could hurt a use
 7. **Some advice misleads.** On the example register, `KA[*]?[*]1[8]` gets "Check the 1st character
    of ? on the tag", though nothing says which character that is. Two turtles that share both of the
    tags that were read get "They have the same tags.", even if each has a different third tag.
+
+## 2027-01-07, a second review, at ee39ef7
+One more small bug, in `index`, which loses nothing. The code hasn't changed since the review above,
+so its findings stand and aren't repeated.
+
+### What was tried
+- 12,000 patrols that follow the advice's printed words on a known tag, with one reading or two, and
+  tags of up to 32 characters. None lost its turtle, met an unlisted answer or got a question twice.
+- 8,000 registers built from a known answer, with shuffled columns, padding, blank rows, mixed line
+  ends and notes of several lines. Half had a bad row. Every list, date and line number was right.
+- Every way to put ditto marks in three rows of five columns, in three orders of the columns. All
+  were refused. 60,000 registers with stray quotes lost no row, beyond what README.md warns of.
+- Unicode's spaces, dashes, controls and format characters in a name and in a tag, and each
+  character that can be decomposed, in both forms.
+- Odd arguments and file names, huge places in answers, closed streams, a write that fails partway,
+  and time zones.
+- 15-digit tags, very skewed characters, 16,384 columns, 3 million sightings, 10 KB names and
+  readings of 100,000 characters. The slowest took 7 s, for 2,000 gaps on 100,000 turtles.
+
+### Bugs
+**1. A no-break space or an en dash within a tag stops the indexing, and the message says that
+spaces and dashes are allowed.** Pasted text can have either.
+
+    printf 'turtle,tag,last_nested\nLuna,KA\302\2402418,\n' > n.csv
+    flipper index n.csv n.idx
+
+- Right: Luna is indexed with KA2418. README.md says that a tag's "spaces and dashes are dropped",
+  and the same U+00A0 counts as a space at either end of a tag, and within a name.
+- Seen: exit code 2, and "line 2: a tag may have only letters, digits, spaces and dashes". The row
+  looks like `Luna,KA 2418,`, so the user can see nothing to correct. `KA–2418`, with U+2013, gets
+  the same.
+
+### For the owner to decide
+Each of these was seen. README.md or NOTES.md allows it, but it could hurt a user.
+
+1. **The advice may not say which of two like characters to count from, and the wrong one names
+   another turtle as exact.** Index Luna KA2944, Coral KA4244, Drift KA2249 and Sandy KA2294. A patrol
+   reads Luna's last 4 as `'*4*'`, is asked for the character before it, and finds another 4. Then
+   `'*4*,1:-1=4'` says "Check the 2nd character before 4 on the tag. It should be 2 or 9". Counting
+   from the 4 that was just found gives 2, and `'*4*,1:-1=4,1:-2=2'` lists only Coral. "(after gap 1)"
+   is added only if both 4s come before the comma. Should an answer count as "read elsewhere" too?
+2. **A second flipper on which nothing can be read drops every turtle with one known tag.** On the
+   example register, `'KA241[?]'` lists Pebble and Luna, and says to try the other flipper. If that's
+   worn smooth, `'KA241[?]' '[*]'` lists only Luna, as exact. Even `KA241B '[*]'`, which is Pebble's
+   whole tag, lists only Luna, with exit code 0. Rule 13 asks for this, but Pebble may be just the
+   ticket's turtle, with a tag that isn't in the register yet.
+3. **A close look can't correct a misread character, unless the two are listed as confused.** On the
+   example register, `'KA2?18,3=3'` gets "No known turtle fits.", though `'KA3?18'` is Coral. NOTES.md
+   says that a close look "settles" even a character that was read. Two answers that disagree, as in
+   `'KA*18,3=2,3=3'`, get the same. No tag could fit either, so should they be bad readings? As it
+   is, she could be recorded as a new animal.
+4. **A date-only row with a misspelled name can never be found.** After `Luna,KA2418,2019-06-01` and
+   `luna,,2026-07-14`, Luna's date stays at 2019, and not even `'*'` shows luna. Only the count in
+   the summary gives it away. Should `index` name the turtles that have no tag?
