@@ -671,6 +671,26 @@ test "the advice says which 4 to count from, when two were read" with scenarios 
   })
 }
 
+// A patrol that counted from the 4 it had just found on Luna would see a 2, and take her for Coral.
+test "the advice says which 4 to count from, when an answer found another" with scenarios {
+  on_the_beach(() => {
+    fours = "Luna,KA2944 Coral,KA4244 Drift,KA2249 Sandy,KA2294"
+    expect advice_for(fours, "*4*,1:-1=4") == [
+      "Check the 2nd character before 4 on the tag.",
+      "That means the 4 in your original reading, not one that you've found since.",
+      "It should be 2 or 9, and leaves at most 1 turtle.",
+      "If it's 2, look up '*4*,1:-1=4,1:-2=2'",
+      "If you can't tell, look up '*4*,1:-1=4,1:-2=?'",
+    ]
+    expect advice_for(fours, "*4*,1:-1=9") == [
+      "Check the 1st character after 4 on the tag.",
+      "It should be 4 or none, and leaves at most 1 turtle.",
+      "If it's 4, look up '*4*,1:-1=9,1:2=4'",
+      "If you can't tell, look up '*4*,1:-1=9,1:2=?'",
+    ]
+  })
+}
+
 test "of characters that are equally good at worst, the most even split is suggested"
     with scenarios {
   on_the_beach(() => {
