@@ -714,7 +714,7 @@ fn expect_as_the_model(rows: [model.Row], readings: [Text]) {
 
   lines = (advice else "").lines()
   if lines.size < 2 { return }
-  [_, promise, next, if_worn] = lines else panic("a suggestion has four lines")
+  [promise, next, if_worn] = lines.last_items(3) else panic("a suggestion ends with these")
   answered = (next.cut_text("look up ").1 else "").words().map(word => word.replace("'", ""))
   which = Int(answered[0] == readings[0])
   place = (answered[which].cut_last(',').1 else "").cut('=').0
@@ -727,6 +727,7 @@ fn expect_as_the_model(rows: [model.Row], readings: [Text]) {
   expect answered == expected and next.starts_with("If it's {outcomes[0]},")
   expected[which] = "{readings[which]},{place}=?"
   expect if_worn == "If you can't tell, look up '{expected.join("' '")}'"
+  expect lines[1..lines.size - 3].join("\n") == (model.reminder(readings[which], place) else "")
   expect not model.is_passed_over(rows, readings, which, place)
   expect promise.replace(" or ", ", ")
     == "It should be {outcomes.join(", ")}, and "
@@ -746,6 +747,19 @@ test "what's printed for a crowded register is what the model says" with scenari
     ] {
       expect_as_the_model(rows, [first])
       for second in ["8*", "*B*", "*33"] { expect_as_the_model(rows, [first, second]) }
+    }
+  })
+}
+
+test "what's printed after an answer near a part is what the model says" with scenarios {
+  rows = model.crowded_beach()
+  scenarios.run(main, autostart: false, files: [("model.csv", model.register_text(rows))], () => {
+    expect run_command("index model.csv model.idx").exit_code == 0
+    for place in model.places("*[8]*", 1) {
+      for outcome in model.outcomes {
+        expect_as_the_model(rows, ["*[8]*,{place}={outcome}"])
+        expect_as_the_model(rows, ["*[B]*", "*[8]*,{place}={outcome}"])
+      }
     }
   })
 }

@@ -285,6 +285,18 @@ pub fn printed_with_no_fit(rows: [Row], readings: [Text]) -> Text {
     """
 }
 
+// The line that has to follow the advice to check this place, if any does.
+pub fn reminder(reading: Str, place: Str) -> Text? {
+  (gap, some(_)) = place.cut(':') else return none
+  parts = reading.upper_ascii().split(',').map(part => "{part}")
+  bare = read_pattern(parts[0]).bare
+  part = bare[middle_starts(bare)[(gap.to_int() else 0) - 1]..].cut('*').0
+  is_repeated =
+    part.chars.any(char => char != '?' and parts[1..].any(answer => answer.ends_with("={char}")))
+  if not is_repeated { return none }
+  "That means the {part} in your original reading, not one that you've found since."
+}
+
 // How many turtles are listed after each answer at this place, where any are.
 pub fn left_after(rows: [Row], readings: [Text], which: Int, place: Str) -> List<(Text, Int)> {
   var left = List<(Text, Int)>()

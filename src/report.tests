@@ -1,13 +1,18 @@
 import ./model
+import ./suggestion { Check, Remainder }
 
-// Words the place that an answer with this code is about.
-fn worded(pattern: Str, code: Str) -> Text {
+// The place that an answer with this code is about.
+fn place_of(pattern: Str, code: Str) -> Place {
   target = reading.parse("{pattern},{code}=A")
   piece = target.pieces.find_where(each_piece => not each_piece.answers.is_empty())
     else panic("it has one")
   place = Place { piece, offset: target.pieces[piece].answers[0].offset }
   expect target.place_code(place) == code
-  describe_place(target, place, "it")
+  place
+}
+
+fn worded(pattern: Str, code: Str) -> Text {
+  describe_place(reading.parse(pattern), place_of(pattern, code), "it")
 }
 
 test "a place's words and its code mean the same character" {
@@ -48,4 +53,47 @@ test "in every short reading, the words lead to just the part that the answer co
       }
     }
   }
+}
+
+// The line after "Check" in the advice to look at this place, unless it's the usual one.
+fn reminder_for(typed: [Text], which: Size, code: Str) -> Text? {
+  check = Check {
+    reading: which,
+    place: place_of(typed[which].cut(',').0, code),
+    outcomes: [Remainder { outcome: 1, turtles: 1 }, Remainder { outcome: none, turtles: 1 }],
+  }
+
+  findings = Findings { candidates: [], advice: :check(check) }
+  words = advice(findings, typed.map(text => reading.parse(text)), typed)
+  line = words.trim().lines()[1]
+  if line.starts_with("It should be") { none } else { line }
+}
+
+test "the reminder names the whole part, without its brackets or its gap" {
+  expect reminder_for(["K4?*[k4]?*,-1=k"], 0, "1:-1")
+    == "That means the K4? in your original reading, not one that you've found since."
+}
+
+// The answer none is spelled with an N, and gives no letter.
+test "in every short reading, an answer that repeats a character of the part gets the reminder" {
+  for pattern in model.all_texts("8N?*", 5) + model.bracketings("*8?*n*") {
+    if model.middle_starts(pattern).is_empty() { continue }
+    places = model.places(pattern, 0)
+    for answered in places {
+      for outcome in ["8", "B", "n", "none", "?"] {
+        text = "{pattern},9=K,{answered}={outcome}"
+        for asked in places {
+          expect (text, asked, reminder_for([text], 0, asked))
+            == (text, asked, model.reminder(text, asked))
+        }
+      }
+    }
+  }
+}
+
+test "only an answer about the same flipper gets the reminder" {
+  (answered, asked) = (each(0, 1), each(0, 1))
+  var typed: List<Text> = ["*4*", "*4*"]
+  typed[answered] += ",1:-1=4"
+  expect (reminder_for(typed, asked, "1:2") is not none) == (asked == answered)
 }
