@@ -23,6 +23,8 @@
 11. Marking a character or a gap as worn away never changes the list or its order.
 12. When no turtle fits both readings, no turtle that fits one of them is left out.
 13. When some turtle fits both readings, I'm shown only those that do.
+14. When an answer repeats a character of the part that I'm to count from, I'm told which one is
+    meant.
 
 ## Other rules
 - The characters that are easily confused are just those that README.md lists.
@@ -60,6 +62,9 @@
   passed over.
 - If the part that the advice counts from was also read elsewhere on the tag, it says which gap that
   part follows. Stars in a row are one gap, which is worn if any of them is in brackets.
+- The line "That means the 4 in your original reading…" is given for any answer in that reading that
+  repeats one of the part's letters or digits, even an answer about the part itself. A character
+  that's only easily confused with one of them doesn't count. It names the whole part, with no gap.
 - A space or a dash in a reading is refused, since it might have been meant as a blank.
 - Cells are trimmed of every kind of space, even one with no width. Within a name, any run of spaces
   is one space, and it doesn't matter how an accent is encoded. Any other difference counts, so Luna

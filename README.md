@@ -108,6 +108,13 @@ are numbered. Stars in a row are one gap, which is worn if any of them is in bra
 
 These are confused, both ways: 0/D/O/Q, 1/7, 1/I, 2/Z, 3/8, 5/S, 6/G, 8/B, C/G, E/F, P/R and U/V.
 
+When the advice counts from a part between gaps, count from the one that you first read. If an
+answer in that reading gives a letter or digit that the part has too, as in `*4*,1:-1=4`, the advice
+reminds you:
+
+    Check the 2nd character before 4 on the tag.
+    That means the 4 in your original reading, not one that you've found since.
+
 ## A worn tag, from first reading to last
 A patrol is sure that a tag begins with KA, and thinks that it ends with 18. Each `...` stands for
 the four turtles that `KA*18` listed above.

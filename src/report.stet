@@ -80,7 +80,7 @@ pub fn advice(findings: Findings, readings: [Reading], typed: [Text]) -> Text {
   place = target.place_code(check.place)
   """
 
-    Check {describe_place(target, check.place, tag)}.
+    Check {describe_place(target, check.place, tag)}.{reminder(target, check.place)}
     It should be {choices}, and {promise}.
     If it's {codes[0]}, look up {with_answer(typed, check.reading, "{place}={codes[0]}")}
     If you can't tell, look up {with_answer(typed, check.reading, "{place}=?")}
@@ -110,6 +110,18 @@ fn describe_place(target: Reading, place: Place, tag: Str) -> Text {
   if offset < 0 { return "{nth(-offset)} before {piece} on {tag}" }
   if offset < marks.size { return "{nth(offset + 1)} of {piece} on {tag}" }
   "{nth(offset + 1 - marks.size)} after {piece} on {tag}"
+}
+
+// An answer may have turned up a character like one of the piece's, and counting from that one
+// could name another turtle. Returns a line to add to the advice if so, with the line break before
+// it.
+fn reminder(target: Reading, place: Place) -> Text {
+  if not 0 < place.piece < target.pieces.size - 1 { return "" }
+
+  marks = target.pieces[place.piece].marks
+  found = target.pieces.flat_map(piece => piece.answers.filter_map(answer => answer.outcome))
+  if not found.any(symbol => marks.has(:seen(symbol)) or marks.has(:certain(symbol))) { return "" }
+  "\nThat means the {spell_marks(marks)} in your original reading, not one that you've found since."
 }
 
 fn spell_marks(marks: [Mark]) -> Text {
