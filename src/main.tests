@@ -102,6 +102,20 @@ test "a ditto mark that runs into a real quote is reported at its own row" with 
   })
 }
 
+const unnamed = "the turtle has no name with a letter or digit in it, so write the name out"
+
+test "a ditto mark that a spreadsheet saved isn't taken for a name" with scenarios {
+  on_the_beach(() => {
+    ditto = `""""`
+    rows = "Luna,KA2418,2019-06-01\n{ditto},KA2419,2026-07-14\nCoral,KA3718,\n{ditto},WB0551,\n"
+    expect_refusal("turtle,tag,last_nested\n{rows}", "line 3: {unnamed}")
+    expect_refusal(
+      "turtle,tag,last_nested\n17,KA2418,2019-06-01\n海,KA3718,\n”,WB0551,\n",
+      "line 4: {unnamed}",
+    )
+  })
+}
+
 test "a note is refused only if it has both a line break and a row's commas" with scenarios {
   on_the_beach(() => {
     write_file(
