@@ -95,6 +95,26 @@ test "a name is the same however its spaces and accents are encoded, and loses n
   }
 }
 
+test "a name needs a letter or a digit, which may be of any script" {
+  for character in common_characters() + ["𠮷", "𝟕", "🐢"] {
+    cell = character.replace("\"", "\"\"")
+    is_name = character.chars.all(char => unicode.category(char).label[0] is 'L' | 'N')
+    for name in [cell, "{cell} {cell}", "({cell})"] {
+      expect (name, refused_line(header + "Luna,K1,\n\"{name}\",K2,"))
+        == (name, if is_name { none } else { 3 })
+    }
+  }
+}
+
+test "a mark that stands for a name is refused, whatever else its row has" {
+  mark = each(`""""`, "”", "''", "-", "\u{3003}", "?", "...")
+  rest = each("K2,", ",2026-01-01", ",")
+  expect parse(header + "17,K1,\n海,K1,\n{mark},{rest}", model.today) fails BadRow {
+    line: 4,
+    problem: :no_name,
+  }
+}
+
 test "a bad row is refused, with its line" {
   expect parse("turtle,tag\nLuna,KA18", model.today) fails BadRow {
     line: 1,
