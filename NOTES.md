@@ -50,6 +50,9 @@
 - The suggestion is always on a flipper that was read.
 - One number may be on two turtles, and both are listed. On one turtle it's one tag.
 - A name is one animal, even "unknown".
+- A name's letter or digit is whatever Unicode classes as a letter or a number. So `Ⅳ` and `①` are
+  names, as is the modifier letter `ʺ`, though it looks like a ditto mark. An empty name gets the
+  same message as `-`.
 - An index has no signature. Its checksum only catches accidents.
 - Among turtles with equally many confusions, the latest to nest comes first, those with no date
   come last, and ties are in order of name.

@@ -73,6 +73,8 @@ spell it the same way on every row.
 
 A bad row stops the indexing, and leaves the old index. The message gives its line.
 
+- **Names.** A name needs a letter or a digit, in any script. So `17` and `海` are names, but `"`,
+  `”`, `''` and `-` aren't. Write the name out.
 - **Quotes.** Don't use `"` as a ditto mark, since it swallows the rows up to the next one. To catch
   that, no cell, even in the header, may have both a line break and as many commas as there are
   between the header's cells, or more. With four columns, that's three. Cells in a row that both

@@ -29,7 +29,7 @@ pub fn Problem.message(self) -> Text {
       "a quote may have swallowed rows. Write out any ditto mark (\"), and put a note "
         + "that has commas on one line"
     :runaway_quote(malformed) => "a quote may have swallowed rows, and {malformed}"
-    :no_name => "the turtle has no name"
+    :no_name => "the turtle has no name with a letter or digit in it, so write the name out"
     :bad_name => "the turtle's name has a control character"
     :bad_tag => "a tag may have only letters, digits, spaces and dashes"
     :long_tag => "a tag may have at most {max_tag_size} characters, not counting spaces and dashes"
@@ -250,11 +250,18 @@ fn parse_row(name: Str, tag: Str, date: Str, today: time.Date) -> Sighting {
 // Pasted text brings no-break and zero-width spaces with it, which `Str.trim` would leave.
 fn trim(cell: Str) -> Str { unicode.trim_where(cell, char => "{char}".is_blank()) }
 
-// Only her name joins a turtle's rows, so its spaces and accents are put in one form.
+// Only her name joins a turtle's rows, so its spaces and accents are put in one form. A ditto mark
+// or a dash in its place would join the rows of several turtles.
 fn parse_name(text: Str) -> Text {
-  if text.is_empty() { fail Problem.no_name }
+  if not text.chars.any(char => is_letter_or_digit(char)) { fail Problem.no_name }
   if text.chars.any(char => char.is_unsafe_to_print()) { fail Problem.bad_name }
   unicode.nfc(unicode.words(text).join(" "))
+}
+
+// `unicode.is_digit` would leave out the digits that aren't decimal, such as Ethiopic ones.
+fn is_letter_or_digit(char: Char) -> Bool {
+  unicode.is_letter(char)
+    or unicode.category(char) is :decimal_number | :letter_number | :other_number
 }
 
 // Registers differ in how they space a number, so KA-18 and KA 18 are both KA18.
