@@ -73,6 +73,13 @@ test "a difference that nobody can see doesn't make a second turtle" {
     == ["Zoë B 2026-01-01 KA18+WB4"]
 }
 
+test "a zero-width space or a soft hyphen doesn't split a turtle in two" {
+  expect describe(header + "Big Mama,KA2418,2019-06-01\nBig \u{200b}Mama,WB0551,2026-07-14")
+    == ["Big Mama 2026-07-14 KA2418+WB0551"]
+  expect describe(header + "Luna,QQA730,2020-06-01\nLuna\u{ad},QQA731,2025-08-02")
+    == ["Luna 2025-08-02 QQA730+QQA731"]
+}
+
 // Each character of Unicode's first plane, which has all of its spaces.
 fn common_characters() -> List<Text> {
   List.filled_by(0x10000, code => code).filter_map(code => Char.of(u32(code)).map(char => "{char}"))
