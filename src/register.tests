@@ -93,10 +93,46 @@ test "no kind of blank around a cell changes what's read" {
   }
 }
 
+const invisibles: List<Text> = ["\u{200b}", "\u{2060}", "\u{feff}", "\u{ad}"]
+
+// The text with `extra` put in, at each place where it can go.
+fn insertions(text: Str, extra: Str) -> List<Text> {
+  chars = text.chars.map(char => "{char}")
+  List.filled_by(chars.size + 1, at => chars[..at].join("") + extra + chars[at..].join(""))
+}
+
+// The turtles of a register, or else why it's refused.
+fn verdict(text: Str) -> Text {
+  turtles = describe(text) catch e { return "{e}" }
+  turtles.join("\n")
+}
+
+test "invisible characters anywhere in a name or a tag change nothing, in a good row or a bad one" {
+  name = each("Zoë B", "\t Zoe\u{308}  B\u{200d} ", "A\tB", "-", " ", "")
+  tag = each("K1", "\tw-4 \t", "A".repeat(32), "A".repeat(33), "K\t1", "")
+  date = each("2026-01-01", "")
+  above = header + "Zoë B,K1,2020-01-01\n"
+  usual = verdict("{above}{name},{tag},{date}")
+  for extra in invisibles + [invisibles.join("")] {
+    for cells in insertions("{name},{tag}", extra) {
+      expect (cells, verdict("{above}{cells},{date}")) == (cells, usual)
+    }
+  }
+}
+
+test "a soft hyphen leaves a row of any width empty, but only as its name or tag" {
+  width = each(1..=5)
+  column = each(0..width)
+  row = List<Text>.filled_by(width, at => if at == column { "\u{ad}" } else { "" }).join(",")
+  expect refused_line("tag,notes,turtle,last_nested\n{row}\nK1,,Luna,")
+    == if column is 0 | 2 { none } else { 2 }
+}
+
 test "a name is the same however its spaces and accents are encoded, and loses nothing else" {
   for character in common_characters() {
     if character.chars.any(char => char == '"' or char.is_unsafe_to_print()) { continue }
-    usual = if character.chars.all(char => char.is_space()) { " " } else { unicode.nfc(character) }
+    is_spacing = invisibles.has(character) or character.chars.all(char => char.is_space())
+    usual = if is_spacing { " " } else { unicode.nfc(character) }
     rows = "\"A {character}Z\",K1,\n\"A {unicode.nfd(usual)}Z\",K2,"
     expect describe(header + rows) == ["A {usual.trim()}Z never K1+K2"]
   }
