@@ -25,6 +25,8 @@
 13. When some turtle fits both readings, I'm shown only those that do.
 14. When an answer repeats a character of the part that I'm to count from, I'm told which one is
     meant.
+15. The characters that are dropped from names and tags never change which turtles, tags or dates
+    are indexed.
 
 ## Other rules
 - The characters that are easily confused are just those that README.md lists.
@@ -70,8 +72,9 @@
   that's only easily confused with one of them doesn't count. It names the whole part, with no gap.
 - A space or a dash in a reading is refused, since it might have been meant as a blank.
 - Cells are trimmed of every kind of space, even one with no width. Within a name, any run of spaces
-  is one space, and it doesn't matter how an accent is encoded. Any other difference counts, so Luna
-  and luna are two turtles.
+  is one space, and it doesn't matter how an accent is encoded. Apart from the four invisible
+  characters that README.md lists, any other difference counts, so Luna and luna are two turtles.
+- Those four in a name or a tag don't stop a row from being empty.
 - A register is refused if `turtle`, `tag` or `last_nested` heads two columns.
 - A register's row with no tag only gives a date, and one with nothing in it is skipped. Any bad row
   stops the indexing, and its line is reported.

@@ -75,6 +75,10 @@ A bad row stops the indexing, and leaves the old index. The message gives its li
 
 - **Names.** A name needs a letter or a digit, in any script. So `17` and `海` are names, but `"`,
   `”`, `''` and `-` aren't. Write the name out.
+- **Invisible characters.** Four that come with pasted text are dropped from anywhere in a name or a
+  tag, before anything else: the zero-width space (U+200B), word joiner (U+2060), byte-order mark
+  (U+FEFF) and soft hyphen (U+00AD). Others, such as a zero-width joiner (U+200D), can still make two
+  turtles of names that look the same, and are refused within a tag.
 - **Quotes.** Don't use `"` as a ditto mark, since it swallows the rows up to the next one. To catch
   that, no cell, even in the header, may have both a line break and as many commas as there are
   between the header's cells, or more. With four columns, that's three. Cells in a row that both

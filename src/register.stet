@@ -116,7 +116,7 @@ fn merge_rows(text: Str, today: time.Date) -> List<Turtle> {
   var rows = csv.reader(text, ',')
   columns = read_header(edit rows)
   var turtles = List<Turtle>(), positions = Map<Text, Size>()
-  while next_row(edit rows) {
+  while next_row(edit rows, [columns.name, columns.tag]) {
     invariant every i, turtle in turtles { positions.get(turtle.name) == i }
     invariant every name, i in positions { i < turtles.size and turtles[i].name == name }
     invariant has_every_row(turtles)
@@ -148,7 +148,7 @@ fn merge_rows(text: Str, today: time.Date) -> List<Turtle> {
 }
 
 // Skips the empty rows that spreadsheets and editors leave. Returns false at the end.
-fn next_row(edit rows: csv.Reader) -> Bool {
+fn next_row(edit rows: csv.Reader, name_and_tag: [Size] = []) -> Bool {
   loop {
     has_row = rows.next() catch malformed {
       if malformed.line == rows.line { fail malformed }
@@ -156,8 +156,20 @@ fn next_row(edit rows: csv.Reader) -> Bool {
     }
 
     if not has_row { return false }
-    if not rows.row.all(cell => cell.is_blank()) { return true }
+    if not is_empty_row(rows.row, name_and_tag) { return true }
   }
+}
+
+// `name_and_tag` are the columns whose invisible characters don't count.
+fn is_empty_row(cells: [Text], name_and_tag: [Size]) -> Bool {
+  for column, cell in cells {
+    drops_invisible = name_and_tag.has(column)
+    if not cell.chars.all(char => is_blank(char) or (drops_invisible and is_invisible(char))) {
+      return false
+    }
+  }
+
+  true
 }
 
 // A ditto mark is a quote, so it takes the rows up to the next one into its cell, with their
@@ -241,14 +253,30 @@ spec fn is_by_tomorrow(nested: time.Date?, today: time.Date) -> Bool {
 
 fn parse_row(name: Str, tag: Str, date: Str, today: time.Date) -> Sighting {
   Sighting {
-    name: parse_name(trim(name)),
-    tag: parse_tag(trim(tag)),
+    name: parse_name(trim(drop_invisible(name))),
+    tag: parse_tag(trim(drop_invisible(tag))),
     nested: parse_date(trim(date), today),
   }
 }
 
+// A zero-width space, a word joiner, a byte-order mark or a soft hyphen. Others, such as a
+// zero-width joiner, can change how a name is written.
+fn is_invisible(char: Char) -> Bool { char is '\u{200b}' | '\u{2060}' | '\u{feff}' | '\u{ad}' }
+
+// This has to come first, or one could shield a space from trimming or part a letter from its
+// accent.
+fn drop_invisible(cell: Str) -> Text {
+  if cell.bytes.is_ascii() { return cell }  // Most cells are, and this is quicker.
+  unicode.split_where(cell, is_invisible).join("")
+}
+
 // Pasted text brings no-break and zero-width spaces with it, which `Str.trim` would leave.
-fn trim(cell: Str) -> Str { unicode.trim_where(cell, char => "{char}".is_blank()) }
+fn trim(cell: Str) -> Str { unicode.trim_where(cell, is_blank) }
+
+fn is_blank(char: Char) -> Bool {
+  if Int(char) < 128 { return char.is_space() }  // This saves making a Text.
+  "{char}".is_blank()
+}
 
 // Only her name joins a turtle's rows, so its spaces and accents are put in one form. A ditto mark
 // or a dash in its place would join the rows of several turtles.
