@@ -116,6 +116,37 @@ test "a ditto mark that a spreadsheet saved isn't taken for a name" with scenari
   })
 }
 
+test "pasted names and tags are read as they look" with scenarios {
+  on_the_beach(() => {
+    write_file(
+      "pasted.csv",
+      """
+        turtle,tag,last_nested
+        Big Mama,KA\u{a0}2418,2019-06-01
+        Big \u{200b}Mama,WB\u{2013}0551,2026-07-14
+        Luna,QQA\u{2011}730,2020-06-01
+        Luna\u{ad},QQA\u{2212}731,2025-08-02
+        Lu\u{2060}na,QQA\u{200b}730,
+        17,QQA\u{202f}730,2024-05-05
+        海,QQA\u{feff}731,
+        """,
+    )
+    expect run_command("index pasted.csv pasted.idx")
+      == printed("Indexed 6 tags of 4 turtles in 139 bytes.")
+    expect run_command("find pasted.idx KA2418 WB0551")
+      == printed("Exact:\n  Big Mama, last nested 2026-07-14: KA2418 WB0551\n1 turtle fits.")
+    expect run_command("find pasted.idx [QQA73?]") == printed("""
+      Exact:
+        Luna, last nested 2025-08-02: QQA730 QQA731
+        17, last nested 2024-05-05: QQA730
+        海, no nesting on record: QQA731
+      3 turtles fit.
+
+      Nothing that can still be read tells them apart, so try the other flipper.
+      """)
+  })
+}
+
 test "a note is refused only if it has both a line break and a row's commas" with scenarios {
   on_the_beach(() => {
     write_file(
