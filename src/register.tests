@@ -1,4 +1,5 @@
 import ./model
+import ./reading
 
 fn describe(text: Str) -> List<Text> {
   parse(text, model.today).map(turtle => {
@@ -185,9 +186,32 @@ test "a bad row is refused, with its line" {
   }
 }
 
+const spaces_and_dashes = " \u{a0}\u{1680}\u{202f}\u{205f}\u{3000}"
+  + "\u{2000}\u{2001}\u{2002}\u{2003}\u{2004}\u{2005}\u{2006}\u{2007}\u{2008}\u{2009}\u{200a}"
+  + "-\u{2010}\u{2011}\u{2012}\u{2013}\u{2014}\u{2015}\u{2212}"
+
+test "within a tag, any space or dash is dropped, and only letters and digits are kept" {
+  for character in common_characters() {
+    text = header + "Luna,\"KA{character.replace("\"", "\"\"")}18\","
+    if spaces_and_dashes.contains(character) or invisibles.has(character) {
+      expect (character, verdict(text)) == (character, "Luna never KA18")
+    } else if character[0].is_letter() or character[0].is_digit() {
+      expect verdict(text) == "Luna never KA{character.upper_ascii()}18"
+    } else {
+      expect parse(text, model.today) fails BadRow { line: 2, problem: :bad_tag }
+    }
+  }
+}
+
+test "what's dropped from a tag is still refused in a reading" {
+  for char in (spaces_and_dashes + invisibles.join("")).chars {
+    for text in insertions("KA18", "{char}") { expect reading.parse(text) fails :bad_character }
+  }
+}
+
 test "a tag's spaces and dashes don't count toward its limit" {
   size = each(1..40)
-  text = header + "Luna,{"A{each("", "-", " - ")}".repeat(size)},"
+  text = header + "Luna,{"A{each("", "-", " - ", "\u{a0}\u{2013}", "\u{2212}")}".repeat(size)},"
   if size <= 32 {
     expect describe(text) == ["Luna never {"A".repeat(size)}"]
   } else {
