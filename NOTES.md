@@ -74,7 +74,8 @@
 - Cells are trimmed of every kind of space, even one with no width. Within a name, any run of spaces
   is one space, and it doesn't matter how an accent is encoded. Apart from the four invisible
   characters that README.md lists, any other difference counts, so Luna and luna are two turtles.
-- Those four in a name or a tag don't stop a row from being empty.
+- Those four in a name or a tag don't stop a row from being empty. A dash of any kind does, so a row
+  with only a dash for its tag is refused for having no name.
 - A register is refused if `turtle`, `tag` or `last_nested` heads two columns.
 - A register's row with no tag only gives a date, and one with nothing in it is skipped. Any bad row
   stops the indexing, and its line is reported.

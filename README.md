@@ -89,7 +89,9 @@ A bad row stops the indexing, and leaves the old index. The message gives its li
   header, or if there are several stray quotes in its row and they aren't all alone in their cells.
 - **Dates.** No date may be later than tomorrow, going by the computer's clock in UTC. The message
   gives today's date, in case that clock is wrong. `find` never depends on the clock.
-- **Tags.** A tag may have at most 32 characters, once its spaces and dashes are dropped.
+- **Tags.** A tag may have at most 32 characters, once its spaces and dashes are dropped. Those are
+  all of Unicode's space separators, such as a no-break space, and `-`, the dashes U+2010 to U+2015
+  and the minus sign U+2212. A tab or a line break within a tag is refused.
 
 ## Readings
 Put a reading in quotes, or the shell will take `*` and `?` for itself.

@@ -299,13 +299,20 @@ fn parse_tag(text: Str) -> Tag {
   }
 
   var tag = Tag()
-  for byte in text.bytes {
-    if byte is ' ' | '-' { continue }
+  for char in text.chars {
+    if is_space_or_dash(char) { continue }
+    byte = u8.of(Int(char)) else fail Problem.bad_tag
     tag.push(alphabet.symbol_of(byte) else fail Problem.bad_tag)
   }
 
   if tag.size > max_tag_size { fail Problem.long_tag }
   tag
+}
+
+// A tab or a line break isn't a space here.
+fn is_space_or_dash(char: Char) -> Bool {
+  if Int(char) < 128 { return char is ' ' | '-' }
+  char is '\u{2010}'..='\u{2015}' | '\u{2212}' or unicode.category(char) == :space_separator
 }
 
 // Tomorrow is allowed, since `today` is in UTC and the beach may be east of that.
