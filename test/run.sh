@@ -43,6 +43,11 @@ done
 ln -s turtles.idx linked.idx
 expect_exit 0 "$PROGRAM" index turtles.csv linked.idx
 
+# Standard output is a file here, and the summary would be added to an index in it.
+expect_exit 2 "$PROGRAM" index turtles.csv /dev/stdout
+expect_text err "/dev/stdout isn't a tag index, so it won't be replaced"
+[ ! -s out ]
+
 expect_exit 0 "$PROGRAM" --help
 expect_text out usage
 expect_text out '3=?'
