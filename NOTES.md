@@ -27,6 +27,7 @@
     meant.
 15. The characters that are dropped from names and tags never change which turtles, tags or dates
     are indexed.
+16. When `index` exits with 0, the index that it leaves opens.
 
 ## Other rules
 - The characters that are easily confused are just those that README.md lists.
@@ -84,4 +85,5 @@
 - If a quote runs on and breaks the CSV on a later line, the message gives the line on which its row
   begins, and then that one.
 - A register that isn't UTF-8 is refused with the line of its first bad byte, before any row is read.
-- `index` replaces only an index or an empty file, and never a pipe or a device.
+- `index` replaces only an index or an empty file, and never a pipe or a device. It refuses any path
+  in /sys, or in /dev but not /dev/shm, even one that leads to a plain file.

@@ -63,6 +63,9 @@ The exit code is 0 if a turtle fits all of the readings, 1 if none does, and 2 f
 register or index. If output can't be written, `find` exits with 2, and `index` with 101, after
 saving the index.
 
+Give `index` the name of the file to write. It refuses a stream, such as /dev/stdout or /dev/fd/3,
+even if that's redirected to a file.
+
 **The register** is a CSV file with the columns `turtle`, `tag` and `last_nested` (2026-07-14, or
 empty). Other columns are ignored. Give a turtle a row for each tag or sighting, and her latest date
 is kept. Tags are letters and digits, and case, spaces and dashes are dropped. The handheld needs

@@ -67,10 +67,20 @@ fn read_register(file: cli.File) -> List<register.Turtle> {
 
 // A slip on the command line mustn't cost anyone a register.
 fn may_replace(path: Path) -> Bool {
+  if is_written_in_place(path.display()) { return false }
+
   existing = io.open(path) catch io.Error { reason: :missing, .. } { return true }
   if existing.stat().kind is not :file { return false }  // Reading a pipe could wait forever.
   start = existing.read_exact(0, index.signature.size) else return existing.size() == 0
   start == index.signature
+}
+
+// `io.save` writes straight to a path that's spelled as one in /sys or /dev, other than /dev/shm.
+// If that leads to a file, as /dev/stdout can, the index could end up mixed with the old one or
+// with what's printed.
+fn is_written_in_place(path: Str) -> Bool {
+  names = path.split('/').filter(name => name != "" and name != ".")
+  path.starts_with("/") and names is ["dev" | "sys", ..] and names is not ["dev", "shm", ..]
 }
 
 fn make_index(register_file: cli.File, index_file: cli.File) {

@@ -267,6 +267,16 @@ test "an empty file is replaced, and one that's shorter than a signature isn't" 
   })
 }
 
+test is_written_in_place {
+  "/dev/stdout"          => true
+  "//./dev/fd/3"         => true
+  "/sys/kernel"          => true
+  "/dev/shm/beach.idx"   => false
+  "/devices/beach.idx"   => false
+  "/beach/dev/beach.idx" => false
+  "dev/beach.idx"        => false
+}
+
 test "an index that's damaged or from another version is refused, and can be rebuilt"
     with scenarios {
   on_the_beach(() => {
