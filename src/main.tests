@@ -305,6 +305,13 @@ fn find_forged(name: Str) -> CommandResult {
   run_command("find forged.idx 4")
 }
 
+test "an older index still answers with names that are now refused or cleaned" with scenarios {
+  on_the_beach(() => {
+    name = each("\"", "Luna\u{ad}")
+    expect find_forged(name) == printed("Exact:\n  {name}, no nesting on record: 4\n1 turtle fits.")
+  })
+}
+
 test "a forged name can't clear the screen" with scenarios {
   on_the_beach(() => {
     expect find_forged("\u{1b}[2JAda")
