@@ -1,10 +1,7 @@
 # Notes
 
 ## Open questions about the spec
-- **Should a turtle be shown under both headings, if she fits each reading alone?** That happens when
-  both readings fit the same one of her tags, as `'KA50*' '*5018'` do. The ticket asks for each
-  reading's whole list, but doesn't name rule 2, so that rule is kept. She's shown only under the
-  first heading, and the second's count includes her: "3 turtles fit (1 already listed above)."
+None.
 
 ## Rules that must always hold
 1. No turtle whose tags fit my readings is left out, and none is listed under readings that she
@@ -16,7 +13,9 @@
    one that I'm told to check. I'm told that nothing can be read only when none of them is uncertain.
 6. The date beside a turtle is the latest on which she's known to have nested.
 7. A damaged index is refused, and a failed rebuild or a refused register leaves me the old one.
-8. Every row that I wrote is in the index, or the register is refused and I'm told the line.
+8. Every row that I wrote is in the index, or the register is refused and I'm told the line. The
+   exception is a row that a stray quote swallows and that passes for a note with line breaks, in
+   the cases that README.md gives.
 9. No register is indexed with a date later than tomorrow.
 10. I'm never asked for a character that could be one I've marked as worn away, or to count into or
     across a worn gap.

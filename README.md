@@ -57,6 +57,9 @@ first, and only counted under the second. To see the second's whole list, look i
       Coral, last nested 2025-08-02: KA3718 (also WB0551)
     3 turtles fit (1 already listed above).
 
+A turtle with only one tag on record never fits two readings, even if one is just `[*]`. So leave out
+a flipper on which you can read nothing.
+
 If neither reading fits anybody, the whole output is "No known turtle fits."
 
 The exit code is 0 if a turtle fits all of the readings, 1 if none does, and 2 for a bad reading,
@@ -73,6 +76,9 @@ only the index.
 
 A name is one animal, even "unknown". So give each unnamed turtle a name or number of her own, and
 spell it the same way on every row.
+
+Put one tag in a cell, since two become one: `KA2418 KA2419` is indexed as KA2418KA2419. A name with
+no tag on any row is never listed, so a misspelled name on a row with only a date hides that date.
 
 A bad row stops the indexing, and leaves the old index. The message gives its line.
 
@@ -118,6 +124,9 @@ They have to be in pairs, and can't be empty or nested. They don't split a part 
 are numbered. Stars in a row are one gap, which is worn if any of them is in brackets.
 
 These are confused, both ways: 0/D/O/Q, 1/7, 1/I, 2/Z, 3/8, 5/S, 6/G, 8/B, C/G, E/F, P/R and U/V.
+
+An answer can't correct a misread character, unless the two are easily confused. So retype the
+reading: `KA3?18` finds Coral, but `KA2?18,3=3` finds nobody.
 
 When the advice counts from a part between gaps, count from the one that you first read. If an
 answer in that reading gives a letter or digit that the part has too, as in `*4*,1:-1=4`, the advice
@@ -231,15 +240,19 @@ src/proofs/.
 - Reading the CSV file: that no row is lost, that each name, tag and date is read correctly, and
   which names are the same. Ditto marks are tried in every cell of two rows. What can still pass for
   a note is listed above.
+- That a name needs a letter or a digit, and which characters are dropped from names and tags. Each
+  character of Unicode's first plane is tried in both.
 - That a good row isn't refused, such as one dated tomorrow, and the line given for a bad one.
 - Reading what's typed into marks, answers and wear, which includes the brackets, and passing those
   and the index file to the lookup.
 - Which characters are confused. The proofs use the program's own list, and a test tries every pair
   against the one above.
 - What's printed: the lists, their headings and counts, each turtle's name, date and tags in them,
-  the advice's words and codes, and that no advice follows separate lists. The exit code, too.
+  the advice's words and codes, its reminder of which part to count from, and that no advice follows
+  separate lists. The exit code, too.
 - That ties in the list go by date and then by name, and how they're broken among suggestions.
 - That a command ends, and doesn't crash or call a good index damaged partway through a lookup.
+- That the file holds just the new index when `index` exits with 0, wherever its output is sent.
 - The check that a file may be replaced, and that a bad register, a kill, a power loss or a failing
   disk during `index` leaves the old index or the new one. On a FAT or exFAT card, a power loss can
   lose both, so keep the register.
