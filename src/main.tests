@@ -761,6 +761,117 @@ test "of characters that are equally good at worst, the most even split is sugge
   })
 }
 
+// Runs the scene on a machine that has a spreadsheet's untidy export and its index, export.idx.
+fn with_the_export(scene: fn()) {
+  export = """
+    \u{feff}Last_Nested,beach, TAG ,Turtle
+    2024-06-30,north,ka-2418,Luna
+    ,,,
+    2026-07-14,south,,Luna
+    ,,\u{ad},
+    2026-07-14,,KA241B,luna
+    2025-08-02,,WB4A4N,Zo\u{eb}
+    ,,QQ730,Zoe\u{308}
+    2025-08-02,,WB4A4A,Ada
+    ,,QQ730,Bea
+    ,,QQ731,Ada
+    ,,QQ739,Ada
+    ,,QQ731,Cleo
+    2023-05-05,,,Ghost
+
+    """.replace("\n", "\r\n")
+  scenarios.run(main, autostart: false, files: [("export.csv", export)], () => {
+    expect run_command("index export.csv export.idx")
+      == printed("Indexed 9 tags of 7 turtles in 169 bytes.")
+    scene()
+  })
+}
+
+test "with no exact fit, each count of confused characters has its heading" with scenarios {
+  with_the_export(() => {
+    expect run_command("find export.idx KAZ41B") == printed("""
+      With 1 confused character:
+        luna, last nested 2026-07-14: KA241B
+      With 2 confused characters:
+        Luna, last nested 2026-07-14: KA2418
+      2 turtles fit.
+
+      Check the 6th character from the start of the tag.
+      It should be 8 or B, and leaves at most 1 turtle.
+      If it's 8, look up 'KAZ41B,6=8'
+      If you can't tell, look up 'KAZ41B,6=?'
+      """)
+  })
+}
+
+test "the advice can give both a part's gap and the reminder" with scenarios {
+  with_the_export(() => {
+    expect run_command("find export.idx WB4*4*,3=4") == printed("""
+      Exact:
+        Ada, last nested 2025-08-02: WB4A4A (also QQ731 QQ739)
+        Zoë, last nested 2025-08-02: WB4A4N (also QQ730)
+      2 turtles fit.
+
+      Check the 1st character after 4 (after gap 1) on the tag.
+      That means the 4 in your original reading, not one that you've found since.
+      It should be A or N, and leaves at most 1 turtle.
+      If it's A, look up 'WB4*4*,3=4,1:2=A'
+      If you can't tell, look up 'WB4*4*,3=4,1:2=?'
+      """)
+  })
+}
+
+test "two turtles that share the tag that was read are both listed" with scenarios {
+  with_the_export(() => {
+    expect run_command("find export.idx [QQ730]") == printed("""
+      Exact:
+        Zoë, last nested 2025-08-02: QQ730 (also WB4A4N)
+        Bea, no nesting on record: QQ730
+      2 turtles fit.
+
+      They have the same tag, so try the other flipper.
+      """)
+  })
+}
+
+test "names that differ only in case are two turtles in separate lists" with scenarios {
+  with_the_export(() => {
+    expect run_command("find export.idx [KA2418] KA24*") == printed_apart(
+      "Exact:\n  Luna, last nested 2026-07-14: KA2418\n1 turtle fits.",
+      "Exact:\n  luna, last nested 2026-07-14: KA241B\n2 turtles fit (1 already listed above).",
+    )
+  })
+}
+
+test "each tag that either reading may have come from is shown, and ties go by name"
+    with scenarios {
+  with_the_export(() => {
+    expect run_command("find export.idx QQ73? WB*") == printed("""
+      Exact:
+        Ada, last nested 2025-08-02: QQ731 QQ739 WB4A4A
+        Zoë, last nested 2025-08-02: QQ730 WB4A4N
+      2 turtles fit.
+
+      Check the 6th character from the start of the second tag.
+      It should be A or N, and leaves at most 1 turtle.
+      If it's A, look up 'QQ73?' 'WB*,6=A'
+      If you can't tell, look up 'QQ73?' 'WB*,6=?'
+      """)
+  })
+}
+
+test "a row with only a dash isn't empty, and a refused register still isn't replaced"
+    with scenarios {
+  on_the_beach(() => {
+    expect_refusal(
+      "turtle,tag,last_nested\nLuna,KA2418,\n,\u{200b},\n,\u{2013},\n",
+      "line 4: {unnamed}",
+    )
+    expect run_command("index beach.csv bad.csv")
+      == refused("bad.csv isn't a tag index, so it won't be replaced")
+  })
+}
+
 // Holds all that a lookup prints against the model: the list, and what its advice promises.
 fn expect_as_the_model(rows: [model.Row], readings: [Text]) {
   found = run_command("find model.idx {readings.join(" ")}")
