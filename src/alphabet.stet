@@ -9,6 +9,10 @@ pub const separator: Symbol = 0
 
 pub type Tag = List<Symbol>
 
+// A lookup's time grows with the square of a tag's length. Older indexes may have longer tags, so
+// this isn't part of the type.
+pub const max_tag_size = 32
+
 pub spec fn all_differ(tags: [Tag]) -> Bool {
   every j in 0..tags.size {
     every i in 0..j { tags[i] != tags[j] }

@@ -4,6 +4,7 @@ import csv
 import io
 import system
 import time
+import ./bad_row { BadRow }
 import ./damage { Damaged }
 import ./index
 import ./lookup
@@ -58,7 +59,7 @@ fn read_register(file: cli.File) -> List<register.Turtle> {
   register.parse(text, time.date(Clock.now())) catch e {
     fail Refusal {
       message: match e {
-        register.BadRow(row) => "{file.text()}: line {row.line}: {row.problem.message()}"
+        BadRow(row) => "{file.text()}: line {row.line}: {row.problem.message()}"
         csv.ParseError(malformed) => "{file.text()}: {malformed}"
       },
     }

@@ -2,44 +2,12 @@
 import csv
 import time
 import unicode
-import ./alphabet { Tag }
+import ./alphabet { Tag, max_tag_size }
+import ./bad_row { BadRow, Problem }
+import ./dittos
 
 // `last_nested` is none if she has never been seen to nest.
 pub data Turtle { name: Text, last_nested: time.Date? = none, tags: List<Tag> = [] }
-
-// A lookup's time grows with the square of a tag's length. Older indexes may have longer tags, so
-// this isn't part of the type.
-const max_tag_size = 32
-
-pub type Problem =
-  | missing_column
-  | swallowed_rows
-  | runaway_quote(csv.ParseError)  // The row isn't CSV, which only shows on a later line.
-  | no_name
-  | bad_name
-  | bad_tag
-  | long_tag
-  | bad_date
-  | future_date(today: time.Date)
-
-pub fn Problem.message(self) -> Text {
-  match self {
-    :missing_column => "the first row has to name the columns turtle, tag and last_nested"
-    :swallowed_rows =>
-      "a quote may have swallowed rows. Write out any ditto mark (\"), and put a note "
-        + "that has commas on one line"
-    :runaway_quote(malformed) => "a quote may have swallowed rows, and {malformed}"
-    :no_name => "the turtle has no name with a letter or digit in it, so write the name out"
-    :bad_name => "the turtle's name has a control character"
-    :bad_tag => "a tag may have only letters, digits, spaces and dashes"
-    :long_tag => "a tag may have at most {max_tag_size} characters, not counting spaces and dashes"
-    :bad_date => "last_nested has to be a date such as 2026-07-14, or empty"
-    :future_date(today) =>
-      "last_nested is later than tomorrow, and this computer says that today is {today} (UTC)"
-  }
-}
-
-pub data BadRow { line: Int, problem: Problem }
 
 // Returns the turtles in order of name, each with her different tags in order and her latest date.
 pub fn parse(text: Str, today: time.Date) -> List<Turtle> {
@@ -172,27 +140,10 @@ fn is_empty_row(cells: [Text], name_and_tag: [Size]) -> Bool {
   true
 }
 
-// A ditto mark is a quote, so it takes the rows up to the next one into its cell, with their
-// commas. Several marks in a row share those commas out among their cells, so such cells count
-// together.
 fn refuse_swallowed_rows(rows: csv.Reader, column_count: Size) {
-  dittoed = rows.row.filter(cell => is_between_dittos(cell)).join("")
-  if could_hold_a_row(dittoed, column_count)
-      or rows.row.any(cell => could_hold_a_row(cell, column_count)) {
+  if dittos.may_have_swallowed_rows(rows.row, column_count) {
     fail BadRow { line: rows.line, problem: :swallowed_rows }
   }
-}
-
-const line_breaks = ascii_set("\r\n")
-const cell_ends = ascii_set(",\r\n")
-
-fn could_hold_a_row(text: Str, column_count: Size) -> Bool {
-  text.find_in(line_breaks) is not none and text.count(",") >= column_count - 1
-}
-
-// A ditto mark stands alone, so what two of them enclose begins and ends where a cell would end.
-fn is_between_dittos(cell: Str) -> Bool {
-  not cell.is_empty() and cell_ends.has(cell[0]) and cell_ends.has(cell[cell.size - 1])
 }
 
 // Where the cells that matter are in a row, and how many cells a row has.
