@@ -1,9 +1,9 @@
 // Reads the register of known turtles, which is a CSV file with a row for each tag or sighting.
 import csv
 import time
-import unicode
 import ./alphabet { Tag, max_tag_size }
-import ./bad_row { BadRow, Problem }
+import ./bad_row { BadRow }
+import ./cells
 import ./dittos
 
 // `last_nested` is none if she has never been seen to nest.
@@ -129,12 +129,10 @@ fn next_row(edit rows: csv.Reader, name_and_tag: [Size] = []) -> Bool {
 }
 
 // `name_and_tag` are the columns whose invisible characters don't count.
-fn is_empty_row(cells: [Text], name_and_tag: [Size]) -> Bool {
-  for column, cell in cells {
-    drops_invisible = name_and_tag.has(column)
-    if not cell.chars.all(char => is_blank(char) or (drops_invisible and is_invisible(char))) {
-      return false
-    }
+fn is_empty_row(row: [Text], name_and_tag: [Size]) -> Bool {
+  for column, cell in row {
+    text = if name_and_tag.has(column) { cells.trim_name_or_tag(cell) } else { cells.trim(cell) }
+    if not text.is_empty() { return false }
   }
 
   true
@@ -154,7 +152,7 @@ fn read_header(edit rows: csv.Reader) -> Columns {
   if not next_row(edit rows) { fail BadRow { line: 1, problem: :missing_column } }
   refuse_swallowed_rows(rows, rows.row.size)
 
-  headings = rows.row.map(cell => trim(cell).lower_ascii())
+  headings = rows.row.map(cell => cells.trim(cell).lower_ascii())
   Columns {
     name: find_column(headings, "turtle", rows.line),
     tag: find_column(headings, "tag", rows.line),
@@ -204,74 +202,10 @@ spec fn is_by_tomorrow(nested: time.Date?, today: time.Date) -> Bool {
 
 fn parse_row(name: Str, tag: Str, date: Str, today: time.Date) -> Sighting {
   Sighting {
-    name: parse_name(trim(drop_invisible(name))),
-    tag: parse_tag(trim(drop_invisible(tag))),
-    nested: parse_date(trim(date), today),
+    name: cells.parse_name(cells.trim_name_or_tag(name)),
+    tag: cells.parse_tag(cells.trim_name_or_tag(tag)),
+    nested: cells.parse_date(cells.trim(date), today),
   }
-}
-
-// A zero-width space, a word joiner, a byte-order mark or a soft hyphen. Others, such as a
-// zero-width joiner, can change how a name is written.
-fn is_invisible(char: Char) -> Bool { char is '\u{200b}' | '\u{2060}' | '\u{feff}' | '\u{ad}' }
-
-// This has to come first, or one could shield a space from trimming or part a letter from its
-// accent.
-fn drop_invisible(cell: Str) -> Text {
-  if cell.bytes.is_ascii() { return cell }  // Most cells are, and this is quicker.
-  unicode.split_where(cell, is_invisible).join("")
-}
-
-// Pasted text brings no-break and zero-width spaces with it, which `Str.trim` would leave.
-fn trim(cell: Str) -> Str { unicode.trim_where(cell, is_blank) }
-
-fn is_blank(char: Char) -> Bool {
-  if Int(char) < 128 { return char.is_space() }  // This saves making a Text.
-  "{char}".is_blank()
-}
-
-// Only her name joins a turtle's rows, so its spaces and accents are put in one form. A ditto mark
-// or a dash in its place would join the rows of several turtles.
-fn parse_name(text: Str) -> Text {
-  if not text.chars.any(char => is_letter_or_digit(char)) { fail Problem.no_name }
-  if text.chars.any(char => char.is_unsafe_to_print()) { fail Problem.bad_name }
-  unicode.nfc(unicode.words(text).join(" "))
-}
-
-// `unicode.is_digit` would leave out the digits that aren't decimal, such as Ethiopic ones.
-fn is_letter_or_digit(char: Char) -> Bool {
-  unicode.is_letter(char)
-    or unicode.category(char) is :decimal_number | :letter_number | :other_number
-}
-
-// Registers differ in how they space a number, so KA-18 and KA 18 are both KA18.
-fn parse_tag(text: Str) -> Tag {
-  claim if succeeds {
-    not result.has(alphabet.separator) and result.size <= max_tag_size
-  }
-
-  var tag = Tag()
-  for char in text.chars {
-    if is_space_or_dash(char) { continue }
-    byte = u8.of(Int(char)) else fail Problem.bad_tag
-    tag.push(alphabet.symbol_of(byte) else fail Problem.bad_tag)
-  }
-
-  if tag.size > max_tag_size { fail Problem.long_tag }
-  tag
-}
-
-// A tab or a line break isn't a space here.
-fn is_space_or_dash(char: Char) -> Bool {
-  if Int(char) < 128 { return char is ' ' | '-' }
-  char is '\u{2010}'..='\u{2015}' | '\u{2212}' or unicode.category(char) == :space_separator
-}
-
-// Tomorrow is allowed, since `today` is in UTC and the beach may be east of that.
-fn parse_date(text: Str, today: time.Date) -> time.Date? {
-  if text.is_empty() { return none }
-  date = time.Date.parse(text) else fail Problem.bad_date
-  if date.day_number() - today.day_number() > 1 { fail Problem.future_date(today) }
-  date
 }
 
 fn later(a: time.Date?, b: time.Date?) -> time.Date? {
