@@ -1,4 +1,6 @@
+import csv
 import unicode
+import ./bad_row { BadRow }
 import ./model
 import ./reading
 
