@@ -17,10 +17,21 @@ const beach = """
   Drift,KA5018,
   """
 
+// Runs the scene on a machine that has the program and no files.
+fn on_a_machine(scene: fn()) { scenarios.run(main, autostart: false, scene) }
+
+// Writes the register to NAME.csv, and indexes it to NAME.idx. Returns what that printed.
+fn add_index(name: Str, register_text: Str) -> CommandResult {
+  write_file("{name}.csv", register_text)
+  indexed = run_command("index {name}.csv {name}.idx")
+  expect indexed.exit_code == 0
+  indexed
+}
+
 // Runs the scene on a machine that has the register beach.csv and its index, beach.idx.
 fn on_the_beach(scene: fn()) {
-  scenarios.run(main, autostart: false, files: [("beach.csv", beach)], () => {
-    expect run_command("index beach.csv beach.idx").exit_code == 0
+  on_a_machine(() => {
+    _ = add_index("beach", beach)
     scene()
   })
 }
@@ -117,9 +128,9 @@ test "a ditto mark that a spreadsheet saved isn't taken for a name" with scenari
 }
 
 test "pasted names and tags are read as they look" with scenarios {
-  on_the_beach(() => {
-    write_file(
-      "pasted.csv",
+  on_a_machine(() => {
+    indexed = add_index(
+      "pasted",
       """
         turtle,tag,last_nested
         Big Mama,KA\u{a0}2418,2019-06-01
@@ -131,8 +142,7 @@ test "pasted names and tags are read as they look" with scenarios {
         海,QQA\u{feff}731,
         """,
     )
-    expect run_command("index pasted.csv pasted.idx")
-      == printed("Indexed 6 tags of 4 turtles in 139 bytes.")
+    expect indexed == printed("Indexed 6 tags of 4 turtles in 139 bytes.")
     expect run_command("find pasted.idx KA2418 WB0551")
       == printed("Exact:\n  Big Mama, last nested 2026-07-14: KA2418 WB0551\n1 turtle fits.")
     expect run_command("find pasted.idx [QQA73?]") == printed("""
@@ -220,14 +230,19 @@ test "a tag of more than 32 characters is refused" with scenarios {
   })
 }
 
+// Looks the reading up in an index of this turtle that's built without a register, so today's rules
+// for names, tags and dates don't apply to her.
+fn find_unchecked(turtle: register.Turtle, text: Str) -> CommandResult {
+  write_file("unchecked.idx", index.build([turtle]))
+  run_command("find unchecked.idx {text}")
+}
+
 test "an older index with a long tag and a future date still answers" with scenarios {
-  on_the_beach(() => {
+  on_a_machine(() => {
     last_nested = time.Date { year: 2062, month: 7, day: 14 }
-    write_file("old.idx", index.build([
-      register.Turtle { name: "Luna", last_nested, tags: [List.filled(40, 5)] },
-    ]))
+    luna = register.Turtle { name: "Luna", last_nested, tags: [List.filled(40, 5)] }
     tag = "4".repeat(40)
-    expect run_command("find old.idx {each("4*", tag)}")
+    expect find_unchecked(luna, each("4*", tag))
       == printed("Exact:\n  Luna, last nested 2062-07-14: {tag}\n1 turtle fits.")
   })
 }
@@ -299,22 +314,17 @@ test "an index that's damaged or from another version is refused, and can be reb
   })
 }
 
-// Looks up a turtle whose name no register could have given her.
-fn find_forged(name: Str) -> CommandResult {
-  write_file("forged.idx", index.build([register.Turtle { name, tags: [[5]] }]))
-  run_command("find forged.idx 4")
-}
-
 test "an older index still answers with names that are now refused or cleaned" with scenarios {
-  on_the_beach(() => {
+  on_a_machine(() => {
     name = each("\"", "Luna\u{ad}")
-    expect find_forged(name) == printed("Exact:\n  {name}, no nesting on record: 4\n1 turtle fits.")
+    expect find_unchecked(register.Turtle { name, tags: [[5]] }, "4")
+      == printed("Exact:\n  {name}, no nesting on record: 4\n1 turtle fits.")
   })
 }
 
 test "a forged name can't clear the screen" with scenarios {
-  on_the_beach(() => {
-    expect find_forged("\u{1b}[2JAda")
+  on_a_machine(() => {
+    expect find_unchecked(register.Turtle { name: "\u{1b}[2JAda", tags: [[5]] }, "4")
       == printed("Exact:\n  \u{fffd}[2JAda, no nesting on record: 4\n1 turtle fits.")
   })
 }
@@ -385,6 +395,7 @@ fn printed_apart(first: Str, second: Str) -> CommandResult {
 }
 
 const nobody = "No known turtle fits."
+
 const only_drift = "Exact:\n  Drift, no nesting on record: KA5018\n1 turtle fits."
 
 test "two readings can't fit one tag, or two animals" with scenarios {
@@ -433,21 +444,17 @@ test "an answer leads to the next check, which may be a confused character" with
   })
 }
 
-// Runs the scene on a machine that also has wide.idx, an index with three more turtles.
+// Runs the scene on a machine that has wide.idx, an index of the beach and three more turtles.
 fn on_the_wide_beach(scene: fn()) {
-  on_the_beach(() => {
-    write_file(
-      "wide.csv",
-      """
-        {beach}
-        Marina,QQA-730,2023-07-09
-        Marina,QQA-731,2023-07-09
-        Sandy,KA9418,2022-06-11
-        Tide,KA66618,2021-05-30
-        """,
-    )
-    expect run_command("index wide.csv wide.idx")
-      == printed("Indexed 10 tags of 7 turtles in 185 bytes.")
+  wide = """
+    {beach}
+    Marina,QQA-730,2023-07-09
+    Marina,QQA-731,2023-07-09
+    Sandy,KA9418,2022-06-11
+    Tide,KA66618,2021-05-30
+    """
+  on_a_machine(() => {
+    expect add_index("wide", wide) == printed("Indexed 10 tags of 7 turtles in 185 bytes.")
     scene()
   })
 }
@@ -642,14 +649,13 @@ test "an unmatched bracket is a bad reading" with scenarios {
 
 // The lines after the list, for a register with these rows.
 fn advice_for(rows: Str, readings: Str) -> List<Text> {
-  write_file("other.csv", "turtle,tag,last_nested\n{rows.replace(" ", ",\n")},")
-  expect run_command("index other.csv other.idx").exit_code == 0
+  _ = add_index("other", "turtle,tag,last_nested\n{rows.replace(" ", ",\n")},")
   advice = run_command("find other.idx {readings}").stdout.cut_text("\n\n").1 else ""
   advice.lines().map(line => "{line}")
 }
 
 test "the advice names the tag, and says when it can't promise much" with scenarios {
-  on_the_beach(() => {
+  on_a_machine(() => {
     expect advice_for("A,K1 A,W4 B,K1 B,W49", "K1 W*") == [
       "Check the 3rd character from the start of the second tag.",
       "It should be 9 or none, and leaves at most 1 turtle.",
@@ -676,7 +682,7 @@ test "the advice names the tag, and says when it can't promise much" with scenar
 }
 
 test "the advice passes over a worn character, wherever it's counted from" with scenarios {
-  on_the_beach(() => {
+  on_a_machine(() => {
     expect advice_for("A,KAA4X18 B,KAAWX18", "KA*18,3=?")[0]
       == "Check the 4th character from the start of the tag."
     expect advice_for("A,KA4X18 B,KAWX18 C,KANNX18", "KA*18,3=?,4=?,5=?,6=?,7=?")[0]
@@ -689,7 +695,7 @@ test "the advice passes over a worn character, wherever it's counted from" with 
 }
 
 test "the advice says whether the tags are the same, or only what can be read" with scenarios {
-  on_the_beach(() => {
+  on_a_machine(() => {
     expect advice_for("A,K4 B,K4", "K[?]") == ["They have the same tag, so try the other flipper."]
     expect advice_for("A,K4 A,W4 B,K9 B,W4", "K[?] W?")
       == ["Nothing that can still be read tells them apart."]
@@ -697,7 +703,7 @@ test "the advice says whether the tags are the same, or only what can be read" w
 }
 
 test "a worn gap can't be counted across, even if it's empty or the tag ends first" with scenarios {
-  on_the_beach(() => {
+  on_a_machine(() => {
     nothing: List<Text> = [
       "Nothing that can still be read tells them apart, so try the other flipper.",
     ]
@@ -708,14 +714,14 @@ test "a worn gap can't be counted across, even if it's empty or the tag ends fir
 }
 
 test "what's worn on one flipper bars nothing on the other" with scenarios {
-  on_the_beach(() => {
+  on_a_machine(() => {
     expect advice_for("A,K4 A,W4 B,K9 B,W9", "K[?] W?")[0]
       == "Check the 2nd character from the start of the second tag."
   })
 }
 
 test "with both ends worn, the advice counts from what was read" with scenarios {
-  on_the_beach(() => {
+  on_a_machine(() => {
     expect advice_for("A,K4A9 B,4N9KK C,KK4W9K", "*4?9*") == [
       "Check the 2nd character of 4?9 on the tag.",
       "It should be A, N or W, and leaves at most 1 turtle.",
@@ -727,7 +733,7 @@ test "with both ends worn, the advice counts from what was read" with scenarios 
 
 // After the first 4, both have an A, so a patrol that looked there would take one for the other.
 test "the advice says which 4 to count from, when two were read" with scenarios {
-  on_the_beach(() => {
+  on_a_machine(() => {
     expect advice_for("A,K4A4N B,K4A4A", "K4*4*")[0]
       == "Check the 1st character after 4 (after gap 1) on the tag."
   })
@@ -735,7 +741,7 @@ test "the advice says which 4 to count from, when two were read" with scenarios 
 
 // A patrol that counted from the 4 it had just found on Luna would see a 2, and take her for Coral.
 test "the advice says which 4 to count from, when an answer found another" with scenarios {
-  on_the_beach(() => {
+  on_a_machine(() => {
     fours = "Luna,KA2944 Coral,KA4244 Drift,KA2249 Sandy,KA2294"
     expect advice_for(fours, "*4*,1:-1=4") == [
       "Check the 2nd character before 4 on the tag.",
@@ -755,7 +761,7 @@ test "the advice says which 4 to count from, when an answer found another" with 
 
 test "of characters that are equally good at worst, the most even split is suggested"
     with scenarios {
-  on_the_beach(() => {
+  on_a_machine(() => {
     expect advice_for("A,KA4 B,KA4 C,KN9 D,KNW", "K??")[1]
       == "It should be 4, 9 or W, and leaves at most 2 turtles."
   })
@@ -780,9 +786,8 @@ fn with_the_export(scene: fn()) {
     2023-05-05,,,Ghost
 
     """.replace("\n", "\r\n")
-  scenarios.run(main, autostart: false, files: [("export.csv", export)], () => {
-    expect run_command("index export.csv export.idx")
-      == printed("Indexed 9 tags of 7 turtles in 169 bytes.")
+  on_a_machine(() => {
+    expect add_index("export", export) == printed("Indexed 9 tags of 7 turtles in 169 bytes.")
     scene()
   })
 }
@@ -872,6 +877,14 @@ test "a row with only a dash isn't empty, and a refused register still isn't rep
   })
 }
 
+// Runs the scene on a machine that has model.idx, an index of these rows.
+fn with_the_model_index(rows: [model.Row], scene: fn()) {
+  on_a_machine(() => {
+    _ = add_index("model", model.register_text(rows))
+    scene()
+  })
+}
+
 // Holds all that a lookup prints against the model: the list, and what its advice promises.
 fn expect_as_the_model(rows: [model.Row], readings: [Text]) {
   found = run_command("find model.idx {readings.join(" ")}")
@@ -913,8 +926,7 @@ fn expect_as_the_model(rows: [model.Row], readings: [Text]) {
 
 test "what's printed for a crowded register is what the model says" with scenarios {
   rows = model.crowded_beach()
-  scenarios.run(main, autostart: false, files: [("model.csv", model.register_text(rows))], () => {
-    expect run_command("index model.csv model.idx").exit_code == 0
+  with_the_model_index(rows, () => {
     for first in [
       "888", "K", "3*", "*B", "B*3", "*3?*", "*8*,1:2=none", "?8", "[3]*,2=?", "[*]B*",
     ] {
@@ -926,8 +938,7 @@ test "what's printed for a crowded register is what the model says" with scenari
 
 test "what's printed after an answer near a part is what the model says" with scenarios {
   rows = model.crowded_beach()
-  scenarios.run(main, autostart: false, files: [("model.csv", model.register_text(rows))], () => {
-    expect run_command("index model.csv model.idx").exit_code == 0
+  with_the_model_index(rows, () => {
     for place in model.places("*[8]*", 1) {
       for outcome in model.outcomes {
         expect_as_the_model(rows, ["*[8]*,{place}={outcome}"])
@@ -939,8 +950,7 @@ test "what's printed after an answer near a part is what the model says" with sc
 
 test "what's printed for two readings that seldom agree is what the model says" with scenarios {
   rows = model.crowded_beach()
-  scenarios.run(main, autostart: false, files: [("model.csv", model.register_text(rows))], () => {
-    expect run_command("index model.csv model.idx").exit_code == 0
+  with_the_model_index(rows, () => {
     texts: List<Text> = ["K", "3", "8", "?", "[B]", "B3", "[33]?", "?3,1=B", "[8*8],2=?"]
     for first in texts {
       for second in texts { expect_as_the_model(rows, [first, second]) }
@@ -954,8 +964,7 @@ test "what's printed for two readings of any register is what the model says" (
   second: model.SmallReading,
 ) with scenarios {
   rows = model.rows_of(drawn)
-  scenarios.run(main, autostart: false, files: [("model.csv", model.register_text(rows))], () => {
-    expect run_command("index model.csv model.idx").exit_code == 0
+  with_the_model_index(rows, () => {
     expect_as_the_model(rows, [model.reading_text(first), model.reading_text(second)])
   })
 }
