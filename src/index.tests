@@ -1,4 +1,5 @@
 import codec
+import ./helpers { symbol }
 import ./model
 
 const sample =
@@ -64,7 +65,7 @@ test "other files are told apart from damaged ones" {
 fn owners_of(text: Str) -> List<Text> {
   file = sample_file()
   index = open(file)
-  prefix = text.bytes.map(byte => alphabet.only(alphabet.symbol_of(byte) else alphabet.separator))
+  prefix = text.bytes.map(byte => alphabet.only(symbol(byte)))
   var owners = List<Text>()
   var found = index.owners_of(index.search(prefix))
   while found.next() is some(Owner { turtle, tags }) {

@@ -1,8 +1,5 @@
+import ./helpers { symbol, symbols }
 import ./model
-
-fn symbols(text: Str) -> Tag {
-  text.bytes.map(byte => alphabet.symbol_of(byte) else separator)
-}
 
 fn saved(texts: [Text]) -> List<u8> {
   tags = texts.map(text => symbols(text))
@@ -57,7 +54,7 @@ test "a search finds just the rows that begin with the prefix" {
     sets = prefix.bytes.map(byte => if byte == '?' {
       alphabet.any_character
     } else {
-      alphabet.only(alphabet.symbol_of(byte) else separator)
+      alphabet.only(symbol(byte))
     })
 
     for range in index.search(sets) {

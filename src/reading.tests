@@ -1,8 +1,7 @@
+import ./helpers { symbols }
 import ./model
 
-fn fit(reading: Str, tag: Str) -> Int? {
-  parse(reading).confusions(tag.bytes.filter_map(byte => alphabet.symbol_of(byte)))
-}
+fn fit(reading: Str, tag: Str) -> Int? { parse(reading).confusions(symbols(tag)) }
 
 test "either end or the middle may be missing" {
   for reading in [
@@ -163,7 +162,7 @@ test "two placements go together just when one of the model's fits has both" {
   target = parse(pattern)
   middles = model.middle_starts(pattern.cut(',').0.replace("[", "").replace("]", ""))
   for text in model.all_texts("38K", 6) {
-    tag = text.bytes.filter_map(byte => alphabet.symbol_of(byte))
+    tag = symbols(text)
     fits = model.ways_to_fit(pattern, text).map(way => {
       last_start = text.size - target.pieces[middles.size + 1].marks.size
       [0] + middles.map(at => way.positions[at]) + [last_start]

@@ -1,15 +1,6 @@
+import ./helpers { place_of }
 import ./model
 import ./suggestion { Check, Remainder }
-
-// The place that an answer with this code is about.
-fn place_of(pattern: Str, code: Str) -> Place {
-  target = reading.parse("{pattern},{code}=A")
-  piece = target.pieces.find_where(each_piece => not each_piece.answers.is_empty())
-    else panic("it has one")
-  place = Place { piece, offset: target.pieces[piece].answers[0].offset }
-  expect target.place_code(place) == code
-  place
-}
 
 fn worded(pattern: Str, code: Str) -> Text {
   describe_place(reading.parse(pattern), place_of(pattern, code), "it")

@@ -1,6 +1,5 @@
+import ./helpers { place_of, symbols }
 import ./model
-
-fn symbols(text: Str) -> Tag { text.bytes.filter_map(byte => alphabet.symbol_of(byte)) }
 
 // Holds every place against the model, for a turtle that has just this tag.
 fn expect_as_the_model(text: Str, tag: Str) {
@@ -14,12 +13,6 @@ fn expect_as_the_model(text: Str, tag: Str) {
   for code in model.places(pattern, tag.size) {
     expect barred.has(0, place_of(pattern, code)) == model.is_passed_over(rows, [text], 0, code)
   }
-}
-
-fn place_of(pattern: Str, code: Str) -> Place {
-  pieces = reading.parse("{pattern},{code}=A").pieces
-  piece = pieces.find_where(one => not one.answers.is_empty()) else panic("it has an answer")
-  Place { piece, offset: pieces[piece].answers[0].offset }
 }
 
 test "a worn answer bars just the places that the model does" {
