@@ -3,6 +3,26 @@ import ./damage { Damaged }
 import ./model
 import ./register
 
+fn index_file(rows: [model.Row]) -> List<u8> {
+  index.build(register.parse(model.register_text(rows), model.today))
+}
+
+fn with_index(rows: [model.Row], scene: fn(Index)) {
+  file = index_file(rows)
+  scene(index.open(file))
+}
+
+fn on_the_crowded_beach(scene: fn(Index, [model.Row])) {
+  rows = model.crowded_beach()
+  with_index(rows, known => scene(known, rows))
+}
+
+fn texts_of(first: model.SmallReading, second: model.SmallReading?) -> List<Text> {
+  var texts: List<Text> = [model.reading_text(first)]
+  if second is some(tokens) { texts.push(model.reading_text(tokens)) }
+  texts
+}
+
 fn listed(known: Index, texts: [Text]) -> List<model.Listed> {
   find(known, texts.map(text => reading.parse(text))).candidates.map(candidate => model.Listed {
     name: known.name(candidate.turtle),
@@ -12,28 +32,22 @@ fn listed(known: Index, texts: [Text]) -> List<model.Listed> {
   })
 }
 
-fn index_file(rows: [model.Row]) -> List<u8> {
-  index.build(register.parse(model.register_text(rows), model.today))
-}
-
 test "every short reading lists the turtles that the model does" {
-  rows = model.crowded_beach()
-  file = index_file(rows)
-  known = index.open(file)
-  for text in model.all_texts("38?*", 5) {
-    expect listed(known, [text]) == model.list(rows, [text])
-  }
+  on_the_crowded_beach((known, rows) => {
+    for text in model.all_texts("38?*", 5) {
+      expect listed(known, [text]) == model.list(rows, [text])
+    }
+  })
 }
 
 test "every pair of short readings lists the turtles that the model does" {
-  rows = model.crowded_beach()
-  file = index_file(rows)
-  known = index.open(file)
-  for first in model.all_texts("38?*", 3) {
-    for second in model.all_texts("B8?*", 2) {
-      expect listed(known, [first, second]) == model.list(rows, [first, second])
+  on_the_crowded_beach((known, rows) => {
+    for first in model.all_texts("38?*", 3) {
+      for second in model.all_texts("B8?*", 2) {
+        expect listed(known, [first, second]) == model.list(rows, [first, second])
+      }
     }
-  }
+  })
 }
 
 test "any register lists the turtles that the model does" (
@@ -42,10 +56,8 @@ test "any register lists the turtles that the model does" (
   second: model.SmallReading?,
 ) {
   rows = model.rows_of(drawn)
-  var texts: List<Text> = [model.reading_text(first)]
-  if second is some(tokens) { texts.push(model.reading_text(tokens)) }
-  file = index_file(rows)
-  expect listed(index.open(file), texts) == model.list(rows, texts)
+  texts = texts_of(first, second)
+  with_index(rows, known => { expect listed(known, texts) == model.list(rows, texts) })
 }
 
 // Holds the suggestion against the model, by trying every answer at every place of every reading.
@@ -77,21 +89,20 @@ fn expect_best_check(known: Index, rows: [model.Row], texts: [Text]) {
 }
 
 test "no character beats the suggestion for a short reading" {
-  rows = model.crowded_beach()
-  file = index_file(rows)
-  known = index.open(file)
-  for text in model.all_texts("8?*", 3) + ["*3?*", "*?3*", "*3*B*", "8*,2=3", "*8*,1:2=none"] {
-    expect_best_check(known, rows, [text])
-  }
+  on_the_crowded_beach((known, rows) => {
+    for text in model.all_texts("8?*", 3) + ["*3?*", "*?3*", "*3*B*", "8*,2=3", "*8*,1:2=none"] {
+      expect_best_check(known, rows, [text])
+    }
+  })
 }
 
 test "no character beats the suggestion for two readings" {
-  rows = model.crowded_beach()
-  file = index_file(rows)
-  expect_best_check(index.open(file), rows, [
-    each("*", "3*", "B*3", "*B*", "?3"),
-    each("*", "3*", "*3?*", "??B"),
-  ])
+  on_the_crowded_beach((known, rows) => {
+    expect_best_check(known, rows, [
+      each("*", "3*", "B*3", "*B*", "?3"),
+      each("*", "3*", "*3?*", "??B"),
+    ])
+  })
 }
 
 test "no character beats the suggestion in any register" (
@@ -100,64 +111,63 @@ test "no character beats the suggestion in any register" (
   second: model.SmallReading?,
 ) {
   rows = model.rows_of(drawn)
-  var texts: List<Text> = [model.reading_text(first)]
-  if second is some(tokens) { texts.push(model.reading_text(tokens)) }
-  file = index_file(rows)
-  expect_best_check(index.open(file), rows, texts)
+  texts = texts_of(first, second)
+  with_index(rows, known => expect_best_check(known, rows, texts))
 }
 
 test "no character that can be read beats the suggestion, when some are worn away" {
-  rows = model.crowded_beach()
-  file = index_file(rows)
-  known = index.open(file)
-  for text in ["*,1=?", "*,2=?,3=?", "3*,-1=?", "[?]*", "*[?]8*", "*8*,1:2=?", "[???]", "*B*,3=?"] {
-    expect_best_check(known, rows, [text])
-  }
+  on_the_crowded_beach((known, rows) => {
+    for text in [
+      "*,1=?", "*,2=?,3=?", "3*,-1=?", "[?]*", "*[?]8*", "*8*,1:2=?", "[???]", "*B*,3=?",
+    ] {
+      expect_best_check(known, rows, [text])
+    }
 
-  expect_best_check(known, rows, ["[?]*,2=?", "*3"])
-  expect_best_check(known, rows, ["B*", "*[?],-2=?"])
+    expect_best_check(known, rows, ["[?]*,2=?", "*3"])
+    expect_best_check(known, rows, ["B*", "*[?],-2=?"])
+  })
 }
 
 test "no character within reach beats the suggestion, when a gap is worn" {
-  rows = model.crowded_beach()
-  file = index_file(rows)
-  known = index.open(file)
-  for text in ["[*]", "8[*]", "[*]8", "[*]B*", "*B[*]", "[*]?[*]", "*3[*]8*", "[8*8]", "?[*],1=?"] {
-    expect_best_check(known, rows, [text])
-  }
+  on_the_crowded_beach((known, rows) => {
+    for text in [
+      "[*]", "8[*]", "[*]8", "[*]B*", "*B[*]", "[*]?[*]", "*3[*]8*", "[8*8]", "?[*],1=?",
+    ] {
+      expect_best_check(known, rows, [text])
+    }
 
-  expect_best_check(known, rows, ["[*]", "*3"])
-  expect_best_check(known, rows, ["B[*]", "[*]3*"])
+    expect_best_check(known, rows, ["[*]", "*3"])
+    expect_best_check(known, rows, ["B[*]", "[*]3*"])
+  })
 }
 
 // A patrol holds a turtle, reads nothing at first, and truthfully answers each suggestion.
 test "following the suggestions never loses the turtle, and ends with her tags alone" {
-  rows = model.crowded_beach()
-  file = index_file(rows)
-  known = index.open(file)
-  reads_both = each(true, false)
-  for row in rows {
-    var tags: List<Text> = [row.tag]
-    if reads_both
-        and rows.first_where(other => other.name == row.name and other.tag != row.tag)
-          is some(other) {
-      tags.push(other.tag)
-    }
+  on_the_crowded_beach((known, rows) => {
+    reads_both = each(true, false)
+    for row in rows {
+      var tags: List<Text> = [row.tag]
+      if reads_both
+          and rows.first_where(other => other.name == row.name and other.tag != row.tag)
+            is some(other) {
+        tags.push(other.tag)
+      }
 
-    var texts = List<Text>.filled(tags.size, "*")
-    loop {
-      readings = texts.map(text => reading.parse(text))
-      :check(check) = find(known, readings).advice else break
-      place = readings[check.reading].place_code(check.place)
-      texts[check.reading] += ",{place}={model.look_from_an_end(tags[check.reading], place)}"
-      left = listed(known, texts)
-      expect left.size <= check.worst_case() and left.any(turtle => turtle.name == row.name)
-    }
+      var texts = List<Text>.filled(tags.size, "*")
+      loop {
+        readings = texts.map(text => reading.parse(text))
+        :check(check) = find(known, readings).advice else break
+        place = readings[check.reading].place_code(check.place)
+        texts[check.reading] += ",{place}={model.look_from_an_end(tags[check.reading], place)}"
+        left = listed(known, texts)
+        expect left.size <= check.worst_case() and left.any(turtle => turtle.name == row.name)
+      }
 
-    for turtle in listed(known, texts) {
-      expect tags.all(tag => rows.any(other => other.name == turtle.name and other.tag == tag))
+      for turtle in listed(known, texts) {
+        expect tags.all(tag => rows.any(other => other.name == turtle.name and other.tag == tag))
+      }
     }
-  }
+  })
 }
 
 // A patrol holds a tag on which these positions are worn away, and says so when asked for one.
@@ -177,42 +187,40 @@ fn follow_on_worn_tag(known: Index, first_reading: Str, row: model.Row, worn: [I
 }
 
 test "a patrol is never sent back to a worn character, and never loses the turtle" {
-  rows = model.crowded_beach()
-  file = index_file(rows)
-  known = index.open(file)
-  for row in rows {
-    for bits in 0..1 << row.tag.size {
-      worn = List.filled_by(row.tag.size, i => i).filter(i => ((bits >> i) & 1) == 1)
-      asked = follow_on_worn_tag(known, "*", row, worn)
-      expect worn.all(position => asked.count(other => other == position) <= 1)
+  on_the_crowded_beach((known, rows) => {
+    for row in rows {
+      for bits in 0..1 << row.tag.size {
+        worn = List.filled_by(row.tag.size, i => i).filter(i => ((bits >> i) & 1) == 1)
+        asked = follow_on_worn_tag(known, "*", row, worn)
+        expect worn.all(position => asked.count(other => other == position) <= 1)
+      }
     }
-  }
+  })
 }
 
 test "a patrol is never sent into a worn gap, and never loses the turtle" {
-  rows = model.crowded_beach()
-  file = index_file(rows)
-  known = index.open(file)
-  for row in rows {
-    for from in 0..=row.tag.size {
-      for to in from..=row.tag.size {
-        asked = follow_on_worn_tag(known, "{row.tag[..from]}[*]{row.tag[to..]}", row, [])
-        expect asked.all(position => 0 <= position < from or to <= position < row.tag.size)
+  on_the_crowded_beach((known, rows) => {
+    for row in rows {
+      for from in 0..=row.tag.size {
+        for to in from..=row.tag.size {
+          asked = follow_on_worn_tag(known, "{row.tag[..from]}[*]{row.tag[to..]}", row, [])
+          expect asked.all(position => 0 <= position < from or to <= position < row.tag.size)
+        }
       }
     }
-  }
+  })
 }
 
 test "marking characters and gaps as worn never changes the list or its order" {
-  file = index_file(model.crowded_beach())
-  known = index.open(file)
-  other: List<Text> = if each(true, false) { ["*3"] } else { [] }
-  for text in model.all_texts("8?*", 4) {
-    before = listed(known, [text] + other)
-    var marked: List<Text> = [text.replace("?", "[?]"), text.replace("*", "[*]")]
-    for place in model.places(text, 2) { marked.push("{text},{place}=?") }
-    for worn in marked { expect listed(known, [worn] + other) == before }
-  }
+  on_the_crowded_beach((known, _) => {
+    other: List<Text> = if each(true, false) { ["*3"] } else { [] }
+    for text in model.all_texts("8?*", 4) {
+      before = listed(known, [text] + other)
+      var marked: List<Text> = [text.replace("?", "[?]"), text.replace("*", "[*]")]
+      for place in model.places(text, 2) { marked.push("{text},{place}=?") }
+      for worn in marked { expect listed(known, [worn] + other) == before }
+    }
+  })
 }
 
 test "a forged index with a good checksum is refused or searched, with no panic or hang" {
