@@ -1,6 +1,6 @@
 import ./bad_row { BadRow }
 import ./model
-import ./reading
+import ./notation
 import ./register { describe, header, parse, refused_line }
 
 const invisibles: List<Text> = ["\u{200b}", "\u{2060}", "\u{feff}", "\u{ad}"]
@@ -110,7 +110,7 @@ test "within a tag, any space or dash is dropped, and only letters and digits ar
 
 test "what's dropped from a tag is still refused in a reading" {
   for char in (spaces_and_dashes + invisibles.join("")).chars {
-    for text in insertions("KA18", "{char}") { expect reading.parse(text) fails :bad_character }
+    for text in insertions("KA18", "{char}") { expect notation.parse(text) fails :bad_character }
   }
 }
 

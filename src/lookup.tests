@@ -1,6 +1,7 @@
 import crc
 import ./damage { Damaged }
 import ./model
+import ./notation
 import ./register
 
 fn index_file(rows: [model.Row]) -> List<u8> {
@@ -24,7 +25,7 @@ fn texts_of(first: model.SmallReading, second: model.SmallReading?) -> List<Text
 }
 
 fn listed(known: Index, texts: [Text]) -> List<model.Listed> {
-  find(known, texts.map(text => reading.parse(text))).candidates.map(candidate => model.Listed {
+  find(known, texts.map(text => notation.parse(text))).candidates.map(candidate => model.Listed {
     name: known.name(candidate.turtle),
     confusions: candidate.confusions,
     date: known.last_nested(candidate.turtle).map(date => "{date}") else "",
@@ -62,7 +63,7 @@ test "any register lists the turtles that the model does" (
 
 // Holds the suggestion against the model, by trying every answer at every place of every reading.
 fn expect_best_check(known: Index, rows: [model.Row], texts: [Text]) {
-  readings = texts.map(text => reading.parse(text))
+  readings = texts.map(text => notation.parse(text))
   findings = find(known, readings)
   listed_now = findings.candidates.size
   var fewest_at_worst = listed_now, is_any_uncertain = false, can_learn = false
@@ -80,11 +81,11 @@ fn expect_best_check(known: Index, rows: [model.Row], texts: [Text]) {
   expect (findings.advice is :all_certain) == (listed_now > 1 and not is_any_uncertain)
   expect (findings.advice is :check(_)) == (listed_now > 1 and can_learn)
   :check(check) = findings.advice else return
-  code = readings[check.reading].place_code(check.place)
+  code = notation.place_code(readings[check.reading], check.place)
   expect not model.is_passed_over(rows, texts, check.reading, code)
   expect check.worst_case() == fewest_at_worst
   expect check.outcomes.map(
-    each_one => (reading.outcome_code(each_one.outcome), Int(each_one.turtles))
+    each_one => (notation.outcome_code(each_one.outcome), Int(each_one.turtles))
   ) == model.left_after(rows, texts, check.reading, code)
 }
 
@@ -155,9 +156,9 @@ test "following the suggestions never loses the turtle, and ends with her tags a
 
       var texts = List<Text>.filled(tags.size, "*")
       loop {
-        readings = texts.map(text => reading.parse(text))
+        readings = texts.map(text => notation.parse(text))
         :check(check) = find(known, readings).advice else break
-        place = readings[check.reading].place_code(check.place)
+        place = notation.place_code(readings[check.reading], check.place)
         texts[check.reading] += ",{place}={model.look_from_an_end(tags[check.reading], place)}"
         left = listed(known, texts)
         expect left.size <= check.worst_case() and left.any(turtle => turtle.name == row.name)
@@ -176,9 +177,9 @@ fn follow_on_worn_tag(known: Index, first_reading: Str, row: model.Row, worn: [I
   var text = "{first_reading}", asked = List<Int>()
   loop {
     expect listed(known, [text]).any(turtle => turtle.name == row.name)
-    target = reading.parse(text)
+    target = notation.parse(text)
     :check(check) = find(known, [target]).advice else return asked
-    place = target.place_code(check.place)
+    place = notation.place_code(target, check.place)
     count = place.to_int() else panic("the reading has no middle part")
     position = if count > 0 { count - 1 } else { row.tag.size + count }
     asked.push(position)

@@ -8,6 +8,7 @@ import ./bad_row { BadRow }
 import ./damage { Damaged }
 import ./index
 import ./lookup
+import ./notation
 import ./reading { Reading }
 import ./register
 import ./report
@@ -100,7 +101,7 @@ fn make_index(register_file: cli.File, index_file: cli.File) {
 }
 
 fn parse_reading(text: Str) -> Reading {
-  reading.parse(text) catch problem {
+  notation.parse(text) catch problem {
     fail Refusal { message: "can't use the reading '{text}': {problem.message}" }
   }
 }

@@ -1,6 +1,8 @@
+import ./notation
+
 // Writes a blank as ?, and a choice of characters in brackets.
 fn shown(text: Str) -> List<Text> {
-  of(reading.parse(text)).map(prefix => prefix.map(set => shown_set(set)).join(""))
+  of(notation.parse(text)).map(prefix => prefix.map(set => shown_set(set)).join(""))
 }
 
 fn shown_set(set: SymbolSet) -> Text {

@@ -160,110 +160,19 @@ spec fn Reading.misread_in_first(self, tag: [Symbol], starts: [Int], count: Int)
     + @pieces[count - 1].misread_count(tag, starts[count - 1])
 }
 
-pub table Problem | message: Str {
-  empty           | "it's empty"
-  bad_character   | "use only letters, digits, ? for one unreadable character and * for a gap, with or without square brackets"
-  bad_brackets    | "put square brackets in pairs, around something, and not inside others or after a comma"
-  bad_answer      | "after a comma, write a place and what's there, such as 4=B, -2=7 or 8=none, or 3=? if it's worn away"
-}
-
-pub fn parse(text: Str) -> Reading {
-  (pattern, answers) = text.cut(',')
-  var reading = parse_pattern(pattern)
-  if answers is some(list) {
-    if list.has('[') or list.has(']') { fail Problem.bad_brackets }
-    for answer in list.split(',') {
-      (code, some(shown)) = answer.cut('=') else fail Problem.bad_answer
-      place = reading.parse_place(code) else fail Problem.bad_answer
-      if shown == "?" {
-        reading.mark_worn(place)
-      } else {
-        reading.add_answer(place, parse_outcome(shown))
-      }
-    }
-  }
-
-  reading
-}
-
-fn parse_pattern(text: Str) -> Reading {
-  if text.is_empty() { fail Problem.empty }
-
-  var pieces = List<Piece>(), piece = Piece {}, is_bracketed = false
-  for at, byte in text.bytes {
-    match byte {
-      '[' if not is_bracketed and text.get(at + 1) != ']' => is_bracketed = true
-      ']' if is_bracketed => is_bracketed = false
-      '[' | ']' => fail Problem.bad_brackets
-      '?' => {
-        if is_bracketed { piece.worn.push(piece.marks.size) }
-        piece.marks.push(:blank)
-      }
-      '*' => {
-        continues_gap = piece.marks.is_empty() and pieces.size > 0  // Stars in a row are one gap.
-        if not continues_gap { pieces.push(replace(edit piece, Piece {})) }
-        if is_bracketed { piece.follows_worn_gap = true }
-      }
-      else => {
-        symbol = alphabet.symbol_of(byte) else fail Problem.bad_character
-        piece.marks.push(if is_bracketed { :certain(symbol) } else { :seen(symbol) })
-      }
-    }
-  }
-
-  if is_bracketed { fail Problem.bad_brackets }
-  pieces.push(piece)
-  Reading { pieces }
-}
-
 // A character of the tag, found by its offset from the first mark of a piece.
 pub data Place { piece: Size, offset: Int }
 
-// Writes a place as `parse_place` reads it.
-pub fn Reading.place_code(self, place: Place) -> Text {
-  if place.piece == 0 { return "{place.offset + 1}" }
-  if place.piece == @pieces.size - 1 { return "{place.offset - @pieces[place.piece].marks.size}" }
-  "{place.piece}:{if place.offset >= 0 { place.offset + 1 } else { place.offset }}"
-}
-
-pub fn outcome_code(outcome: Outcome) -> Text {
-  if outcome is some(symbol) { alphabet.spell([symbol]) } else { "none" }
-}
-
-fn Reading.add_answer(edit self, place: Place, outcome: Outcome) {
+pub fn Reading.add_answer(edit self, place: Place, outcome: Outcome) {
   claim @adds_answer(old self, place, outcome)
 
   @pieces[place.piece].answers.push(Answer { offset: place.offset, outcome })
 }
 
-fn Reading.mark_worn(edit self, place: Place) {
+pub fn Reading.mark_worn(edit self, place: Place) {
   claim @is_same_but_for_wear(old self)
 
   @pieces[place.piece].worn.push(place.offset)
-}
-
-fn parse_outcome(text: Str) -> Outcome {
-  if text.equals_no_case_ascii("none") { return none }
-  [byte] = text.bytes else fail Problem.bad_answer
-  alphabet.symbol_of(byte) else fail Problem.bad_answer
-}
-
-// 4 is the 4th character from the start of the tag, and -2 is the 2nd from its end. 1:4 is the 4th
-// from where the first piece between two gaps begins, and 1:-2 is the 2nd before it.
-fn Reading.parse_place(self, code: Str) -> Place? {
-  (before_colon, after_colon) = code.cut(':')
-  count = try (after_colon else before_colon).to_int()
-  if count == 0 or not -Size.largest() <= count <= Size.largest() { return none }
-
-  last = @pieces.size - 1
-  if after_colon is not none {
-    piece = try before_colon.to_int()
-    if not 0 < piece < last { return none }
-    return Place { piece, offset: if count > 0 { count - 1 } else { count } }
-  }
-
-  if count > 0 { return Place { piece: 0, offset: count - 1 } }
-  Place { piece: last, offset: @pieces[last].marks.size + count }
 }
 
 // Returns the first and last positions at which a piece could begin, going by sizes alone. If there

@@ -1,7 +1,8 @@
 import ./helpers { symbols }
 import ./model
+import ./notation
 
-fn fit(reading: Str, tag: Str) -> Int? { parse(reading).confusions(symbols(tag)) }
+pub fn fit(reading: Str, tag: Str) -> Int? { notation.parse(reading).confusions(symbols(tag)) }
 
 test "either end or the middle may be missing" {
   for reading in [
@@ -35,11 +36,6 @@ test "only the listed pairs are confused, in both directions" {
   }
 }
 
-test "a space or a dash is refused, since it may be meant as a blank" {
-  expect parse(each("KA 18", "KA-18", "KA$", "KÄ")) fails :bad_character
-  expect parse("") fails :empty
-}
-
 test "a character in brackets fits only itself, in either case" {
   for seen in model.all_texts("0123456789ABCDEFGHIJKLMNOPQRSTUVWXYZ", 1) {
     for real in model.all_texts("0123456789ABCDEFGHIJKLMNOPQRSTUVWXYZ", 1) {
@@ -50,32 +46,6 @@ test "a character in brackets fits only itself, in either case" {
   }
 
   expect fit("[KA]Z4[1]B", "KA2418") == 2 and fit("[KA]Z4[1B]", "KA2418") is none
-}
-
-test "brackets don't split a part or change how gaps are numbered" {
-  pattern = each("K*[2]4*1*", "[K*2][4*1*]", "K*[*]*24[*]*[1]*", "[K**24**1**]")
-  expect fit("{pattern},1:2=4,2:-1=4,2:2=8", "KA2418") == 0
-  expect fit(pattern, "KA2X418") is none
-  expect parse("{pattern},3:1=8") fails :bad_answer
-}
-
-test "brackets that are unmatched, nested, empty or after a comma are refused" {
-  reading = each(
-    "[",
-    "KA[*18",
-    "KA]*18",
-    "]KA[",
-    "[KA]]",
-    "[K[A]*]",
-    "[[KA]]",
-    "[]",
-    "KA[]*",
-    "[KA*,3=2]",
-    "KA*,3=[2]",
-    "KA*,[3=2]",
-    "[KA]*,3=2,[4]=4",
-  )
-  expect parse(reading) fails :bad_brackets
 }
 
 test "every short reading with brackets fits every short tag as the model says" {
@@ -115,27 +85,6 @@ test "a worn character doesn't say how long the tag is, and cancels no other ans
   }
 }
 
-test "a malformed answer is refused" {
-  answer = each(
-    "",
-    "4",
-    "4=",
-    "=A",
-    "0=A",
-    "4=AB",
-    "4=??",
-    "4=*",
-    "0=?",
-    "2:1=?",
-    "0:1=A",
-    "2:1=A",
-    "1:0=A",
-    "1:1:1=A",
-    "-9223372036854775808=A",
-  )
-  expect parse("K*A*8,{answer}") fails :bad_answer
-}
-
 test "every answer narrows a short reading as the model says" {
   tags = model.all_texts("38", 3) + ["B8K3"]
   for pattern in model.all_texts("8?*", 4) + ["*8*3*"] {
@@ -159,7 +108,7 @@ test "one wrong answer among many rules a tag out" {
 
 test "two placements go together just when one of the model's fits has both" {
   pattern = each("*8*8*", "*8*3*8*", "*?*[8]?*?*", "?*[3]*?*?", "*?*?*[3]*,2:2=8")
-  target = parse(pattern)
+  target = notation.parse(pattern)
   middles = model.middle_starts(pattern.cut(',').0.replace("[", "").replace("]", ""))
   for text in model.all_texts("38K", 6) {
     tag = symbols(text)

@@ -3,6 +3,7 @@ import printf
 import ./alphabet
 import ./index { Index }
 import ./lookup { Candidate, Findings, SeparateLists }
+import ./notation
 import ./reading { Mark, Place, Reading }
 
 pub fn write_separate_lists<E>(known: Index, lists: SeparateLists, add: fn([u8]) fails E) {
@@ -69,7 +70,7 @@ pub fn advice(findings: Findings, readings: [Reading], typed: [Text]) -> Text {
     "the second tag"
   }
 
-  codes = check.outcomes.map(remainder => reading.outcome_code(remainder.outcome))
+  codes = check.outcomes.map(remainder => notation.outcome_code(remainder.outcome))
   choices = "{codes[..codes.size - 1].join(", ")} or {codes[codes.size - 1]}"
   promise = if check.worst_case() < findings.candidates.size {
     "leaves at most {check.worst_case().with_noun("turtle", "turtles")}"
@@ -77,7 +78,7 @@ pub fn advice(findings: Findings, readings: [Reading], typed: [Text]) -> Text {
     "may leave them all, as may any other character"
   }
 
-  place = target.place_code(check.place)
+  place = notation.place_code(target, check.place)
   """
 
     Check {describe_place(target, check.place, tag)}.{reminder(target, check.place)}

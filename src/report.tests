@@ -3,7 +3,7 @@ import ./model
 import ./suggestion { Check, Remainder }
 
 fn worded(pattern: Str, code: Str) -> Text {
-  describe_place(reading.parse(pattern), place_of(pattern, code), "it")
+  describe_place(notation.parse(pattern), place_of(pattern, code), "it")
 }
 
 test "a place's words and its code mean the same character" {
@@ -55,7 +55,7 @@ fn reminder_for(typed: [Text], which: Size, code: Str) -> Text? {
   }
 
   findings = Findings { candidates: [], advice: :check(check) }
-  words = advice(findings, typed.map(text => reading.parse(text)), typed)
+  words = advice(findings, typed.map(text => notation.parse(text)), typed)
   line = words.trim().lines()[1]
   if line.starts_with("It should be") { none } else { line }
 }

@@ -1,9 +1,10 @@
 import ./helpers { place_of, symbols }
 import ./model
+import ./notation
 
 // Holds every place against the model, for a turtle that has just this tag.
 fn expect_as_the_model(text: Str, tag: Str) {
-  readings: List<Reading> = [reading.parse(text)]
+  readings: List<Reading> = [notation.parse(text)]
   if readings[0].confusions(symbols(tag)) is none { return }
 
   var barred = Barred(readings)
@@ -39,7 +40,7 @@ test "any reading bars just the places that the model does" (
 }
 
 test "a worn character bars nothing on a tag that doesn't reach it" {
-  readings: List<Reading> = [reading.parse("*4*,4=?")]
+  readings: List<Reading> = [notation.parse("*4*,4=?")]
   var barred = Barred(readings)
   fits: List<List<Fit>> = [[Fit { tag: 0, confusions: 0 }]]
   barred.add_turtle([symbols("KK4")], fits)

@@ -1,7 +1,7 @@
 // The lists that `find` prints, for one reading or two, and the readings that it refuses.
 import server/scenarios { CommandResult, read_file_bytes, run_command, write_file }
 import ../main { on_the_beach, on_the_wide_beach, printed, refused, with_the_export }
-import ../reading
+import ../notation
 
 const nobody = "No known turtle fits."
 
@@ -195,7 +195,7 @@ test "the readings aren't listed alone if neither fits, both fit or one is bad" 
       1 turtle fits.
       """)
     expect run_command("find wide.idx KA5018 WE-9001")
-      == refused("can't use the reading 'WE-9001': {reading.Problem.bad_character.message}")
+      == refused("can't use the reading 'WE-9001': {notation.Problem.bad_character.message}")
   })
 }
 
