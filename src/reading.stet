@@ -8,9 +8,10 @@
 // the piece that it's counted from. It can't be written among the marks, because the 4th character
 // of a short tag may be one of its last two.
 //
-// What's marked as worn away, as in KA[?]*88,-3=?, is kept apart from the marks and the answers,
-// since it has no say in whether a tag fits. It only limits the advice.
-part proofs/reading, proofs/reading_pairs, proofs/reading_placements
+// notation.stet reads what's typed. reading_placements.stet finds everywhere that a piece can be,
+// and reading_wear.stet says what's hidden by wear, as in KA[?]*88,-3=?.
+part reading_placements, reading_wear
+part proofs/reading, proofs/reading_pairs, proofs/reading_placements, proofs/reading_wear
 
 import ./alphabet { Symbol, SymbolSet }
 
@@ -105,12 +106,22 @@ spec fn Piece.is_read_correctly(self, tag: [Symbol], start: Int) -> Bool {
 
 pub data Reading { pieces: List<Piece> } where pieces.size > 0
 
-pub fn Reading.has_wear(self) -> Bool {
-  @pieces.any(piece => piece.follows_worn_gap or not piece.worn.is_empty())
+// A character of the tag, found by its offset from the first mark of a piece.
+pub data Place { piece: Size, offset: Int }
+
+pub fn Reading.add_answer(edit self, place: Place, outcome: Outcome) {
+  claim @adds_answer(old self, place, outcome)
+
+  @pieces[place.piece].answers.push(Answer { offset: place.offset, outcome })
 }
 
-pub fn Reading.has_worn_gap_after(self, piece: Size) -> Bool {
-  piece + 1 < @pieces.size and @pieces[piece + 1].follows_worn_gap
+// This is the other reading with one more answer.
+pub spec fn Reading.adds_answer(self, before: Reading, place: Place, outcome: Outcome) -> Bool {
+  answer = Answer { offset: place.offset, outcome }
+  place.piece < @pieces.size == before.pieces.size and every i, piece in @pieces {
+    piece.marks == before.pieces[i].marks
+      and piece.answers == before.pieces[i].answers + if i == place.piece { [answer] } else { [] }
+  }
 }
 
 // One way to lay a reading over a tag: the position at which each piece begins.
@@ -158,21 +169,6 @@ spec fn Reading.misread_in_first(self, tag: [Symbol], starts: [Int], count: Int)
   if not 0 < count <= min(starts.size, @pieces.size) { return 0 }
   @misread_in_first(tag, starts, count - 1)
     + @pieces[count - 1].misread_count(tag, starts[count - 1])
-}
-
-// A character of the tag, found by its offset from the first mark of a piece.
-pub data Place { piece: Size, offset: Int }
-
-pub fn Reading.add_answer(edit self, place: Place, outcome: Outcome) {
-  claim @adds_answer(old self, place, outcome)
-
-  @pieces[place.piece].answers.push(Answer { offset: place.offset, outcome })
-}
-
-pub fn Reading.mark_worn(edit self, place: Place) {
-  claim @is_same_but_for_wear(old self)
-
-  @pieces[place.piece].worn.push(place.offset)
 }
 
 // Returns the first and last positions at which a piece could begin, going by sizes alone. If there
@@ -231,175 +227,4 @@ inline fn Reading.with_piece(self, tag: [Symbol], index: Size, fewest: [Size?]) 
 
 fn lesser(a: Size?, b: Size?) -> Size? {
   if a is some(x) and b is some(y) { min(x, y) } else { a else b }
-}
-
-// A piece, and a position of a tag for it to begin at.
-pub data Placement { piece: Size, start: Int }
-
-pub spec fn Reading.fits_with(self, tag: [Symbol], placement: Placement) -> Bool {
-  opaque
-  any layout: Layout {
-    @fits_as(tag, layout) and layout.starts.get(placement.piece) == placement.start
-  }
-}
-
-// In some way that the tag fits, a close look at the place would show this.
-pub spec fn Reading.can_show(self, tag: [Symbol], place: Place, outcome: Outcome) -> Bool {
-  opaque
-  any placement: Placement {
-    @fits_with(tag, placement) and placement.shows(tag, place, outcome)
-  }
-}
-
-// When the reading lies over the tag in this way, the place falls on a worn character, or lies past
-// the near edge of a worn gap. Gap n is the one before piece n.
-spec fn Reading.hides_as(self, tag: [Symbol], layout: Layout, place: Place) -> Bool {
-  position = layout.start_of(place.piece, tag) + place.offset
-  is_worn = 0 <= position < tag.size
-    and any i, piece in @pieces { piece.worn.has(position - layout.start_of(i, tag)) }
-  is_out_of_reach = any gap in 1..@pieces.size {
-    @pieces[gap].follows_worn_gap
-      and if place.piece < gap {
-        position >= layout.start_of(gap - 1, tag) + @pieces[gap - 1].marks.size
-      } else {
-        position < layout.start_of(gap, tag)
-      }
-  }
-
-  place.piece < @pieces.size and (is_worn or is_out_of_reach)
-}
-
-// In some way that the tag fits, wear gets in the way of a look at the place.
-pub spec fn Reading.may_hide(self, tag: [Symbol], place: Place) -> Bool {
-  opaque
-  any layout: Layout { @fits_as(tag, layout) and @hides_as(tag, layout, place) }
-}
-
-// This is the other reading with one more answer.
-pub spec fn Reading.adds_answer(self, before: Reading, place: Place, outcome: Outcome) -> Bool {
-  answer = Answer { offset: place.offset, outcome }
-  place.piece < @pieces.size == before.pieces.size and every i, piece in @pieces {
-    piece.marks == before.pieces[i].marks
-      and piece.answers == before.pieces[i].answers + if i == place.piece { [answer] } else { [] }
-  }
-}
-
-// The two readings differ at most in what's marked as worn away.
-pub spec fn Reading.is_same_but_for_wear(self, other: Reading) -> Bool {
-  @pieces.size == other.pieces.size and every i, piece in @pieces {
-    piece.marks == other.pieces[i].marks and piece.answers == other.pieces[i].answers
-  }
-}
-
-pub spec fn Placement.shows(self, tag: [Symbol], place: Place, outcome: Outcome) -> Bool {
-  @piece == place.piece and tag.get(@start + place.offset) == outcome
-}
-
-// Returns every position at which each piece begins in some fit of the whole reading.
-pub fn Reading.placements(self, tag: [Symbol]) -> List<Placement> {
-  claim every placement: Placement { result.has(placement) == @fits_with(tag, placement) }
-
-  // A piece can be wherever it fits between the earliest end of the pieces before it and the latest
-  // start of those after it.
-  earliest = @earliest_starts(tag) else return []
-  var found = List<Placement>(), free_to = tag.size
-  spec var spread = Layout { starts: earliest }
-  for index, piece in reverse @pieces {
-    // `spread` is the fit that leaves the next piece the most room.
-    invariant is_spread(self, tag, spread, earliest, index, free_to)
-    invariant every placement: Placement {
-      found.has(placement) == (placement.piece >= index and @fits_with(tag, placement))
-    }
-
-    spec limit = free_to
-    proof fits_between(self, tag, spread, earliest, index, limit)
-    last = min(@starts(index, tag.size).1, free_to - piece.marks.size)
-    for start in earliest[index]..last + 1 {
-      invariant every placement: Placement {
-        found.has(placement)
-          == (@fits_with(tag, placement)
-            and (placement.piece > index or (placement.piece == index and placement.start < start)))
-      }
-
-      invariant start == earliest[index] or is_latest_before(self, tag, index, free_to, start)
-
-      if piece.confusions_at(tag, start) is none { continue }
-      found.push(Placement { piece: index, start })
-      free_to = start
-    }
-
-    proof one_more_is_spread(self, tag, spread, earliest, index, limit, free_to, last + 1)
-    spec spread = spread.moved(index, free_to)
-  }
-
-  found
-}
-
-// Puts each piece as early as it can go, or returns none if the tag doesn't fit.
-inline fn Reading.earliest_starts(self, tag: [Symbol]) -> List<Int>? {
-  claim if result is some(starts) {
-    starts.size == @pieces.size and are_earliest(self, tag, starts)
-  } else {
-    not @fits(tag)
-  }
-
-  var earliest = List<Int>(), free_from = 0
-  for index, piece in @pieces {
-    invariant earliest.size == index and are_earliest(self, tag, earliest)
-    invariant free_from
-      == if index == 0 { 0 } else { earliest[index - 1] + @pieces[index - 1].marks.size }
-
-    (first, last) = @starts(index, tag.size)
-    var start = max(first, free_from)
-    while start <= last and piece.confusions_at(tag, start) is none { start += 1 }
-
-    if start > last { return none }
-    earliest.push(start)
-    free_from = start + piece.marks.size
-  }
-
-  earliest
-}
-
-// In one and the same way that the tag fits, both pieces begin at these positions.
-pub spec fn Reading.fits_with_both(self, tag: [Symbol], a: Placement, b: Placement) -> Bool {
-  opaque
-  any layout: Layout {
-    @fits_as(tag, layout)
-      and layout.starts.get(a.piece) == a.start
-      and layout.starts.get(b.piece) == b.start
-  }
-}
-
-// Returns `first`, and each placement of a later piece that shares a fit with it. Two placements
-// may each be in some fit, and yet overlap or leave no room for the pieces between them.
-pub fn Reading.placements_from(
-  self,
-  tag: [Symbol],
-  placements: [Placement],
-  first: Placement,
-) -> List<Placement> {
-  proved require @fits_with(tag, first)
-  proved require every other: Placement { placements.has(other) == @fits_with(tag, other) }
-  claim every other: Placement {
-    result.has(other) == (other.piece >= first.piece and @fits_with_both(tag, first, other))
-  }
-
-  var found: List<Placement> = [first], earliest = first.start
-  for piece in first.piece + 1..@pieces.size {
-    // The piece before is as early as it can be, which leaves this one the most room.
-    invariant is_earliest_with(self, tag, first, piece - 1, earliest)
-    invariant every other: Placement {
-      found.has(other)
-        == (first.piece <= other.piece < piece and @fits_with_both(tag, first, other))
-    }
-
-    proof next_piece_goes_after(self, tag, first, piece - 1, earliest)
-    free_from = earliest + @pieces[piece - 1].marks.size
-    here = placements.filter(other => other.piece == piece and other.start >= free_from)
-    earliest = here.min_by(other => other.start)?.start else panic("a fit places every piece")
-    found.extend(here)
-  }
-
-  found
 }

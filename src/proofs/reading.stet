@@ -117,11 +117,3 @@ pub proof fn needs_one_count(reading: Reading, tag: [Symbol], a: Int, b: Int) {
   about reading.needs(tag, a), reading.needs(tag, b)
   claim if reading.needs(tag, a) and reading.needs(tag, b) { a == b and reading.fits(tag) }
 }
-
-pub proof fn wear_changes_no_fit(a: Reading, b: Reading, tag: [Symbol]) {
-  require a.is_same_but_for_wear(b)
-  claim a.fits(tag) == b.fits(tag)
-  claim every count: Int { a.needs(tag, count) == b.needs(tag, count) }
-
-  prove every layout: Layout { a.fits_as(tag, layout) == b.fits_as(tag, layout) }
-}

@@ -1,5 +1,4 @@
-// Why a pass to the right finds the placements that share a fit with a given one, and why such
-// pairs are enough to tell what wear hides.
+// Why a pass to the right finds the placements that share a fit with a given one.
 part of reading
 
 // No fit that has `first` puts this piece sooner, and one puts it just there.
@@ -90,74 +89,9 @@ proof fn next_piece_goes_after(
   }
 }
 
-// The wear in or beside the piece that's at `other` hides this offset from the piece at `origin`.
-pub spec fn Reading.pair_hides(
-  self,
-  tag: [Symbol],
-  origin: Placement,
-  other: Placement,
-  offset: Int,
-) -> Bool {
-  position = origin.start + offset
-  @pieces.get(other.piece) is some(piece)
-    and ((0 <= position < tag.size and piece.worn.has(position - other.start))
-      or (other.piece <= origin.piece
-        and other.piece > 0
-        and piece.follows_worn_gap
-        and position < other.start)
-      or (other.piece >= origin.piece
-        and other.piece + 1 < @pieces.size
-        and @pieces[other.piece + 1].follows_worn_gap
-        and position >= other.start + piece.marks.size))
-}
-
 pub proof fn sharing_is_mutual(reading: Reading, tag: [Symbol], a: Placement, b: Placement) {
   about reading.fits_with_both(tag, a, b)
   claim if reading.fits_with_both(tag, a, b) {
     reading.fits_with_both(tag, b, a) and reading.fits_with(tag, a)
   }
-}
-
-spec fn has_hiding_pair(reading: Reading, tag: [Symbol], place: Place) -> Bool {
-  any origin: Placement {
-    any other: Placement {
-      origin.piece == place.piece
-        and reading.fits_with_both(tag, origin, other)
-        and reading.pair_hides(tag, origin, other, place.offset)
-    }
-  }
-}
-
-spec fn Layout.placement(self, piece: Size, tag: [Symbol]) -> Placement {
-  Placement { piece, start: @start_of(piece, tag) }
-}
-
-proof fn layout_hides_by_a_pair(reading: Reading, tag: [Symbol], layout: Layout, place: Place) {
-  require reading.fits_as(tag, layout),
-    reading.hides_as(tag, layout, place),
-    tag.size <= Size.largest()
-  claim has_hiding_pair(reading, tag, place)
-
-  origin = layout.placement(place.piece, tag)
-  prove every i in 0..reading.pieces.size {
-    reading.fits_with_both(tag, origin, layout.placement(i, tag))
-  }
-}
-
-pub proof fn some_pair_hides(reading: Reading, tag: [Symbol], place: Place) {
-  require tag.size <= Size.largest()
-  claim reading.may_hide(tag, place) == has_hiding_pair(reading, tag, place)
-
-  prove every layout: Layout {
-    if reading.fits_as(tag, layout) and reading.hides_as(tag, layout, place) {
-      has_hiding_pair(reading, tag, place)
-    }
-  } by {
-    layout_hides_by_a_pair(reading, tag, layout, place)
-  }
-}
-
-pub proof fn only_wear_hides(reading: Reading, tag: [Symbol], place: Place) {
-  about reading.may_hide(tag, place)
-  claim if reading.may_hide(tag, place) { reading.has_wear() and reading.fits(tag) }
 }
