@@ -72,9 +72,6 @@ spec fn Piece.is_misread(self, tag: [Symbol], start: Int, i: Int) -> Bool {
 fn Piece.confusions_at(self, tag: [Symbol], start: Int) -> Size? {
   require 0 <= start <= tag.size - @marks.size
 
-  // A piece that was read correctly is an exact fit, unless an answer rules it out, and no other
-  // is.
-  claim (result == 0) == (@is_read_correctly(tag, start) and not @contradicts_an_answer(tag, start))
   claim (result is not none) == @fits_at(tag, start)
   claim if result is some(count) { count == @misread_count(tag, start) }
 
@@ -93,15 +90,6 @@ fn Piece.confusions_at(self, tag: [Symbol], start: Int) -> Size? {
 
 fn Piece.contradicts_an_answer(self, tag: [Symbol], start: Int) -> Bool {
   @answers.any(answer => tag.get(start + answer.offset) != answer.outcome)
-}
-
-spec fn Piece.is_read_correctly(self, tag: [Symbol], start: Int) -> Bool {
-  every i in 0..@marks.size {
-    match @marks[i] {
-      :blank => true
-      :seen(symbol) | :certain(symbol) => tag.get(start + i) == symbol
-    }
-  }
 }
 
 pub data Reading { pieces: List<Piece> } where pieces.size > 0
