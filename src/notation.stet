@@ -1,6 +1,7 @@
 // How a reading is typed, as in [KA]?*18,3=2, and how its places and answers are written back.
 // Unlike the fitting, this is only tested.
 import ./alphabet
+import ./counting { Count }
 import ./reading { Outcome, Piece, Place, Reading }
 
 pub table Problem | message: Str {
@@ -17,7 +18,8 @@ pub fn parse(text: Str) -> Reading {
     if list.has('[') or list.has(']') { fail Problem.bad_brackets }
     for answer in list.split(',') {
       (code, some(shown)) = answer.cut('=') else fail Problem.bad_answer
-      place = parse_place(reading, code) else fail Problem.bad_answer
+      count = parse_count(code) else fail Problem.bad_answer
+      place = counting.place_at(reading, count) else fail Problem.bad_answer
       if shown == "?" {
         reading.mark_worn(place)
       } else {
@@ -66,31 +68,27 @@ fn parse_outcome(text: Str) -> Outcome {
 }
 
 // 4 is the 4th character from the start of the tag, and -2 is the 2nd from its end. 1:4 is the 4th
-// from where the first piece between two gaps begins, and 1:-2 is the 2nd before it.
-fn parse_place(reading: Reading, code: Str) -> Place? {
+// from where the part after gap 1 begins, and 1:-2 is the 2nd before it.
+fn parse_count(code: Str) -> Count? {
   (before_colon, after_colon) = code.cut(':')
-  count = try (after_colon else before_colon).to_int()
-  if count == 0 or not -Size.largest() <= count <= Size.largest() { return none }
+  steps = try (after_colon else before_colon).to_int()
+  if steps == 0 or not -Size.largest() <= steps <= Size.largest() { return none }
 
-  last = reading.pieces.size - 1
-  if after_colon is not none {
-    piece = try before_colon.to_int()
-    if not 0 < piece < last { return none }
-    return Place { piece, offset: if count > 0 { count - 1 } else { count } }
+  if after_colon is none {
+    return Count { origin: if steps > 0 { :start } else { :end }, steps }
   }
 
-  if count > 0 { return Place { piece: 0, offset: count - 1 } }
-  Place { piece: last, offset: reading.pieces[last].marks.size + count }
+  gap = try Size.of(try before_colon.to_int())
+  Count { origin: :part(gap), steps }
 }
 
-// Writes a place as `parse_place` reads it.
+// Writes a place as it's typed in an answer.
 pub fn place_code(reading: Reading, place: Place) -> Text {
-  if place.piece == 0 { return "{place.offset + 1}" }
-  if place.piece == reading.pieces.size - 1 {
-    return "{place.offset - reading.pieces[place.piece].marks.size}"
+  count = counting.count_to(reading, place)
+  match count.origin {
+    :start | :end => "{count.steps}"
+    :part(gap) => "{gap}:{count.steps}"
   }
-
-  "{place.piece}:{if place.offset >= 0 { place.offset + 1 } else { place.offset }}"
 }
 
 pub fn outcome_code(outcome: Outcome) -> Text {

@@ -2,7 +2,8 @@
 //
 // A reading such as KA?1*88 is a series of pieces with gaps between them. The first piece is at the
 // start of the tag and the last is at its end, so *88 begins with an empty piece, and a reading
-// with no gap is one piece that covers the whole tag.
+// with no gap is one piece that covers the whole tag. A piece with a gap on each side is what
+// README.md and the advice's code call a part. Gap n is the one before piece n.
 //
 // What a close look showed follows after commas, as in KA*88,3=7,-3=B. Such an answer is kept with
 // the piece that it's counted from. It can't be written among the marks, because the 4th character

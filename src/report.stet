@@ -1,10 +1,12 @@
 // Words the result of a lookup.
 import printf
 import ./alphabet
+import ./counting { Count, Origin }
 import ./index { Index }
 import ./lookup { Candidate, Findings, SeparateLists }
 import ./notation
 import ./reading { Mark, Place, Reading }
+import ./suggestion { Check }
 
 pub fn write_separate_lists<E>(known: Index, lists: SeparateLists, add: fn([u8]) fails E) {
   add("No known turtle fits both readings.\n")
@@ -50,43 +52,60 @@ fn nesting(known: Index, candidate: Candidate) -> Text {
   "last nested {date}"
 }
 
+// The words that depend on whether one flipper was read or both.
+data Wording { same_tags: Text, next_step: Text, tag_names: List<Text> }
+
+const one_flipper = Wording {
+  same_tags: "the same tag",
+  next_step: ", so try the other flipper",
+  tag_names: ["the tag"],
+}
+
+const both_flippers = Wording {
+  same_tags: "the same tags",
+  next_step: "",
+  tag_names: ["the first tag", "the second tag"],
+}
+
 // Says what to check next, and how to give the answer. `typed` has the readings as they were typed.
 pub fn advice(findings: Findings, readings: [Reading], typed: [Text]) -> Text {
-  next_step = if readings.size == 1 { ", so try the other flipper" } else { "" }
-  check = match findings.advice {
+  wording = if readings.size == 1 { one_flipper } else { both_flippers }
+  lines: List<Text> = match findings.advice {
     :not_needed => return ""
-    :all_certain =>
-      return "\nThey have the same {if readings.size == 1 { "tag" } else { "tags" }}{next_step}.\n"
-    :all_barred => return "\nNothing that can still be read tells them apart{next_step}.\n"
-    :check(best) => best
+    :all_certain => ["They have {wording.same_tags}{wording.next_step}."]
+    :all_barred => ["Nothing that can still be read tells them apart{wording.next_step}."]
+    :check(check) => {
+      target = readings[check.reading]
+      where_to_look(target, check.place, wording.tag_names[check.reading])
+        + what_to_expect(check, findings.candidates.size, target, typed)
+    }
   }
 
-  target = readings[check.reading]
-  tag = if readings.size == 1 {
-    "the tag"
-  } else if check.reading == 0 {
-    "the first tag"
-  } else {
-    "the second tag"
-  }
+  "\n{lines.join("\n")}\n"
+}
 
+fn where_to_look(target: Reading, place: Place, tag: Str) -> List<Text> {
+  count = counting.count_to(target, place)
+  var lines: List<Text> = ["Check {describe_place(target, count, tag)}."]
+  if reminder(target, count.origin) is some(line) { lines.push(line) }
+  lines
+}
+
+fn what_to_expect(check: Check, listed: Size, target: Reading, typed: [Text]) -> List<Text> {
   codes = check.outcomes.map(remainder => notation.outcome_code(remainder.outcome))
   choices = "{codes[..codes.size - 1].join(", ")} or {codes[codes.size - 1]}"
-  promise = if check.worst_case() < findings.candidates.size {
+  promise = if check.worst_case() < listed {
     "leaves at most {check.worst_case().with_noun("turtle", "turtles")}"
   } else {
     "may leave them all, as may any other character"
   }
 
   place = notation.place_code(target, check.place)
-  """
-
-    Check {describe_place(target, check.place, tag)}.{reminder(target, check.place)}
-    It should be {choices}, and {promise}.
-    If it's {codes[0]}, look up {with_answer(typed, check.reading, "{place}={codes[0]}")}
-    If you can't tell, look up {with_answer(typed, check.reading, "{place}=?")}
-
-    """
+  [
+    "It should be {choices}, and {promise}.",
+    "If it's {codes[0]}, look up {with_answer(typed, check.reading, "{place}={codes[0]}")}",
+    "If you can't tell, look up {with_answer(typed, check.reading, "{place}=?")}",
+  ]
 }
 
 // Repeats the readings, quoted for the shell, with an answer added to one of them.
@@ -96,33 +115,39 @@ fn with_answer(typed: [Text], which: Size, answer: Str) -> Text {
   answered.map(text => "'{text}'").join(" ")
 }
 
-fn describe_place(target: Reading, place: Place, tag: Str) -> Text {
-  marks = target.pieces[place.piece].marks
-  offset = place.offset
-  if place.piece == 0 { return "{nth(offset + 1)} from the start of {tag}" }
-  if place.piece == target.pieces.size - 1 {
-    return "{nth(marks.size - offset)} from the end of {tag}"
+fn describe_place(target: Reading, count: Count, tag: Str) -> Text {
+  steps = count.steps
+  match count.origin {
+    :start => "{nth(steps)} from the start of {tag}"
+    :end => "{nth(-steps)} from the end of {tag}"
+    :part(gap) => {
+      size = target.pieces[gap].marks.size
+      part = name_part(target, gap)
+      if steps < 0 { return "{nth(-steps)} before {part} on {tag}" }
+      if steps <= size { return "{nth(steps)} of {part} on {tag}" }
+      "{nth(steps - size)} after {part} on {tag}"
+    }
   }
-
-  // The same characters may have been read elsewhere, as another piece or within one.
-  spelled = spell_marks(marks)
-  is_repeated = target.pieces.count(piece => spell_marks(piece.marks).contains(spelled)) > 1
-  piece = spelled + if is_repeated { " (after gap {place.piece})" } else { "" }
-  if offset < 0 { return "{nth(-offset)} before {piece} on {tag}" }
-  if offset < marks.size { return "{nth(offset + 1)} of {piece} on {tag}" }
-  "{nth(offset + 1 - marks.size)} after {piece} on {tag}"
 }
 
-// An answer may have turned up a character like one of the piece's, and counting from that one
-// could name another turtle. Returns a line to add to the advice if so, with the line break before
-// it.
-fn reminder(target: Reading, place: Place) -> Text {
-  if not 0 < place.piece < target.pieces.size - 1 { return "" }
+// The same characters may have been read elsewhere, as another piece or within one.
+fn name_part(target: Reading, gap: Size) -> Text {
+  spelled = spell_marks(target.pieces[gap].marks)
+  is_repeated = target.pieces.count(piece => spell_marks(piece.marks).contains(spelled)) > 1
+  if is_repeated { "{spelled} (after gap {gap})" } else { spelled }
+}
 
-  marks = target.pieces[place.piece].marks
+// An answer may have turned up a character like one of the part's, and counting from that one could
+// name another turtle.
+fn reminder(target: Reading, origin: Origin) -> Text? {
+  :part(gap) = origin else return none
+  marks = target.pieces[gap].marks
   found = target.pieces.flat_map(piece => piece.answers.filter_map(answer => answer.outcome))
-  if not found.any(symbol => marks.has(:seen(symbol)) or marks.has(:certain(symbol))) { return "" }
-  "\nThat means the {spell_marks(marks)} in your original reading, not one that you've found since."
+  if not found.any(symbol => marks.has(:seen(symbol)) or marks.has(:certain(symbol))) {
+    return none
+  }
+
+  "That means the {spell_marks(marks)} in your original reading, not one that you've found since."
 }
 
 fn spell_marks(marks: [Mark]) -> Text {

@@ -1,9 +1,10 @@
 import ./helpers { place_of }
 import ./model
-import ./suggestion { Check, Remainder }
+import ./suggestion { Remainder }
 
 fn worded(pattern: Str, code: Str) -> Text {
-  describe_place(notation.parse(pattern), place_of(pattern, code), "it")
+  target = notation.parse(pattern)
+  describe_place(target, counting.count_to(target, place_of(pattern, code)), "it")
 }
 
 test "a place's words and its code mean the same character" {
