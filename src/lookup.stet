@@ -12,7 +12,7 @@ import ./prefixes
 import ./reading { Outcome, Place, Reading }
 import ./register { Turtle }
 import ./suggestion { Advice, Check, Look, Tally }
-import ./wear { Barred }
+import ./wear { PassedOver }
 
 pub type Readings = List<Reading> where 1 <= it.size <= 2
 
@@ -27,7 +27,7 @@ fn match_turtle(readings: Readings, tags: [Tag]) -> Match? {
   }
 
   claim if are_different and result is some(found) {
-    shows_as_she_stays(readings, tags, found.fits) and hides_as_she_bars(readings, tags, found.fits)
+    shows_as_she_stays(readings, tags, found.fits) and hides_as_she_does(readings, tags, found.fits)
   }
 
   first = fits_of(readings[0], tags)
@@ -149,7 +149,7 @@ pub fn find(known: Index, readings: Readings) -> Findings {
     }
   }
 
-  // A suggestion is an uncertain character that wear doesn't bar, and no other such character
+  // A suggestion is an uncertain character that isn't passed over, and no other such character
   // leaves fewer turtles at worst. There is one just when two turtles fit and there's one to ask
   // for.
   claim if succeeds {
@@ -160,16 +160,16 @@ pub fn find(known: Index, readings: Readings) -> Findings {
     match result.advice {
       :not_needed => true
       :all_certain => every look: Look { not is_uncertain(known, readings, look) }
-      :all_barred => only_barred_are_uncertain(known, readings)
+      :all_passed_over => uncertain_are_all_passed_over(known, readings)
       :check(check) => check.outcomes.size >= 2
         and check.outcomes.all_distinct(remainder => remainder.outcome)
         and has_true_counts(check, known, readings)
-        and not is_barred(known, readings, check.reading, check.place)
+        and not is_passed_over(known, readings, check.reading, check.place)
         and none_does_better(known, readings, check.worst_case())
     }
   }
 
-  var candidates = List<Candidate>(), tally = Tally(readings), barred = Barred(readings)
+  var candidates = List<Candidate>(), tally = Tally(readings), passed_over = PassedOver(readings)
   var owners = known.owners_of(narrowest_search(known, readings))
   spec var passed = 0
   while owners.next() is some(index.Owner { turtle, tags }) {
@@ -202,7 +202,7 @@ pub fn find(known: Index, readings: Readings) -> Findings {
       is_tallied_to(tally, known, passed) and comes_next(owners, known, readings, passed)
     }
 
-    invariant if known.is_sound() { is_barred_to(barred, known, passed) }
+    invariant if known.is_sound() { is_passed_over_to(passed_over, known, passed) }
 
     proof if known.is_sound() {
       skipped_turtles_count_for_nothing(known, readings, passed, turtle)
@@ -212,7 +212,7 @@ pub fn find(known: Index, readings: Readings) -> Findings {
     spec passed = turtle + 1
     found = match_turtle(readings, tags) else continue
     tally.add_turtle(tags, found.fits)
-    barred.add_turtle(tags, found.fits)
+    passed_over.add_turtle(tags, found.fits)
     candidates.push(Candidate {
       turtle,
       confusions: found.confusions,
@@ -222,10 +222,10 @@ pub fn find(known: Index, readings: Readings) -> Findings {
   }
 
   rank(edit candidates)
-  advice = tally.advise(barred)
+  advice = tally.advise(passed_over)
   proof if known.is_sound() {
     skipped_turtles_count_for_nothing(known, readings, passed, known.turtle_count())
-    skipped_turtles_bar_nothing(known, readings, passed, known.turtle_count())
+    skipped_turtles_hide_nothing(known, readings, passed, known.turtle_count())
     if advice is :check(best) {
       certain_characters_do_no_better(tally, known, readings, best)
     }

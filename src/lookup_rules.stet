@@ -234,19 +234,19 @@ spec fn may_be_read(readings: [Reading], tags: [Tag], which: Int, tag: Tag) -> B
       or any other in tags { other != tag and readings[1 - which].fits(other) })
 }
 
-// In some way that she fits, what's marked as worn in this reading gets in the way of the place.
-pub spec fn turtle_bars(readings: [Reading], tags: [Tag], which: Int, place: Place) -> Bool {
+// In some way that she fits, what's marked as worn in this reading hides the place.
+pub spec fn turtle_may_hide(readings: [Reading], tags: [Tag], which: Int, place: Place) -> Bool {
   opaque
   any tag in tags {
     may_be_read(readings, tags, which, tag) and readings[which].may_hide(tag, place)
   }
 }
 
-pub spec fn is_barred(known: Index, readings: [Reading], which: Int, place: Place) -> Bool {
-  is_barred_among(known, readings, which, place, known.turtle_count())
+pub spec fn is_passed_over(known: Index, readings: [Reading], which: Int, place: Place) -> Bool {
+  is_passed_over_among(known, readings, which, place, known.turtle_count())
 }
 
-spec fn is_barred_among(
+spec fn is_passed_over_among(
   known: Index,
   readings: [Reading],
   which: Int,
@@ -254,14 +254,16 @@ spec fn is_barred_among(
   turtles: Int,
 ) -> Bool {
   opaque
-  any turtle in 0..turtles { turtle_bars(readings, known.tags_of(turtle), which, place) }
+  any turtle in 0..turtles {
+    turtle_may_hide(readings, known.tags_of(turtle), which, place)
+  }
 }
 
-// Whichever character is checked, of those that may be asked for, it may leave at least this many
+// Whichever character is checked, of those that aren't passed over, it may leave at least this many
 // turtles.
 pub spec fn none_does_better(known: Index, readings: [Reading], worst_case: Int) -> Bool {
   every look: Look {
-    if look.is_on(readings) and not is_barred(known, readings, look.reading, look.place) {
+    if look.is_on(readings) and not is_passed_over(known, readings, look.reading, look.place) {
       any outcome: Outcome {
         left_after(known, readings, look.showing(outcome)) >= worst_case
       }
@@ -276,9 +278,11 @@ pub spec fn is_uncertain(known: Index, readings: [Reading], look: Look) -> Bool 
   }
 }
 
-// Some character is uncertain, but none that may be asked for.
-pub spec fn only_barred_are_uncertain(known: Index, readings: [Reading]) -> Bool {
+// Some character is uncertain, but each such one is passed over.
+pub spec fn uncertain_are_all_passed_over(known: Index, readings: [Reading]) -> Bool {
   (any look: Look { is_uncertain(known, readings, look) }) and every look: Look {
-    if is_uncertain(known, readings, look) { is_barred(known, readings, look.reading, look.place) }
+    if is_uncertain(known, readings, look) {
+      is_passed_over(known, readings, look.reading, look.place)
+    }
   }
 }

@@ -24,7 +24,7 @@ pub spec fn Reading.is_same_but_for_wear(self, other: Reading) -> Bool {
 }
 
 // When the reading lies over the tag in this way, the place falls on a worn character, or lies past
-// the near edge of a worn gap. Gap n is the one before piece n.
+// the near edge of a worn gap.
 spec fn Reading.hides_as(self, tag: [Symbol], layout: Layout, place: Place) -> Bool {
   position = layout.start_of(place.piece, tag) + place.offset
   is_worn = 0 <= position < tag.size
@@ -41,7 +41,7 @@ spec fn Reading.hides_as(self, tag: [Symbol], layout: Layout, place: Place) -> B
   place.piece < @pieces.size and (is_worn or is_out_of_reach)
 }
 
-// In some way that the tag fits, wear gets in the way of a look at the place.
+// In some way that the tag fits, wear hides the place.
 pub spec fn Reading.may_hide(self, tag: [Symbol], place: Place) -> Bool {
   opaque
   any layout: Layout { @fits_as(tag, layout) and @hides_as(tag, layout, place) }

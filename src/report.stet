@@ -73,7 +73,7 @@ pub fn advice(findings: Findings, readings: [Reading], typed: [Text]) -> Text {
   lines: List<Text> = match findings.advice {
     :not_needed => return ""
     :all_certain => ["They have {wording.same_tags}{wording.next_step}."]
-    :all_barred => ["Nothing that can still be read tells them apart{wording.next_step}."]
+    :all_passed_over => ["Nothing that can still be read tells them apart{wording.next_step}."]
     :check(check) => {
       target = readings[check.reading]
       where_to_look(target, check.place, wording.tag_names[check.reading])

@@ -1,5 +1,5 @@
-// Chooses the character to check next: of those that wear doesn't bar, the one whose worst outcome
-// leaves the fewest turtles.
+// Chooses the character to check next: of those that aren't passed over, the one whose worst
+// outcome leaves the fewest turtles.
 //
 // A turtle stays in the list after an outcome if any way that she fits has that outcome. She may
 // fit by several tags, or with a piece in several positions, so she may count under several
@@ -9,7 +9,7 @@ part proofs/suggestion
 import ./alphabet { Symbol, SymbolSet, Tag, symbol_count }
 import ./pairing { Fit }
 import ./reading { Answer, Outcome, Place, Reading }
-import ./wear { Barred }
+import ./wear { PassedOver }
 
 // A character of one reading's tag, and something that it could turn out to be.
 pub spec data Look { reading: Size, place: Place, outcome: Outcome }
@@ -271,25 +271,25 @@ pub spec fn Tally.is_uncertain(self, look: Look) -> Bool {
 }
 
 pub type Advice =
-  | not_needed   // There aren't two turtles to tell apart.
-  | all_certain  // No character could turn out in two ways.
-  | all_barred   // Some could, but each of those is passed over.
+  | not_needed       // There aren't two turtles to tell apart.
+  | all_certain      // No character could turn out in two ways.
+  | all_passed_over  // Some could, but each of those is passed over.
   | check(Check)
 
-pub fn Tally.advise(self, barred: Barred) -> Advice {
+pub fn Tally.advise(self, passed_over: PassedOver) -> Advice {
   claim (result is :not_needed) == (@turtles < 2)
   claim if result is :check(check) {
-    @offers(check) and not barred.includes(check.reading, check.place)
+    @offers(check) and not passed_over.includes(check.reading, check.place)
   }
 
-  claim if result is :all_barred {
+  claim if result is :all_passed_over {
     any look: Look { @is_uncertain(look) }
   }
 
   claim every look: Look {
     if @turtles >= 2 and @is_uncertain(look) {
       result is not :all_certain
-        and (barred.includes(look.reading, look.place)
+        and (passed_over.includes(look.reading, look.place)
           or (result is :check(check)
             and any outcome: Outcome { @left(look.showing(outcome)) >= check.worst_case() }))
     }
@@ -300,11 +300,11 @@ pub fn Tally.advise(self, barred: Barred) -> Advice {
   uncertain = @uncertain_checks()
   if uncertain.is_empty() { return :all_certain }
 
-  checks = uncertain.filter(check => not barred.has(check.reading, check.place))
+  checks = uncertain.filter(check => not passed_over.has(check.reading, check.place))
   ties = checks.map(
     check => tie_breaker(check, @readings[check.reading].pieces[check.place.piece].marks.size)
   )
-  best = choose(checks, ties) else return :all_barred
+  best = choose(checks, ties) else return :all_passed_over
   proof no_check_does_better(self, checks, best)
   :check(best)
 }

@@ -1,5 +1,8 @@
 // Finds the places that the advice has to pass over, because of what's marked as worn away.
 //
+// Wear *hides* a place in one way that one tag fits, as reading_wear.stet defines. A place is
+// *passed over* if it's hidden in any way that any listed turtle fits.
+//
 // Wear is counted from one piece, and a place may be counted from another. How far apart those two
 // are depends on the tag and on how it fits, so each pair of placements that share a fit is tried.
 part proofs/wear
@@ -8,23 +11,23 @@ import ./alphabet { Symbol, Tag }
 import ./pairing { Fit }
 import ./reading { Place, Placement, Reading }
 
-// The offsets from one piece that can't be asked about.
-data Obstacles {
+// The offsets from one piece that are hidden in any of the fits that have been added.
+data Hidden {
   worn: Set<Int> = Set(),
   reach_from: Int? = none,  // Any lower offset is in or across a worn gap before the piece.
   reach_to: Int? = none,    // This offset and any higher one is in or across a worn gap after it.
 }
 
-fn Obstacles.bars(self, offset: Int) -> Bool {
+fn Hidden.has(self, offset: Int) -> Bool {
   @worn.has(offset)
     or (@reach_from is some(from) and offset < from)
     or (@reach_to is some(to) and offset >= to)
 }
 
 // Adds the wear in and beside the piece that's at `other`, when this one is at `origin`.
-fn Obstacles.add(edit self, reading: Reading, tag: [Symbol], origin: Placement, other: Placement) {
+fn Hidden.add(edit self, reading: Reading, tag: [Symbol], origin: Placement, other: Placement) {
   claim every offset: Int {
-    @bars(offset) == ((old self).bars(offset) or reading.pair_hides(tag, origin, other, offset))
+    @has(offset) == ((old self).has(offset) or reading.pair_hides(tag, origin, other, offset))
   }
 
   piece = reading.pieces[other.piece]
@@ -52,31 +55,32 @@ fn Obstacles.add(edit self, reading: Reading, tag: [Symbol], origin: Placement, 
 
 // Adds the wear by each of the two pieces to what's counted from the other.
 fn add_pair(
-  edit from_piece: [Obstacles],
+  edit from_piece: [Hidden],
   reading: Reading,
   tag: [Symbol],
   a: Placement,
   b: Placement,
 ) {
   claim from_piece.size == old from_piece.size and every place: Place {
-    any_bars(from_piece, place)
-      == (any_bars(old from_piece, place) or either_hides(reading, tag, a, b, place))
+    is_hidden(from_piece, place)
+      == (is_hidden(old from_piece, place) or either_hides(reading, tag, a, b, place))
   }
 
   from_piece[a.piece].add(reading, tag, a, b)
   from_piece[b.piece].add(reading, tag, b, a)
 }
 
-fn add_tag(edit from_piece: [Obstacles], reading: Reading, tag: [Symbol]) {
+fn add_tag(edit from_piece: [Hidden], reading: Reading, tag: [Symbol]) {
   claim from_piece.size == old from_piece.size and every place: Place {
-    any_bars(from_piece, place) == (any_bars(old from_piece, place) or reading.may_hide(tag, place))
+    is_hidden(from_piece, place)
+      == (is_hidden(old from_piece, place) or reading.may_hide(tag, place))
   }
 
   placements = reading.placements(tag)
   for i, first in placements {
     invariant every place: Place {
-      any_bars(from_piece, place)
-        == (any_bars(old from_piece, place)
+      is_hidden(from_piece, place)
+        == (is_hidden(old from_piece, place)
           or any done in 0..i { hides_from(reading, tag, placements[done], place) })
     }
 
@@ -84,8 +88,8 @@ fn add_tag(edit from_piece: [Obstacles], reading: Reading, tag: [Symbol]) {
     partners = reading.placements_from(tag, placements, first)
     for j, later in partners {
       invariant every place: Place {
-        any_bars(from_piece, place)
-          == (any_bars(before, place)
+        is_hidden(from_piece, place)
+          == (is_hidden(before, place)
             or any done in 0..j { either_hides(reading, tag, first, partners[done], place) })
       }
 
@@ -97,10 +101,10 @@ fn add_tag(edit from_piece: [Obstacles], reading: Reading, tag: [Symbol]) {
 }
 
 // Adds each tag that the reading could have been taken from.
-fn add_fits(edit from_piece: [Obstacles], reading: Reading, tags: [Tag], fits: [Fit]) {
+fn add_fits(edit from_piece: [Hidden], reading: Reading, tags: [Tag], fits: [Fit]) {
   claim every place: Place {
-    any_bars(from_piece, place)
-      == (any_bars(old from_piece, place) or fit_may_hide(reading, tags, fits, place))
+    is_hidden(from_piece, place)
+      == (is_hidden(old from_piece, place) or fit_may_hide(reading, tags, fits, place))
   }
 
   if not reading.has_wear() { return }
@@ -115,29 +119,29 @@ pub spec fn fit_may_hide(reading: Reading, tags: [Tag], fits: [Fit], place: Plac
 }
 
 // Collects the places as turtles are found, so that their tags needn't be kept.
-pub type Barred {
+pub type PassedOver {
   pub readonly readings: [Reading],
-  obstacles: List<List<Obstacles>>,  // One for each piece of each reading.
+  hidden: List<List<Hidden>>,  // One for each piece of each reading.
 }
 
-pub spec fn Barred.includes(self, which: Size, place: Place) -> Bool {
+pub spec fn PassedOver.includes(self, which: Size, place: Place) -> Bool {
   opaque
-  @obstacles.get(which) is some(from_piece) and any_bars(from_piece, place)
+  @hidden.get(which) is some(from_piece) and is_hidden(from_piece, place)
 }
 
-pub fn Barred.new(readings: [Reading]) -> Barred {
+pub fn PassedOver.new(readings: [Reading]) -> PassedOver {
   claim result.readings == readings and every which: Size {
     every place: Place { not result.includes(which, place) }
   }
 
-  obstacles = readings.map(reading => List.filled(reading.pieces.size, Obstacles {}))
-  Barred { readings, obstacles }
+  hidden = readings.map(reading => List.filled(reading.pieces.size, Hidden {}))
+  PassedOver { readings, hidden }
 }
 
-pub fn Barred.has(self, which: Size, place: Place) -> Bool {
+pub fn PassedOver.has(self, which: Size, place: Place) -> Bool {
   claim result == @includes(which, place)
 
-  @obstacles[which][place.piece].bars(place.offset)
+  @hidden[which][place.piece].has(place.offset)
 }
 
 pub spec fn fits_may_hide(
@@ -151,7 +155,7 @@ pub spec fn fits_may_hide(
 }
 
 // `fits` has, for each reading, the tags that it could have been taken from.
-pub fn Barred.add_turtle(edit self, tags: [Tag], fits: [List<Fit>]) {
+pub fn PassedOver.add_turtle(edit self, tags: [Tag], fits: [List<Fit>]) {
   claim @readings == old @readings and every which: Size {
     every place: Place {
       @includes(which, place)
@@ -159,5 +163,5 @@ pub fn Barred.add_turtle(edit self, tags: [Tag], fits: [List<Fit>]) {
     }
   }
 
-  for which, reading in @readings { add_fits(edit @obstacles[which], reading, tags, fits[which]) }
+  for which, reading in @readings { add_fits(edit @hidden[which], reading, tags, fits[which]) }
 }

@@ -253,7 +253,7 @@ test "a worn gap can't be counted across, even if it's empty or the tag ends fir
   })
 }
 
-test "what's worn on one flipper bars nothing on the other" with scenarios {
+test "what's worn on one flipper hides nothing on the other" with scenarios {
   on_a_machine(() => {
     expect advice_for("A,K4 A,W4 B,K9 B,W9", "K[?] W?")[0]
       == "Check the 2nd character from the start of the second tag."

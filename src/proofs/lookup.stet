@@ -52,11 +52,11 @@ spec fn shows_as_she_stays(readings: [Reading], tags: [Tag], fits: [List<Fit>]) 
   }
 }
 
-spec fn hides_as_she_bars(readings: [Reading], tags: [Tag], fits: [List<Fit>]) -> Bool {
+spec fn hides_as_she_does(readings: [Reading], tags: [Tag], fits: [List<Fit>]) -> Bool {
   every which: Size {
     every place: Place {
       wear.fits_may_hide(readings, tags, fits, which, place)
-        == turtle_bars(readings, tags, which, place)
+        == turtle_may_hide(readings, tags, which, place)
     }
   }
 }
@@ -85,7 +85,7 @@ proof fn partnered_fits_show(
 
   claim every place: Place {
     wear.fit_may_hide(readings[which], tags, kept, place)
-      == turtle_bars(readings, tags, which, place)
+      == turtle_may_hide(readings, tags, which, place)
   }
 }
 
@@ -95,27 +95,27 @@ proof fn only_fits_stay(readings: [Reading], tags: [Tag]) {
   }
 }
 
-proof fn only_fits_bar(readings: [Reading], tags: [Tag], which: Int, place: Place) {
-  about turtle_bars(readings, tags, which, place)
-  claim if turtle_bars(readings, tags, which, place) { turtle_fits(readings, tags) }
+proof fn only_fits_hide(readings: [Reading], tags: [Tag], which: Int, place: Place) {
+  about turtle_may_hide(readings, tags, which, place)
+  claim if turtle_may_hide(readings, tags, which, place) { turtle_fits(readings, tags) }
 }
 
-spec fn is_barred_to(barred: Barred, known: Index, turtles: Int) -> Bool {
+spec fn is_passed_over_to(passed_over: PassedOver, known: Index, turtles: Int) -> Bool {
   every which: Size {
     every place: Place {
-      barred.includes(which, place)
-        == is_barred_among(known, barred.readings, which, place, turtles)
+      passed_over.includes(which, place)
+        == is_passed_over_among(known, passed_over.readings, which, place, turtles)
     }
   }
 }
 
-proof fn skipped_turtles_bar_nothing(known: Index, readings: [Reading], from: Int, to: Int) {
+proof fn skipped_turtles_hide_nothing(known: Index, readings: [Reading], from: Int, to: Int) {
   require 0 <= from <= to,
     every turtle in from..to { not turtle_fits(readings, known.tags_of(turtle)) }
   claim every which: Size {
     every place: Place {
-      is_barred_among(known, readings, which, place, to)
-        == is_barred_among(known, readings, which, place, from)
+      is_passed_over_among(known, readings, which, place, to)
+        == is_passed_over_among(known, readings, which, place, from)
     }
   }
 }
@@ -202,7 +202,7 @@ proof fn certain_characters_do_no_better(
     is_tallied_to(tally, known, known.turtle_count()),
     tally.agrees_with(check)
   require every look: Look {
-    if tally.is_uncertain(look) and not is_barred(known, readings, look.reading, look.place) {
+    if tally.is_uncertain(look) and not is_passed_over(known, readings, look.reading, look.place) {
       any outcome: Outcome { tally.left(look.showing(outcome)) >= check.worst_case() }
     }
   }
@@ -227,7 +227,7 @@ proof fn certain_characters_do_no_better(
   }
 
   prove every look: Look {
-    if look.is_on(readings) and not is_barred(known, readings, look.reading, look.place) {
+    if look.is_on(readings) and not is_passed_over(known, readings, look.reading, look.place) {
       any outcome: Outcome { tally.left(look.showing(outcome)) >= check.worst_case() }
     }
   }

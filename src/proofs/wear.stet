@@ -1,8 +1,8 @@
 // Why trying each pair of placements finds just the places that some fit hides.
 part of wear
 
-spec fn any_bars(from_piece: [Obstacles], place: Place) -> Bool {
-  place.piece < from_piece.size and from_piece[place.piece].bars(place.offset)
+spec fn is_hidden(from_piece: [Hidden], place: Place) -> Bool {
+  place.piece < from_piece.size and from_piece[place.piece].has(place.offset)
 }
 
 // The place is counted from one of the two pieces, and hidden by the wear in or beside the other.
