@@ -6,7 +6,7 @@ part lookup_rules, proofs/lookup
 import bitset { BitSet }
 import ./alphabet { Tag }
 import ./index { Index }
-import ./pairing { Fit }
+import ./pairing { Fit, FitsByReading }
 import ./permuterm { Rows }
 import ./prefixes
 import ./reading { Outcome, Place, Reading }
@@ -16,8 +16,7 @@ import ./wear { PassedOver }
 
 pub type Readings = List<Reading> where 1 <= it.size <= 2
 
-// `fits` has, for each reading, the tags that it could have been taken from.
-data Match { confusions: Int, fits: List<List<Fit>> }
+data Match { confusions: Int, fits: FitsByReading }
 
 fn match_turtle(readings: Readings, tags: [Tag]) -> Match? {
   spec are_different = alphabet.all_differ(tags)
@@ -36,7 +35,7 @@ fn match_turtle(readings: Readings, tags: [Tag]) -> Match? {
 
   second = fits_of(readings[1], tags)
   confusions = try pairing.fewest_confusions(first, second)
-  fits: List<List<Fit>> = [pairing.with_partner(first, second), pairing.with_partner(second, first)]
+  fits: FitsByReading = [pairing.with_partner(first, second), pairing.with_partner(second, first)]
   proof if are_different {
     partnered_fits_show(readings, tags, 0, first, second, fits[0])
     partnered_fits_show(readings, tags, 1, second, first, fits[1])

@@ -3,6 +3,9 @@
 // A reading fits the tag at this position among one turtle's tags.
 pub data Fit { tag: Size, confusions: Size }
 
+// For each reading, the tags of one turtle that it could have been taken from.
+pub type FitsByReading = List<List<Fit>>
+
 // Returns the fewest confusions with which the two readings fit different tags, or none if they
 // can't.
 pub fn fewest_confusions(first: [Fit], second: [Fit]) -> Int? {

@@ -7,7 +7,7 @@
 part proofs/suggestion
 
 import ./alphabet { Symbol, SymbolSet, Tag, symbol_count }
-import ./pairing { Fit }
+import ./pairing { Fit, FitsByReading }
 import ./reading { Answer, Outcome, Place, Reading }
 import ./wear { PassedOver }
 
@@ -232,13 +232,17 @@ pub fn Tally.new(readings: [Reading]) -> Tally {
   Tally { readings, rulers: readings.map(reading => List.filled(reading.pieces.size, Ruler {})) }
 }
 
-pub spec fn fits_can_show(readings: [Reading], tags: [Tag], fits: [List<Fit>], look: Look) -> Bool {
+pub spec fn fits_can_show(
+  readings: [Reading],
+  tags: [Tag],
+  fits: FitsByReading,
+  look: Look,
+) -> Bool {
   look.reading < min(readings.size, fits.size)
     and fit_can_show(readings[look.reading], tags, fits[look.reading], look)
 }
 
-// `fits` has, for each reading, the tags that it could have been taken from.
-pub fn Tally.add_turtle(edit self, tags: [Tag], fits: [List<Fit>]) {
+pub fn Tally.add_turtle(edit self, tags: [Tag], fits: FitsByReading) {
   claim @readings == old @readings and @turtles == old @turtles + 1
   claim every look: Look {
     @left(look) == (old self).left(look) + Int(fits_can_show(@readings, tags, fits, look))

@@ -8,7 +8,7 @@
 part proofs/wear
 
 import ./alphabet { Symbol, Tag }
-import ./pairing { Fit }
+import ./pairing { Fit, FitsByReading }
 import ./reading { Place, Placement, Reading }
 
 // The offsets from one piece that are hidden in any of the fits that have been added.
@@ -147,15 +147,14 @@ pub fn PassedOver.has(self, which: Size, place: Place) -> Bool {
 pub spec fn fits_may_hide(
   readings: [Reading],
   tags: [Tag],
-  fits: [List<Fit>],
+  fits: FitsByReading,
   which: Size,
   place: Place,
 ) -> Bool {
   which < min(readings.size, fits.size) and fit_may_hide(readings[which], tags, fits[which], place)
 }
 
-// `fits` has, for each reading, the tags that it could have been taken from.
-pub fn PassedOver.add_turtle(edit self, tags: [Tag], fits: [List<Fit>]) {
+pub fn PassedOver.add_turtle(edit self, tags: [Tag], fits: FitsByReading) {
   claim @readings == old @readings and every which: Size {
     every place: Place {
       @includes(which, place)

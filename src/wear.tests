@@ -43,7 +43,7 @@ test "any reading hides just the places that the model does" (
 test "a worn character hides nothing on a tag that doesn't reach it" {
   readings: List<Reading> = [notation.parse("*4*,4=?")]
   var passed_over = PassedOver(readings)
-  fits: List<List<Fit>> = [[Fit { tag: 0, confusions: 0 }]]
+  fits: FitsByReading = [[Fit { tag: 0, confusions: 0 }]]
   passed_over.add_turtle([symbols("KK4")], fits)
   expect not passed_over.has(0, place_of("*4*", "1:2"))
   passed_over.add_turtle([symbols("KK4K")], fits)

@@ -46,13 +46,13 @@ proof fn prefix_finds_every_fit(
   }
 }
 
-spec fn shows_as_she_stays(readings: [Reading], tags: [Tag], fits: [List<Fit>]) -> Bool {
+spec fn shows_as_she_stays(readings: [Reading], tags: [Tag], fits: FitsByReading) -> Bool {
   every look: Look {
     suggestion.fits_can_show(readings, tags, fits, look) == turtle_stays(readings, tags, look)
   }
 }
 
-spec fn hides_as_she_does(readings: [Reading], tags: [Tag], fits: [List<Fit>]) -> Bool {
+spec fn hides_as_she_does(readings: [Reading], tags: [Tag], fits: FitsByReading) -> Bool {
   every which: Size {
     every place: Place {
       wear.fits_may_hide(readings, tags, fits, which, place)
