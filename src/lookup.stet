@@ -1,6 +1,8 @@
-// Finds the turtles that fit the readings, puts them in order, and picks a character to check.
+// Finds the turtles that fit the readings, puts them in order, and picks a character to check. If
+// no turtle fits two readings together, `identify` gives each of them a separate list instead.
 //
 // The index only proposes turtles. Whether each one fits is decided from her tags, spelled out.
+// lookup_rules.stet defines the words that the claims of `find` and `identify` use.
 part lookup_rules, proofs/lookup
 
 import bitset { BitSet }
@@ -115,57 +117,13 @@ fn rank(edit candidates: List<Candidate>) {
 pub data Findings { candidates: List<Candidate>, advice: Advice }
 
 pub fn find(known: Index, readings: Readings) -> Findings {
-  // Each turtle that fits is listed once, with her fewest confusions, and no other is.
-  claim if succeeds {
-    result.candidates.all_distinct(candidate => candidate.turtle)
-  }
+  claim if succeeds and known.is_sound() { is_the_list(result.candidates, known, readings) }
+  claim if succeeds and known.is_sound() { is_the_advice(result.advice, known, readings) }
 
-  claim if succeeds and known.is_sound() {
-    every turtle in 0..known.turtle_count() {
-      lists(result.candidates, turtle) == turtle_fits(readings, known.tags_of(turtle))
-    }
-  }
-
-  claim if succeeds and known.is_sound() {
-    every candidate in result.candidates {
-      candidate.turtle < known.turtle_count()
-        and turtle_needs(readings, known.tags_of(candidate.turtle), candidate.confusions)
-    }
-  }
-
-  claim if succeeds {
-    every i in 0..result.candidates.size {
-      every j in i..result.candidates.size {
-        result.candidates[i].confusions <= result.candidates[j].confusions
-      }
-    }
-  }
-
-  // Nothing but her confusions, her date and her number decides where a turtle comes.
-  claim if succeeds {
-    are_ranked(result.candidates) and every candidate in result.candidates {
-      candidate.recency == known.recency_of(candidate.turtle)
-    }
-  }
-
-  // A suggestion is an uncertain character that isn't passed over, and no other such character
-  // leaves fewer turtles at worst. There is one just when two turtles fit and there's one to ask
-  // for.
+  // These hold even for a forged index.
+  claim if succeeds { is_in_order(result.candidates, known) }
   claim if succeeds {
     (result.advice is :not_needed) == (result.candidates.size < 2)
-  }
-
-  claim if succeeds and known.is_sound() {
-    match result.advice {
-      :not_needed => true
-      :all_certain => every look: Look { not is_uncertain(known, readings, look) }
-      :all_passed_over => uncertain_are_all_passed_over(known, readings)
-      :check(check) => check.outcomes.size >= 2
-        and check.outcomes.all_distinct(remainder => remainder.outcome)
-        and has_true_counts(check, known, readings)
-        and not is_passed_over(known, readings, check.reading, check.place)
-        and none_does_better(known, readings, check.worst_case())
-    }
   }
 
   var candidates = List<Candidate>(), tally = Tally(readings), passed_over = PassedOver(readings)

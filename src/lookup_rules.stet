@@ -165,6 +165,26 @@ pub spec fn lists(candidates: [Candidate], turtle: Int) -> Bool {
   any candidate in candidates { candidate.turtle == turtle }
 }
 
+// Each turtle that fits is listed once, with her fewest confusions, and no other is.
+pub spec fn is_the_list(listed: [Candidate], known: Index, readings: [Reading]) -> Bool {
+  is_in_order(listed, known)
+    and (every turtle in 0..known.turtle_count() {
+      lists(listed, turtle) == turtle_fits(readings, known.tags_of(turtle))
+    })
+    and every candidate in listed {
+      candidate.turtle < known.turtle_count()
+        and turtle_needs(readings, known.tags_of(candidate.turtle), candidate.confusions)
+    }
+}
+
+// No turtle is listed twice, and nothing but her confusions, her date and her number decides where
+// she comes.
+pub spec fn is_in_order(listed: [Candidate], known: Index) -> Bool {
+  listed.all_distinct(candidate => candidate.turtle)
+    and are_ranked(listed)
+    and every candidate in listed { candidate.recency == known.recency_of(candidate.turtle) }
+}
+
 pub spec fn someone_fits(known: Index, readings: [Reading]) -> Bool {
   any turtle in 0..known.turtle_count() { turtle_fits(readings, known.tags_of(turtle)) }
 }
@@ -188,6 +208,21 @@ pub spec fn are_the_separate_lists(
     is_the_list(whole, known, second)
       and shown.second == whole.filter(candidate => not lists(shown.first, candidate.turtle))
       and shown.second.size + shown.repeats == whole.size
+  }
+}
+
+// A suggestion is an uncertain character that isn't passed over, and no other such character leaves
+// fewer turtles at worst. If advice is needed, there's a suggestion whenever there's one to make.
+pub spec fn is_the_advice(advice: Advice, known: Index, readings: [Reading]) -> Bool {
+  match advice {
+    :not_needed => true
+    :all_certain => every look: Look { not is_uncertain(known, readings, look) }
+    :all_passed_over => uncertain_are_all_passed_over(known, readings)
+    :check(check) => check.outcomes.size >= 2
+      and check.outcomes.all_distinct(remainder => remainder.outcome)
+      and has_true_counts(check, known, readings)
+      and not is_passed_over(known, readings, check.reading, check.place)
+      and none_does_better(known, readings, check.worst_case())
   }
 }
 

@@ -281,19 +281,6 @@ proof fn wear_is_ignored(a: [Reading], b: [Reading], tags: [Tag]) {
   prove every total: Int { fits_with(a, tags, total) == fits_with(b, tags, total) }
 }
 
-spec fn is_the_list(listed: [Candidate], known: Index, readings: [Reading]) -> Bool {
-  are_ranked(listed)
-    and listed.all_distinct(candidate => candidate.turtle)
-    and (every turtle in 0..known.turtle_count() {
-      lists(listed, turtle) == turtle_fits(readings, known.tags_of(turtle))
-    })
-    and every candidate in listed {
-      candidate.turtle < known.turtle_count()
-        and candidate.recency == known.recency_of(candidate.turtle)
-        and turtle_needs(readings, known.tags_of(candidate.turtle), candidate.confusions)
-    }
-}
-
 proof fn she_needs_one_count(readings: [Reading], tags: [Tag], a: Int, b: Int) {
   about turtle_needs(readings, tags, a), turtle_needs(readings, tags, b)
   claim if turtle_needs(readings, tags, a) and turtle_needs(readings, tags, b) { a == b }
