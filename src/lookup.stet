@@ -128,45 +128,20 @@ pub fn find(known: Index, readings: Readings) -> Findings {
 
   var candidates = List<Candidate>(), tally = Tally(readings), passed_over = PassedOver(readings)
   var owners = known.owners_of(narrowest_search(known, readings))
-  spec var passed = 0
+  spec var done = 0
   while owners.next() is some(index.Owner { turtle, tags }) {
-    invariant identical(owners.known, known)
-      and candidates.all_distinct(candidate => candidate.turtle)
-    invariant every candidate in candidates {
-      not owners.will_give(candidate.turtle) and is_right(candidate, known, readings)
-    }
-
-    invariant every other: Size {
-      if owners.will_give(other) { other < known.turtle_count() }
-    }
-
-    invariant every other in 0..known.turtle_count() {
-      if known.is_sound() and turtle_fits(readings, known.tags_of(other)) {
-        lists(candidates, other) or owners.will_give(other)
-      }
-    }
-
-    invariant are_in_number_order(candidates) and every candidate in candidates {
-      candidate.turtle < passed and candidate.recency == known.recency_of(candidate.turtle)
-    }
-
-    invariant every other: Size {
-      if owners.will_give(other) { other >= passed }
-    }
-
-    invariant tally.readings == readings and tally.turtles == candidates.size
-    invariant if known.is_sound() {
-      is_tallied_to(tally, known, passed) and comes_next(owners, known, readings, passed)
-    }
-
-    invariant if known.is_sound() { is_passed_over_to(passed_over, known, passed) }
+    invariant comes_next(owners, known, readings, done)
+    invariant is_listed_to(candidates, known, readings, done)
+    invariant is_counted_to(tally, passed_over, known, readings, done)
+      and tally.turtles == candidates.size
 
     proof if known.is_sound() {
-      skipped_turtles_count_for_nothing(known, readings, passed, turtle)
+      skipped_turtles_count_for_nothing(known, readings, done, turtle)
     }
 
     proof only_fits_stay(readings, tags)
-    spec passed = turtle + 1
+    spec done = turtle + 1
+
     found = match_turtle(readings, tags) else continue
     tally.add_turtle(tags, found.fits)
     passed_over.add_turtle(tags, found.fits)
@@ -181,11 +156,7 @@ pub fn find(known: Index, readings: Readings) -> Findings {
   rank(edit candidates)
   advice = tally.advise(passed_over)
   proof if known.is_sound() {
-    skipped_turtles_count_for_nothing(known, readings, passed, known.turtle_count())
-    skipped_turtles_hide_nothing(known, readings, passed, known.turtle_count())
-    if advice is :check(best) {
-      certain_characters_do_no_better(tally, known, readings, best)
-    }
+    the_advice_is_right(advice, tally, passed_over, known, readings, done)
   }
 
   Findings { candidates, advice }

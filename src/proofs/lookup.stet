@@ -24,9 +24,36 @@ spec fn leads_to_every_fit(known: Index, readings: [Reading], found: [Rows]) -> 
   }
 }
 
+// The turtles that are still to come are from this one on, and include all of those that fit.
+spec fn comes_next(owners: index.Owners, known: Index, readings: [Reading], first: Int) -> Bool {
+  identical(owners.known, known)
+    and 0 <= first <= known.turtle_count()
+    and (every turtle: Size {
+      if owners.will_give(turtle) { first <= turtle < known.turtle_count() }
+    })
+    and every turtle in first..known.turtle_count() {
+      if known.is_sound() and turtle_fits(readings, known.tags_of(turtle)) {
+        owners.will_give(turtle)
+      }
+    }
+}
+
+// Of the first `turtles`, just those that fit are listed, in order of number.
+spec fn is_listed_to(listed: [Candidate], known: Index, readings: [Reading], turtles: Int) -> Bool {
+  are_in_number_order(listed)
+    and listed.all_distinct(candidate => candidate.turtle)
+    and (every candidate in listed {
+      candidate.turtle < turtles and is_right(candidate, known, readings)
+    })
+    and every turtle in 0..turtles {
+      if known.is_sound() and turtle_fits(readings, known.tags_of(turtle)) { lists(listed, turtle) }
+    }
+}
+
 spec fn is_right(candidate: Candidate, known: Index, readings: [Reading]) -> Bool {
   tags = known.tags_of(candidate.turtle)
   candidate.turtle < known.turtle_count()
+    and candidate.recency == known.recency_of(candidate.turtle)
     and if known.is_sound() {
       turtle_fits(readings, tags) and turtle_needs(readings, tags, candidate.confusions)
     }
@@ -126,14 +153,18 @@ spec fn is_tallied_to(tally: Tally, known: Index, turtles: Int) -> Bool {
   }
 }
 
-// The turtles that are still to come are from this one on, and include all of those that fit.
-spec fn comes_next(owners: index.Owners, known: Index, readings: [Reading], first: Int) -> Bool {
-  0 <= first <= known.turtle_count()
-    and (every turtle: Size {
-      if owners.will_give(turtle) { turtle >= first }
-    })
-    and every turtle in first..known.turtle_count() {
-      if turtle_fits(readings, known.tags_of(turtle)) { owners.will_give(turtle) }
+// All that the advice needs to know of the first `turtles` has been collected.
+spec fn is_counted_to(
+  tally: Tally,
+  passed_over: PassedOver,
+  known: Index,
+  readings: [Reading],
+  turtles: Int,
+) -> Bool {
+  tally.readings == readings
+    and passed_over.readings == readings
+    and if known.is_sound() {
+      is_tallied_to(tally, known, turtles) and is_passed_over_to(passed_over, known, turtles)
     }
 }
 
@@ -230,6 +261,28 @@ proof fn certain_characters_do_no_better(
     if look.is_on(readings) and not is_passed_over(known, readings, look.reading, look.place) {
       any outcome: Outcome { tally.left(look.showing(outcome)) >= check.worst_case() }
     }
+  }
+}
+
+// No turtle after the first `done` fits, so the advice for those is the advice for all.
+proof fn the_advice_is_right(
+  advice: Advice,
+  tally: Tally,
+  passed_over: PassedOver,
+  known: Index,
+  readings: [Reading],
+  done: Int,
+) {
+  require known.is_sound(), is_counted_to(tally, passed_over, known, readings, done)
+  require 0 <= done <= known.turtle_count(),
+    every turtle in done..known.turtle_count() { not turtle_fits(readings, known.tags_of(turtle)) }
+  require tally.advise(passed_over) returns _ and advice == tally.advise(passed_over)
+  claim is_the_advice(advice, known, readings)
+
+  skipped_turtles_count_for_nothing(known, readings, done, known.turtle_count())
+  skipped_turtles_hide_nothing(known, readings, done, known.turtle_count())
+  if advice is :check(best) {
+    certain_characters_do_no_better(tally, known, readings, best)
   }
 }
 
