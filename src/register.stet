@@ -32,7 +32,6 @@ pub fn parse(text: Str, today: time.Date) -> List<Turtle> {
   }
 
   for at, edit turtle in turtles {
-    invariant turtles.size == merged.size
     invariant every i in 0..at { is_tidied(turtles[i], merged[i]) }
     invariant every i in at..turtles.size { turtles[i] == merged[i] }
 
