@@ -52,6 +52,7 @@ pub fn parse_name(text: Str) -> Text {
   if not text.chars.any(char => is_letter_or_digit(char)) { fail Problem.no_name }
 
   var name = ""
+  name.reserve(text.size)
   for char in text.chars {
     match kind_of(char).in_name {
       :kept => name.push_char(char)
