@@ -22,8 +22,8 @@ None.
 9. The characters that are dropped from names and tags never change which turtles, tags or dates
    are indexed.
 10. No register is indexed with a date later than tomorrow.
-11. When `index` exits with 0, the index that it leaves opens. A failed rebuild or a refused register
-    leaves me the old one, and a damaged index is refused.
+11. When `index` exits with 0, the index that it leaves opens. A failed rebuild or a refused
+    register leaves me the old one, and a damaged index is refused.
 
 ## Other rules
 ### Readings and lists
@@ -36,8 +36,8 @@ None.
 ### The advice
 - Among characters that are equally good at worst, the suggestion is the one that splits the turtles
   most evenly, and then the one nearest to something that was read.
-- If the suggestion may rule nobody out, the advice says so. Its "any other character" means any that
-  isn't passed over.
+- The suggestion is always on a flipper that was read. If it may rule nobody out, the advice says
+  so, and its "any other character" means any that isn't passed over.
 - `,8=?` hides nothing on a tag that has no 8th character.
 - Every suggestion ends with what to look up if I can't tell. It repeats my readings as typed, but
   names a part without its brackets.
